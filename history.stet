@@ -1,0 +1,43 @@
+// Every write that was made, in order, without the values.
+
+// Version n of a key is the nth write to it, and version 0 is its initial state.
+pub type Version = Size
+
+// Where a write comes among the writes to all keys, counting from 0.
+pub type Position = Size
+
+pub data Write { client: Text, key: Text, version: Version, at: Duration }
+
+pub type History {
+  pub readonly writes: List<Write> = [],
+  positions_by_key: Map<Text, List<Position>> = Map(),
+}
+
+pub fn History.new() -> History { History {} }
+
+pub fn History.add(edit self, client: Str, key: Str, at: Duration) -> Position {
+  position = @writes.size
+  @writes.push(Write { client, key, version: @newest(key) + 1, at })
+  @positions_by_key.get_or_insert(key, []).push(position)
+  position
+}
+
+pub fn History.newest(self, key: Str) -> Version { @positions_by_key.get(key)?.size else 0 }
+
+// The write that made a version, which can't be the initial one.
+pub fn History.position_of(self, key: Str, version: Version) -> Position {
+  require 1 <= version <= @newest(key)
+
+  @positions_by_key[key][version - 1]
+}
+
+// The version that a key had after the first `count` writes to the store.
+pub fn History.version_after(self, count: Size, key: Str) -> Version {
+  positions = @positions_by_key.get(key) else return 0
+  positions.partition_point(position => position < count)
+}
+
+// How many writes had been made by a given time.
+pub fn History.count_by(self, time: Duration) -> Size {
+  @writes.partition_point(write => write.at <= time)
+}

@@ -6,20 +6,35 @@ pub type Version = Size
 // Where a write comes among the writes to all keys, counting from 0.
 pub type Position = Size
 
-pub data Write { client: Text, key: Text, version: Version, at: Duration }
+// A replica can only have a write if it has that write's causes, which are the first `cause_count`
+// in its client's list.
+pub data Write { client: Text, key: Text, version: Version, at: Duration, cause_count: Size }
 
 pub type History {
   pub readonly writes: List<Write> = [],
   positions_by_key: Map<Text, List<Position>> = Map(),
+  causes_by_client: Map<Text, List<Position>> = Map(),
 }
 
 pub fn History.new() -> History { History {} }
 
 pub fn History.add(edit self, client: Str, key: Str, at: Duration) -> Position {
   position = @writes.size
-  @writes.push(Write { client, key, version: @newest(key) + 1, at })
+  cause_count = @causes(client).size
+  @writes.push(Write { client, key, version: @newest(key) + 1, at, cause_count })
   @positions_by_key.get_or_insert(key, []).push(position)
   position
+}
+
+// Makes a write a cause of all that the client writes from now on.
+pub fn History.add_cause(edit self, client: Str, position: Position) {
+  @causes_by_client.get_or_insert(client, []).push(position)
+}
+
+pub fn History.causes(self, client: Str) -> [Position] {
+  from self
+
+  @causes_by_client.get(client) else []
 }
 
 pub fn History.newest(self, key: Str) -> Version { @positions_by_key.get(key)?.size else 0 }

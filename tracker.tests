@@ -1,4 +1,6 @@
+import random
 import ./guarantees { Guarantee }
+import ./model { Model }
 
 fn after_ann_wrote_twice(guarantees: [Guarantee]) -> Tracker {
   var tracker = Tracker.new(Rules.of(guarantees))
@@ -45,4 +47,83 @@ test "writes that follow a settle can lag again" {
   tracker.settle()
   tracker.record_write("ann", "bio")
   expect tracker.oldest_allowed("bo", "bio") == 2
+}
+
+test "monotonic_writes lets nobody list a write without its author's earlier ones" {
+  var tracker = Tracker.new(Rules.of([:monotonic_writes]))
+  tracker.record_write("ann", "photo")
+  tracker.record_write("cy", "song")
+  tracker.record_write("ann", "album")
+  wanted = [
+    KeyVersion { key: "album", version: 1 },
+    KeyVersion { key: "photo", version: 0 },
+    KeyVersion { key: "song", version: 0 },
+  ]
+
+  expect tracker.reconcile("bo", wanted) == [1, 1, 0]
+}
+
+test "causes pass from client to client" {
+  var tracker = Tracker.new(Rules.of([:causal]))
+  tracker.record_write("ann", "question")
+  tracker.record_read("bo", "question", 1)
+  tracker.record_write("bo", "answer")
+  tracker.record_read("cy", "answer", 1)
+  tracker.record_write("cy", "thanks")
+  expect tracker.oldest_allowed("di", "question") == 0
+  tracker.record_read("di", "thanks", 1)
+  expect tracker.oldest_allowed("di", "question") == 1
+}
+
+// What the tracker makes of each combination of versions that could be wanted.
+fn possible_answers(tracker: Tracker, client: Str, keys: [Text]) -> List<List<Int>> {
+  var combinations: List<List<KeyVersion>> = [[]]
+  for key in keys {
+    var longer = List<List<KeyVersion>>()
+    for version in tracker.oldest_allowed(client, key)..=tracker.history.newest(key) {
+      longer += combinations.map(wanted => wanted + [KeyVersion { key, version }])
+    }
+
+    combinations = longer
+  }
+
+  combinations.map(wanted => tracker.reconcile(client, wanted).map(version => Int(version)))
+}
+
+fn read_both(edit tracker: Tracker, edit plain: Model, client: Str, keys: [Text], pick: Int) {
+  answers = possible_answers(tracker, client, keys)
+  expect Set.of(answers) == plain.legal_answers(client, keys)
+  for index, version in answers[pick % answers.size] {
+    tracker.record_read(client, keys[index], version)
+    plain.read(client, keys[index], version)
+  }
+}
+
+test "it allows exactly the answers that the model does" (seed: Int) {
+  set_time_limit(120s)
+  var rng = random.new(seed)
+  for guarantees in model.every_mix() {
+    var tracker = Tracker.new(Rules.of(guarantees)), plain = Model.new(guarantees)
+    for step in model.story(edit rng, 24) {
+      match step {
+        :write(client, key) => {
+          tracker.record_write(client, key)
+          plain.write(client, key)
+        }
+        :get(client, key) => read_both(edit tracker, edit plain, client, [key], rng.below(1000))
+        :list(client, prefix) => {
+          keys = model.all_keys.filter(key => key.starts_with(prefix))
+          read_both(edit tracker, edit plain, client, keys, rng.below(1000))
+        }
+        :advance => {
+          tracker.advance(1s)
+          plain.advance(1s)
+        }
+        :settle => {
+          tracker.settle()
+          plain.settle()
+        }
+      }
+    }
+  }
 }

@@ -1,15 +1,37 @@
-// A set of writes that a replica has.
+// A set of writes that a replica could have. With each write, it has all of that write's causes.
 
 import ./history { History, Position, Version }
 
-// Only the newest write to each key can be read, so the others aren't listed.
-pub type View { versions: Map<Text, Version> = Map() }
+pub type View {
+  // It has this many of the store's first writes.
+  prefix: Size = 0,
+  // Of its other writes, the newest to each key. No other can be read.
+  versions: Map<Text, Version> = Map(),
+  // How much of each client's list of causes it has, so that no cause is followed twice.
+  cause_counts: Map<Text, Size> = Map(),
+}
 
 pub fn View.new() -> View { View {} }
 
-pub fn View.version(self, key: Str) -> Version { @versions.get(key) else 0 }
+// The version that a replica with just these writes would answer with.
+pub fn View.version(self, history: History, key: Str) -> Version {
+  max(history.version_after(@prefix, key), @versions.get(key) else 0)
+}
 
-pub fn View.add(edit self, history: History, position: Position) {
-  write = history.writes[position]
-  if write.version > @version(write.key) { @versions[write.key] = write.version }
+// Adds a write and every earlier one.
+pub fn View.add_through(edit self, position: Position) { @prefix = max(@prefix, position + 1) }
+
+// Adds a write, its causes, their causes and so on.
+pub fn View.add_with_causes(edit self, history: History, position: Position) {
+  var pending: List<Position> = [position]
+  while pending.pop() is some(next) {
+    write = history.writes[next]
+    if write.version > (@versions.get(write.key) else 0) { @versions[write.key] = write.version }
+
+    followed = @cause_counts.get(write.client) else 0
+    if followed < write.cause_count {
+      pending.extend(history.causes(write.client)[followed..write.cause_count])
+      @cause_counts[write.client] = write.cause_count
+    }
+  }
 }

@@ -1,0 +1,139 @@
+// A slow, plain model of the guarantees, which calls none of the package's code. An answer is legal
+// if some set of writes would give it, and the guarantees let a replica with that set answer. The
+// model finds out by trying every set.
+
+import random
+import ./guarantees { Guarantee }
+
+// A set of writes has one bit for each.
+type Writes = Int
+
+data ModelWrite { client: Text, key: Text, at: Duration, author_had_read: Writes }
+
+pub type Model {
+  guarantees: List<Guarantee>,
+  pub readonly writes: List<ModelWrite> = [],
+  read_by: Map<Text, Writes> = Map(),
+  settled: Writes = 0,
+  now: Duration = 0s,
+}
+
+pub fn Model.new(guarantees: [Guarantee]) -> Model { Model { guarantees } }
+
+pub fn Model.write(edit self, client: Str, key: Str) {
+  author_had_read = @read_by.get(client) else 0
+  @writes.push(ModelWrite { client, key, at: @now, author_had_read })
+}
+
+pub fn Model.read(edit self, client: Str, key: Str, version: Int) {
+  if version == 0 { return }
+  @read_by[client] = (@read_by.get(client) else 0) | (1 << @writes_to(key)[version - 1])
+}
+
+pub fn Model.advance(edit self, span: Duration) { @now += span }
+
+pub fn Model.settle(edit self) { @settled = (1 << @writes.size) - 1 }
+
+// Each answer has a version for each of the keys.
+pub fn Model.legal_answers(self, client: Str, keys: [Text]) -> Set<List<Int>> {
+  var answers = Set<List<Int>>()
+  for replica in 0..(1 << @writes.size) {
+    if @may_answer(replica, client) { answers.add(keys.map(key => @version_in(replica, key))) }
+  }
+
+  answers
+}
+
+fn Model.may_answer(self, replica: Writes, client: Str) -> Bool {
+  for index in 0..@writes.size {
+    if has(replica, index) { continue }
+    if @is_owed(index, client) { return false }
+    for later in index + 1..@writes.size {
+      if has(replica, later) and @must_precede(index, later) { return false }
+    }
+  }
+
+  true
+}
+
+fn Model.is_owed(self, index: Int, client: Str) -> Bool {
+  write = @writes[index]
+  has(@settled, index) or @guarantees.any(guarantee => match guarantee {
+    :read_your_writes => write.client == client
+    :monotonic_reads => has(@read_by.get(client) else 0, index)
+    :causal => write.client == client or has(@read_by.get(client) else 0, index)
+    :staleness_limit(limit) => @now - write.at >= limit
+    :strong => true
+    :monotonic_writes | :writes_follow_reads | :consistent_prefix => false
+  })
+}
+
+fn Model.must_precede(self, earlier: Int, later: Int) -> Bool {
+  is_same_author = @writes[earlier].client == @writes[later].client
+  was_read = has(@writes[later].author_had_read, earlier)
+  @guarantees.any(guarantee => match guarantee {
+    :monotonic_writes => is_same_author
+    :writes_follow_reads => was_read
+    :causal => is_same_author or was_read
+    :consistent_prefix => true
+    :read_your_writes | :monotonic_reads | :staleness_limit(_) | :strong => false
+  })
+}
+
+fn Model.version_in(self, replica: Writes, key: Str) -> Int {
+  last = @writes_to(key).find_last_where(index => has(replica, index)) else return 0
+  last + 1
+}
+
+pub fn Model.writes_to(self, key: Str) -> List<Int> {
+  List.filled_by(@writes.size, index => index).filter(index => @writes[index].key == key)
+}
+
+fn has(writes: Writes, index: Int) -> Bool { ((writes >> index) & 1) == 1 }
+
+// The rest of this file makes up the stories that the package and the model are both told.
+
+pub type Step = write(Text, Text) | get(Text, Text) | list(Text, Text) | advance | settle
+
+// In order, as a listing has them.
+pub const all_keys: List<Text> = ["a/1", "a/2", "b"]
+pub const clients: List<Text> = ["ann", "bo", "cy"]
+
+// Each write doubles the model's work.
+const max_writes = 7
+
+// Generated lists are mostly too short for a chain of causes, so a seed makes these.
+pub fn story(edit rng: random.Rng, size: Int) -> List<Step> {
+  var steps = List<Step>()
+  while steps.size < size {
+    client = clients[rng.below(clients.size)]
+    key = all_keys[rng.below(all_keys.size)]
+    may_write = steps.count(step => step is :write(_, _)) < max_writes
+    steps.push(match rng.below(30) {
+      0 => :settle
+      1..=3 => :advance
+      4..=13 if may_write => :write(client, key)
+      14..=16 => :list(client, "")
+      17..=18 => :list(client, "a/")
+      else => :get(client, key)
+    })
+  }
+
+  steps
+}
+
+// Every mix of the separate guarantees, with and without a limit of two advances of a second.
+pub fn every_mix() -> List<List<Guarantee>> {
+  separate: List<Guarantee> = [
+    :read_your_writes,
+    :monotonic_reads,
+    :monotonic_writes,
+    :writes_follow_reads,
+    :consistent_prefix,
+    :staleness_limit(2s),
+  ]
+
+  var mixes: List<List<Guarantee>> = [[]]
+  for guarantee in separate { mixes += mixes.map(mix => mix + [guarantee]) }
+  mixes + [[:causal], [:strong]]
+}

@@ -1,0 +1,137 @@
+import random
+import ./model { Model, Step }
+
+fn shop(guarantees: [Guarantee]) -> Setup<Int> {
+  Setup { guarantees, initial: Map.of_pairs([("tea", 3), ("jam", 5)]) }
+}
+
+test "it serves old values, missing entries and outdated listings until it settles" {
+  var store = shop([]).start()
+  store.put("ann", "tea", 4)
+  store.put("ann", "bun", 1)
+  store.delete("ann", "jam")
+  expect store.get("ann", "tea") == 3
+  expect store.get("ann", "bun") is none
+  expect store.list("ann").keys() == ["jam", "tea"]
+  expect store.contents() == Map.of_pairs([("bun", 1), ("tea", 4)])
+
+  store.settle()
+  expect store.get("bo", "jam") is none
+  expect store.list("bo").keys() == ["bun", "tea"]
+  expect store.list("bo", "t") == Map.of_pairs([("tea", 4)])
+}
+
+test "an empty store, an empty key and an unnamed client are nothing special" {
+  var store = Setup<Text> { guarantees: [:read_your_writes] }.start()
+  expect store.get("", "") is none and store.list("").is_empty()
+  store.put("", "", "")
+  expect store.get("", "") == "" and store.get("bo", "") is none
+}
+
+test "a value that's itself optional isn't mistaken for a deletion" {
+  var store = Setup<Int?> { guarantees: [:strong] }.start()
+  store.put("ann", "tea", none)
+  expect store.get("ann", "tea") is not none and store.list("ann").has("tea")
+}
+
+test "a client that keeps reading catches up when the store's patience ends" {
+  var store = Setup<Int> { ..shop([]), patience: 2 }.start()
+  store.put("ann", "tea", 4)
+  expect List.filled_by(4, _ => store.get("bo", "tea")) == [3, 3, 4, 4]
+  expect store.get("cy", "tea") == 3
+  store.put("ann", "tea", 5)
+  expect List.filled_by(3, _ => store.get("bo", "tea")) == [4, 4, 5]
+}
+
+test "code that writes again until it sees its write comes to an end" (seed: Int) {
+  var store = shop([]).start(each(Strategy.oldest, :erratic(seed))), price = 10
+  while store.get("ann", "tea") != price {
+    price += 1
+    store.put("ann", "tea", price)
+  }
+
+  expect price <= 111
+}
+
+test "an erratic store goes back and forth, and reaches every version" {
+  var pairs = Set<(Int?, Int?)>()
+  for seed in 0..1000 {
+    var store = shop([]).start(:erratic(seed))
+    store.put("ann", "tea", 4)
+    store.delete("ann", "tea")
+    pairs.add((store.get("bo", "tea"), store.get("bo", "tea")))
+  }
+
+  expect pairs.size == 9
+}
+
+// In a story, each value is its own key and version, so an answer shows where it came from. Key
+// a/1 is missing at first, and the others aren't.
+type Stamp = (Text, Int)
+
+fn story_setup(guarantees: [Guarantee]) -> Setup<Stamp> {
+  initial = Map<Text, Stamp>.of_pairs([("a/2", ("a/2", 0)), ("b", ("b", 0))])
+  Setup { guarantees, initial, patience: 3 }
+}
+
+fn version_in(answer: Stamp?, key: Str) -> Int {
+  expect answer is not none or key == "a/1"
+  (written_key, version) = answer else return 0
+  expect written_key == key
+  version
+}
+
+// Runs a story, and returns the versions in each answer, which the model has to allow.
+fn tell(edit store: Replica<Stamp>, guarantees: [Guarantee], story: [Step]) -> List<List<Int>> {
+  var plain = Model.new(guarantees), answers = List<List<Int>>()
+  for step in story {
+    match step {
+      :write(client, key) => {
+        plain.write(client, key)
+        store.put(client, key, (key, plain.writes_to(key).size))
+      }
+      :get(client, key) => {
+        version = version_in(store.get(client, key), key)
+        expect plain.legal_answers(client, [key]).has([version])
+        plain.read(client, key, version)
+        answers.push([version])
+      }
+      :list(client, prefix) => {
+        keys = model.all_keys.filter(key => key.starts_with(prefix))
+        listing = store.list(client, prefix)
+        expect listing.keys() == keys.filter(key => listing.has(key))
+        versions = keys.map(key => version_in(listing.get(key), key))
+        expect plain.legal_answers(client, keys).has(versions)
+        for index, key in keys { plain.read(client, key, versions[index]) }
+        answers.push(versions)
+      }
+      :advance => {
+        store.advance(1s)
+        plain.advance(1s)
+      }
+      :settle => {
+        store.settle()
+        plain.settle()
+      }
+    }
+  }
+
+  answers
+}
+
+test "every answer is real and legal, and everyone agrees after a settle" (seed: Int) {
+  set_time_limit(120s)
+  var rng = random.new(seed)
+  for guarantees in model.every_mix() {
+    strategy: Strategy = if rng.chance(0.2) { :oldest } else { :erratic(rng.below(1_000_000)) }
+    var store = story_setup(guarantees).start(strategy)
+    _ = tell(edit store, guarantees, model.story(edit rng, 24))
+
+    store.settle()
+    contents = store.contents()
+    for client in model.clients + ["newcomer"] {
+      expect store.list(client) == contents
+      for key in model.all_keys { expect store.get(client, key) == contents.get(key) }
+    }
+  }
+}

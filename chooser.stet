@@ -1,15 +1,17 @@
 // Picks among the versions that a read may legally be given.
 
 import random
+import ./choices { Choice, Count, ReadId }
 import ./history { Version }
-
-pub type Count = Int where it >= 1
 
 pub type Strategy =
   // Always the oldest version that's allowed.
   | oldest
   // A mix of old and new versions, which the seed decides.
   | erratic(Int)
+  // The versions that were recorded, and the newest for every other read. If the code or the
+  // guarantees have changed and a choice is no longer legal, it gets the nearest version that is.
+  | replay(List<Choice>)
 
 pub data Offer { oldest: Version, newest: Version } where oldest <= newest
 
@@ -21,29 +23,49 @@ type Habit {
   caught_up_to: Version = 0,
 }
 
-pub type Chooser {
-  strategy: Strategy,
+// Makes up answers, where there's no recording to follow.
+type Improviser {
+  is_erratic: Bool,
   patience: Count,
   rng: random.Rng,
-  // The share of an erratic chooser's habits that are ever stale.
+  // The share of an erratic store's habits that are ever stale.
   lagging_share: F64,
   habits: Map<(Text, Text), Habit> = Map(),
 }
 
+pub type Chooser = improvising(Improviser) | replaying(Map<ReadId, Count>)
+
 pub fn Chooser.new(strategy: Strategy, patience: Count) -> Chooser {
-  var rng = random.new(if strategy is :erratic(seed) { seed } else { 0 })
-  lagging_share = [0.05, 0.3, 0.6, 1.0][rng.below(4)]
-  Chooser { strategy, patience, rng, lagging_share }
+  match strategy {
+    :oldest => :improvising(Improviser.new(false, 0, patience))
+    :erratic(seed) => :improvising(Improviser.new(true, seed, patience))
+    :replay(recorded) => :replaying(Map.of(recorded, choice => (choice.read_id(), choice.behind)))
+  }
 }
 
-pub fn Chooser.choose(edit self, client: Str, key: Str, offer: Offer) -> Version {
-  edit habit = @habits.get_or_insert_by((client, key), () => new_habit(edit @rng, @lagging_share))
+pub fn Chooser.choose(edit self, id: ReadId, offer: Offer) -> Version {
+  match edit self {
+    :improvising(improviser) => improviser.choose(id, offer)
+    :replaying(behind) => max(offer.oldest, offer.newest - (behind.get(id) else 0))
+  }
+}
+
+fn Improviser.new(is_erratic: Bool, seed: Int, patience: Count) -> Improviser {
+  var rng = random.new(seed)
+  lagging_share = [0.05, 0.3, 0.6, 1.0][rng.below(4)]
+  Improviser { is_erratic, patience, rng, lagging_share }
+}
+
+fn Improviser.choose(edit self, id: ReadId, offer: Offer) -> Version {
+  edit habit =
+    @habits.get_or_insert_by((id.client, id.key), () => new_habit(edit @rng, @lagging_share))
   if habit.stale_in_a_row >= @patience { habit.caught_up_to = offer.newest }
 
   oldest = habit.caught_up_to.clamp(offer.oldest, offer.newest)
-  version = match @strategy {
-    :oldest => oldest
-    :erratic(_) => pick_at_random(edit @rng, habit.stale_chance, oldest, offer.newest)
+  version = if @is_erratic {
+    pick_at_random(edit @rng, habit.stale_chance, oldest, offer.newest)
+  } else {
+    oldest
   }
 
   habit.stale_in_a_row = if version < offer.newest { habit.stale_in_a_row + 1 } else { 0 }

@@ -3,6 +3,7 @@
 
 pub module
 
+import ./choices { ReadCounter, ReadId }
 import ./chooser { Chooser, Offer }
 import ./guarantees { Rules }
 import ./history { Version }
@@ -10,10 +11,12 @@ import ./tracker { KeyVersion, Tracker }
 
 pub type Span = guarantees.Span
 
-pub type Count = chooser.Count
+pub type Count = choices.Count
 
 pub type Guarantee = guarantees.Guarantee
 pub type Strategy = chooser.Strategy
+pub type Choice = choices.Choice
+pub type Call = choices.Call
 
 // Describes a store whose keys are text and whose values are Vs.
 pub data Setup<V: Owned + Copy> {
@@ -30,6 +33,22 @@ pub type Replica<V: Owned + Copy> {
   chooser: Chooser,
   // Each version of each key, in order. It's none where the key was missing or deleted.
   values: Map<Text, List<V?>>,
+  counter: ReadCounter = ReadCounter.new(),
+  // The reads that could have been stale, in order.
+  internal readonly open_reads: List<Read> = [],
+}
+
+// One key's part in a get or a listing.
+internal data Read { id: ReadId, offer: Offer, version: Version, at: Duration }
+
+// A read that wasn't given the newest version. A value is none if the key was missing.
+pub data StaleRead<V: Owned + Copy> {
+  choice: Choice,
+  got: V?,
+  newest: V?,
+  // Who made the earliest write that it missed, and how long before the read.
+  missed_writer: Text,
+  missed_age: Duration,
 }
 
 pub fn Setup.start(self, strategy: Strategy = :oldest) -> Replica<V> {
@@ -52,18 +71,17 @@ fn Replica.write(edit self, client: Str, key: Str, take value: V?) {
   @tracker.record_write(client, key)
 }
 
-pub fn Replica.get(edit self, client: Str, key: Str) -> V? {
-  @serve(client, key, @choose(client, key))
-}
+pub fn Replica.get(edit self, client: Str, key: Str) -> V? { @serve(@choose(client, :get, key)) }
 
 // Returns the entries whose keys begin with the prefix, in order of key. One replica answers for
 // all of them.
 pub fn Replica.list(edit self, client: Str, prefix: Str = "") -> Map<Text, V> {
-  keys = @keys_under(prefix)
-  wanted = keys.map(key => KeyVersion { key, version: @choose(client, key) })
+  reads = @keys_under(prefix).map(key => @choose(client, :list, key))
+  wanted = reads.map(chosen => KeyVersion { key: chosen.id.key, version: chosen.version })
   var entries = Map<Text, V>()
   for index, version in @tracker.reconcile(client, wanted) {
-    if @serve(client, keys[index], version) is some(value) { entries[keys[index]] = value }
+    chosen = reads[index]
+    if @serve(Read { ..chosen, version }) is some(value) { entries[chosen.id.key] = value }
   }
 
   entries
@@ -80,14 +98,22 @@ fn Replica.keys_under(self, prefix: Str) -> List<Text> {
   keys
 }
 
-fn Replica.choose(edit self, client: Str, key: Str) -> Version {
-  oldest = @tracker.oldest_allowed(client, key)
-  @chooser.choose(client, key, Offer { oldest, newest: @tracker.history.newest(key) })
+fn Replica.choose(edit self, client: Str, call: Call, key: Str) -> Read {
+  id = @counter.next(client, call, key)
+  offer = Offer {
+    oldest: @tracker.oldest_allowed(client, key),
+    newest: @tracker.history.newest(key),
+  }
+
+  version = @chooser.choose(id, offer)
+  Read { id, offer, version, at: @tracker.now }
 }
 
-fn Replica.serve(edit self, client: Str, key: Str, version: Version) -> V? {
-  @tracker.record_read(client, key, version)
-  @value_at(key, version)
+fn Replica.serve(edit self, take chosen: Read) -> V? {
+  @tracker.record_read(chosen.id.client, chosen.id.key, chosen.version)
+  value = @value_at(chosen.id.key, chosen.version)
+  if chosen.offer.oldest < chosen.offer.newest { @open_reads.push(chosen) }
+  value
 }
 
 fn Replica.value_at(self, key: Str, version: Version) -> V? { (try @values.get(key))[version] }
@@ -109,4 +135,27 @@ pub fn Replica.contents(self) -> Map<Text, V> {
   }
 
   entries
+}
+
+// Starting the same setup with `:replay` of these, and making the same calls, gives the same
+// answers.
+pub fn Replica.choices(self) -> List<Choice> { @open_reads.filter_map(choice_in) }
+
+fn choice_in(served: Read) -> Choice? {
+  Choice.of(served.id, try Count.of(served.offer.newest - served.version))
+}
+
+// The same choices, with what each one hid.
+pub fn Replica.stale_reads(self) -> List<StaleRead<V>> {
+  @open_reads.filter_map(served => {
+    choice = try choice_in(served)
+    missed = @tracker.history.writes[@tracker.history.position_of(choice.key, served.version + 1)]
+    StaleRead {
+      got: @value_at(choice.key, served.version),
+      newest: @value_at(choice.key, served.offer.newest),
+      missed_writer: missed.client,
+      missed_age: served.at - missed.at,
+      choice,
+    }
+  })
 }

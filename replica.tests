@@ -1,3 +1,4 @@
+import json
 import random
 import ./model { Model, Step }
 
@@ -63,6 +64,30 @@ test "an erratic store goes back and forth, and reaches every version" {
   }
 
   expect pairs.size == 9
+}
+
+test "a stale read says what it hid" {
+  var store = shop([]).start()
+  store.advance(1s)
+  store.put("ann", "tea", 4)
+  store.advance(2s)
+  store.delete("cy", "tea")
+  _ = store.get("bo", "jam")
+  _ = store.list("bo")
+  choice = Choice { client: "bo", call: :list, key: "tea", nth: 1, behind: 2 }
+  expect store.stale_reads()
+    == [StaleRead { choice, got: 3, newest: none, missed_writer: "ann", missed_age: 2s }]
+  expect store.choices() == [choice] and store.elapsed() == 3s
+}
+
+test "a replay never breaks a guarantee, whatever its choices say" {
+  choice = Choice { client: "ann", call: :get, key: "tea", nth: 1, behind: Int.max_value() }
+  var store = shop([:read_your_writes]).start(:replay([choice]))
+  store.put("ann", "tea", 4)
+  store.put("bo", "tea", 5)
+  expect store.get("ann", "tea") == 4
+  expect store.get("ann", "tea") == 5
+  expect store.choices() == [Choice { ..choice, behind: 1 }]
 }
 
 // In a story, each value is its own key and version, so an answer shows where it came from. Key
@@ -133,5 +158,20 @@ test "every answer is real and legal, and everyone agrees after a settle" (seed:
       expect store.list(client) == contents
       for key in model.all_keys { expect store.get(client, key) == contents.get(key) }
     }
+  }
+}
+
+test "replaying saved choices gives the same answers" (seed: Int) {
+  set_time_limit(120s)
+  var rng = random.new(seed)
+  for guarantees in model.every_mix() {
+    story = model.story(edit rng, 24)
+    var first = story_setup(guarantees).start(:erratic(rng.below(1_000_000)))
+    answers = tell(edit first, guarantees, story)
+
+    saved = json.decode<List<Choice>>(json.encode(first.choices()))
+    var again = story_setup(guarantees).start(:replay(saved))
+    expect tell(edit again, guarantees, story) == answers
+    expect again.stale_reads() == first.stale_reads()
   }
 }

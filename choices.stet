@@ -1,0 +1,33 @@
+// How a run is recorded. Only its stale reads are, and any read that isn't mentioned was fresh.
+
+import json { Json }
+
+pub type Count = Int where it >= 1
+pub type Call = get | list
+
+// The nth time that a client got a key, or listed it. Reads aren't numbered across the whole run,
+// since then making one fresh, which can end a retry loop early, would renumber all the rest.
+pub data ReadId { client: Text, call: Call, key: Text, nth: Count }
+
+// A read was given a version that was this many behind the newest.
+pub data Choice { client: Text, call: Call, key: Text, nth: Count, behind: Count }
+
+Choice is Json
+
+internal fn Choice.of(id: ReadId, behind: Count) -> Choice {
+  Choice { client: id.client, call: id.call, key: id.key, nth: id.nth, behind }
+}
+
+internal fn Choice.read_id(self) -> ReadId {
+  ReadId { client: @client, call: @call, key: @key, nth: @nth }
+}
+
+pub type ReadCounter { counts: Map<(Text, Call, Text), Size> = Map() }
+
+pub fn ReadCounter.new() -> ReadCounter { ReadCounter {} }
+
+pub fn ReadCounter.next(edit self, client: Str, call: Call, key: Str) -> ReadId {
+  edit count = @counts.get_or_insert((client, call, key), 0)
+  count += 1
+  ReadId { client, call, key, nth: count }
+}

@@ -5,8 +5,10 @@ pub module
 
 import ./choices { ReadCounter, ReadId }
 import ./chooser { Chooser, Offer }
+import ./diagnosis
 import ./guarantees { Rules }
 import ./history { Version }
+import ./search
 import ./tracker { KeyVersion, Tracker }
 
 pub type Span = guarantees.Span
@@ -17,6 +19,9 @@ pub type Guarantee = guarantees.Guarantee
 pub type Strategy = chooser.Strategy
 pub type Choice = choices.Choice
 pub type Call = choices.Call
+pub type Coverage = search.Coverage
+pub type Unrepeatable = search.Unrepeatable
+pub type Diagnosis<V: Owned + Copy, E> = diagnosis.Diagnosis<V, E>
 
 // Describes a store whose keys are text and whose values are Vs.
 pub data Setup<V: Owned + Copy> {
@@ -26,6 +31,20 @@ pub data Setup<V: Owned + Copy> {
   // After this many stale reads of a key in a row, a client catches up with that key, so that code
   // which waits for a write comes to an end. Set it higher than any count of retries in your code.
   patience: Count = 100,
+  // The most runs that `check` spends on looking for a failure under one set of guarantees.
+  runs: Count = 1000,
+  // Decides the random runs among those.
+  seed: Int = 0,
+}
+
+// Runs the logic many times, each on a new store with other legal answers, and fails with a
+// diagnosis if any run does. Given the same answers, the logic has to do the same things.
+pub fn Setup.check<V: Owned + Copy, E>(self, logic: fn(edit Replica<V>) fails E) -> Coverage
+    fails Diagnosis<V, E> | Unrepeatable {
+  match take search.search(self, logic) {
+    :passed(coverage) => coverage
+    :failed(found) => fail diagnosis.diagnose(found)
+  }
 }
 
 pub type Replica<V: Owned + Copy> {

@@ -1,0 +1,98 @@
+// Looks for legal answers that make the caller's logic fail.
+
+import random
+import ./choices { Choice }
+import ./replica { Replica, Setup, StaleRead, Strategy }
+
+// What was tried, when no run failed.
+pub data Coverage {
+  runs: Size,
+  // Whether those runs had every combination of answers that the guarantees allow.
+  is_exhaustive: Bool,
+}
+
+// The logic got the same answers twice, and did different things.
+pub data Unrepeatable {}
+
+Unrepeatable is Shown {
+  fn text(self) -> LogLine {
+    "the logic acted differently on the same answers, so seed its random numbers and reset its state in each run"
+  }
+}
+
+pub data Failure<V: Owned + Copy, E> { error: E, stale_reads: List<StaleRead<V>> }
+
+pub type Outcome<V: Owned + Copy, E> = passed(Coverage) | failed(Failure<V, E>)
+
+// Runs the logic once on a new store.
+pub fn attempt<V: Owned + Copy, E>(
+  setup: Setup<V>,
+  strategy: Strategy,
+  logic: fn(edit Replica<V>) fails E,
+) -> Failure<V, E>? {
+  var store = setup.start(strategy)
+  logic(edit store) catch error { return Failure { error, stale_reads: store.stale_reads() } }
+  none
+}
+
+// Half of the runs try combinations in order, which covers all of a small test. The rest are for
+// failures that take many stale reads, or come late in a long test.
+pub fn search<V: Owned + Copy, E>(
+  setup: Setup<V>,
+  logic: fn(edit Replica<V>) fails E,
+) -> Outcome<V, E> {
+  outcome = search_in_order(setup, setup.runs.ceil_div(2), logic)
+  :passed(Coverage { runs: done, is_exhaustive: false }) = outcome else return outcome
+
+  var rng = random.new(setup.seed)
+  for run in done..setup.runs {
+    strategy: Strategy = if run == done { :oldest } else { :erratic(rng.below(Int.max_value())) }
+    if attempt(setup, strategy, logic) is some(failure) { return :failed(failure) }
+  }
+
+  :passed(Coverage { runs: setup.runs, is_exhaustive: false })
+}
+
+// Tries the run with no stale read, then each run with one, then each with two, and so on.
+fn search_in_order<V: Owned + Copy, E>(
+  setup: Setup<V>,
+  max_runs: Int,
+  logic: fn(edit Replica<V>) fails E,
+) -> Outcome<V, E> {
+  var queue = Deque<List<Choice>>(), runs = 0, is_exhaustive = true
+  queue.push_back([])
+  while queue.pop_front() is some(wanted) {
+    var store = setup.start(:replay(wanted))
+    logic(edit store) catch error {
+      return :failed(Failure { error, stale_reads: store.stale_reads() })
+    }
+
+    runs += 1
+    room = max_runs - runs - queue.size
+    for index, choice in next_choices(store, wanted, room + 1) {
+      if index < room { queue.push_back(wanted + [choice]) } else { is_exhaustive = false }
+    }
+  }
+
+  :passed(Coverage { runs, is_exhaustive })
+}
+
+// The first few ways to add a stale read to a run. Each comes after the ones that were wanted in
+// it, so that no combination is reached twice.
+fn next_choices<V: Owned + Copy>(store: Replica<V>, wanted: [Choice], most: Int) -> List<Choice> {
+  var start = 0, found = List<Choice>()
+  if wanted.last() is some(last) {
+    // An earlier run got to this read by the same answers.
+    id = last.read_id()
+    start = 1 + (store.open_reads.find_where(open => open.id == id) else fail Unrepeatable {})
+  }
+
+  for open in store.open_reads[start..] {
+    for behind in 1..=open.offer.newest - open.offer.oldest {
+      if found.size == most { return found }
+      found.push(Choice.of(open.id, behind))
+    }
+  }
+
+  found
+}

@@ -1,0 +1,117 @@
+import random
+import ./guarantees { Guarantee }
+import ./model { Model, Step }
+import ./samples { Broken }
+
+test "a stale read that breaks the logic is found" {
+  :failed(failure) = search(Setup<Int> {}, samples.save_then_show) else panic("it passed")
+  expect failure.error.why == "the edit vanished"
+  expect failure.stale_reads.map(stale => (stale.got, stale.newest)) == [(none, 1)]
+}
+
+test "logic that's safe under its guarantees passes" {
+  setup = Setup<Int> { guarantees: [:read_your_writes] }
+  expect setup.check(samples.save_then_show) == Coverage { runs: 1, is_exhaustive: true }
+}
+
+test "logic that waits for a write can't be covered in full, but its search ends" {
+  setup = Setup<Int> { guarantees: [:causal], runs: each(1, 2, 3, 200) }
+  var runs = 0
+  coverage = setup.check((edit store) => {
+    runs += 1
+    samples.follow_link(edit store)
+  })
+
+  expect coverage == Coverage { runs, is_exhaustive: false } and runs == setup.runs
+}
+
+test "a search is exhaustive only if its last combination fits" {
+  for (runs, is_exhaustive) in [(15, true), (14, false)] {
+    coverage = Setup<Int> { runs }.check((edit store) => {
+      store.put("ann", "bio", 1)
+      for _ in 0..3 { _ = store.get("bo", "bio") }
+    })
+
+    expect coverage == Coverage { runs: if is_exhaustive { 8 } else { runs }, is_exhaustive }
+  }
+}
+
+test "a late failure that takes one fresh key and many stale reads of another is found" {
+  outcome = search(Setup<Int> { seed: each(0..10) }, (edit store) => {
+    samples.chatter(edit store, 50)
+    store.put("ann", "go", 1)
+    if store.get("bo", "go") is not none { samples.retry(edit store, 40) }
+  })
+
+  expect outcome is :failed(_)
+}
+
+test "logic whose keys differ from run to run is refused, and isn't called safe" {
+  var id = 0
+  expect Setup<Int> {}.check((edit store) => {
+    id += 1
+    store.put("ann", "order/{id}", 1)
+    if store.get("ann", "order/{id}") is none { fail Broken { why: "no order" } }
+  }) fails Unrepeatable {}
+}
+
+// All the answers that the model allows in a story, one list of versions for each whole run.
+fn legal_runs(plain: Model, story: [Step]) -> List<List<Int>> {
+  step = story.first() else return [[]]
+  var next = copy plain, runs = List<List<Int>>()
+  match step {
+    :write(client, key) => next.write(client, key)
+    :advance => next.advance(1s)
+    :settle => next.settle()
+    :get(client, prefix) | :list(client, prefix) => {
+      keys = model.all_keys.filter(key => key.starts_with(prefix))
+      for versions in plain.legal_answers(client, keys) {
+        next = plain
+        for index, key in keys { next.read(client, key, versions[index]) }
+        runs += legal_runs(next, story[1..]).map(rest => versions + rest)
+      }
+
+      return runs
+    }
+  }
+
+  legal_runs(next, story[1..])
+}
+
+// Each value is its own version.
+fn versions_seen(edit store: Replica<Int>, story: [Step]) -> List<Int> {
+  var written = Map<Text, Int>(), seen = List<Int>()
+  for step in story {
+    match step {
+      :write(client, key) => {
+        written.increment(key)
+        store.put(client, key, written[key])
+      }
+      :advance => store.advance(1s)
+      :settle => store.settle()
+      :get(client, key) => seen.push(store.get(client, key) else 0)
+      :list(client, prefix) => {
+        listing = store.list(client, prefix)
+        keys = model.all_keys.filter(key => key.starts_with(prefix))
+        seen += keys.map(key => listing.get(key) else 0)
+      }
+    }
+  }
+
+  seen
+}
+
+test "an exhaustive search gives exactly the runs that the model allows" (seed: Int) {
+  set_time_limit(120s)
+  var rng = random.new(seed)
+  for guarantees in model.every_mix() {
+    story = model.story(edit rng, 9)
+    var seen = Set<List<Int>>()
+    coverage = Setup<Int> { guarantees, runs: 1_000_000 }.check((edit store) => {
+      seen.add(versions_seen(edit store, story))
+    })
+
+    expect coverage.is_exhaustive
+    expect seen == Set.of(legal_runs(Model.new(guarantees), story))
+  }
+}

@@ -41,9 +41,9 @@ pub data Setup<V: Owned + Copy> {
 // diagnosis if any run does. Given the same answers, the logic has to do the same things.
 pub fn Setup.check<V: Owned + Copy, E>(self, logic: fn(edit Replica<V>) fails E) -> Coverage
     fails Diagnosis<V, E> | Unrepeatable {
-  match take search.search(self, logic) {
+  match search.search(self, logic) {
     :passed(coverage) => coverage
-    :failed(found) => fail diagnosis.diagnose(found)
+    :failed(found) => fail diagnosis.diagnose(self, found.choices(), logic)
   }
 }
 

@@ -1,5 +1,7 @@
 // Small pieces of logic, each of which leans on the store in its own way.
 
+import random
+import ./model { Step }
 import ./replica { Replica }
 
 pub data Broken { why: Text }
@@ -34,4 +36,38 @@ pub fn chatter(edit store: Replica<Int>, rounds: Int) {
     store.put("di", "noise/{round % 5}", round)
     _ = store.list("ed", "noise/")
   }
+}
+
+// Follows a story in which each value is its own version, and returns all that was read.
+pub fn versions_seen(edit store: Replica<Int>, story: [Step]) -> List<Int> {
+  var written = Map<Text, Int>(), seen = List<Int>()
+  for step in story {
+    match step {
+      :write(client, key) => {
+        written.increment(key)
+        store.put(client, key, written[key])
+      }
+      :advance => store.advance(1s)
+      :settle => store.settle()
+      :get(client, key) => seen.push(store.get(client, key) else 0)
+      :list(client, prefix) => {
+        listing = store.list(client, prefix)
+        keys = model.all_keys.filter(key => key.starts_with(prefix))
+        seen += keys.map(key => listing.get(key) else 0)
+      }
+    }
+  }
+
+  seen
+}
+
+// Fails on about one in eight of a story's runs, which the salt picks with no pattern.
+pub fn picky(edit store: Replica<Int>, story: [Step], salt: Int) fails Broken {
+  var mixed = salt
+  for version in versions_seen(edit store, story) {
+    var rng = random.new(mixed + version)
+    mixed = rng.below(1_000_000)
+  }
+
+  if mixed % 8 == 0 { fail Broken { why: "unlucky" } }
 }

@@ -22,6 +22,8 @@ Unrepeatable is Shown {
 
 pub data Failure<V: Owned + Copy, E> { error: E, stale_reads: List<StaleRead<V>> }
 
+pub fn Failure.choices(self) -> List<Choice> { @stale_reads.map(stale => stale.choice) }
+
 pub type Outcome<V: Owned + Copy, E> = passed(Coverage) | failed(Failure<V, E>)
 
 // Runs the logic once on a new store.

@@ -78,29 +78,6 @@ fn legal_runs(plain: Model, story: [Step]) -> List<List<Int>> {
   legal_runs(next, story[1..])
 }
 
-// Each value is its own version.
-fn versions_seen(edit store: Replica<Int>, story: [Step]) -> List<Int> {
-  var written = Map<Text, Int>(), seen = List<Int>()
-  for step in story {
-    match step {
-      :write(client, key) => {
-        written.increment(key)
-        store.put(client, key, written[key])
-      }
-      :advance => store.advance(1s)
-      :settle => store.settle()
-      :get(client, key) => seen.push(store.get(client, key) else 0)
-      :list(client, prefix) => {
-        listing = store.list(client, prefix)
-        keys = model.all_keys.filter(key => key.starts_with(prefix))
-        seen += keys.map(key => listing.get(key) else 0)
-      }
-    }
-  }
-
-  seen
-}
-
 test "an exhaustive search gives exactly the runs that the model allows" (seed: Int) {
   set_time_limit(120s)
   var rng = random.new(seed)
@@ -108,7 +85,7 @@ test "an exhaustive search gives exactly the runs that the model allows" (seed: 
     story = model.story(edit rng, 9)
     var seen = Set<List<Int>>()
     coverage = Setup<Int> { guarantees, runs: 1_000_000 }.check((edit store) => {
-      seen.add(versions_seen(edit store, story))
+      seen.add(samples.versions_seen(edit store, story))
     })
 
     expect coverage.is_exhaustive

@@ -1,0 +1,80 @@
+// Cuts a failure down to the stale reads that matter.
+
+import ./choices { Choice }
+import ./replica { Replica, Setup }
+import ./search { Failure, Unrepeatable }
+
+// In the result, the logic passes if any one stale read is made fresh, or one version newer. Any
+// failure counts as the same one, since an error often holds details that change along the way.
+pub fn reduce<V: Owned + Copy, E>(
+  setup: Setup<V>,
+  found: [Choice],
+  logic: fn(edit Replica<V>) fails E,
+) -> Failure<V, E> {
+  var best = search.attempt(setup, :replay(found), logic) else fail Unrepeatable {}
+
+  // Either kind of change can make room for more of both.
+  loop {
+    before = best.choices()
+    drop_reads(setup, edit best, logic)
+    freshen_reads(setup, edit best, logic)
+    if best.choices() == before { break }
+  }
+
+  // A search begins with the run that has no stale read, so that run has passed before.
+  if best.stale_reads.is_empty() and not found.is_empty() { fail Unrepeatable {} }
+  best
+}
+
+// Tries doing without all of the stale reads, then each half, and so on down to each single one.
+fn drop_reads<V: Owned + Copy, E>(
+  setup: Setup<V>,
+  edit best: Failure<V, E>,
+  logic: fn(edit Replica<V>) fails E,
+) {
+  var count = best.stale_reads.size
+  while count > 0 {
+    var start = 0
+    while start < best.stale_reads.size {
+      var fewer = best.choices()
+      fewer.remove_range(start, min(start + count, fewer.size))
+      if not adopt_if_failing(setup, edit best, fewer, logic) { start += count }
+    }
+
+    count /= 2
+  }
+}
+
+// Tries moving each stale read toward the newest version, in smaller and smaller steps.
+fn freshen_reads<V: Owned + Copy, E>(
+  setup: Setup<V>,
+  edit best: Failure<V, E>,
+  logic: fn(edit Replica<V>) fails E,
+) {
+  var index = 0
+  while index < best.stale_reads.size {
+    var step = best.stale_reads[index].choice.behind - 1
+    while step > 0 and index < best.stale_reads.size {
+      var fresher = best.choices()
+      if step < fresher[index].behind {
+        fresher[index].behind -= step
+        if adopt_if_failing(setup, edit best, fresher, logic) { continue }
+      }
+
+      step /= 2
+    }
+
+    index += 1
+  }
+}
+
+// What's kept is what the store really served, which may be less than was asked of it.
+fn adopt_if_failing<V: Owned + Copy, E>(
+  setup: Setup<V>,
+  edit best: Failure<V, E>,
+  wanted: [Choice],
+  logic: fn(edit Replica<V>) fails E,
+) -> Bool {
+  best = search.attempt(setup, :replay(wanted), logic) else return false
+  true
+}

@@ -22,6 +22,15 @@ pub type Guarantee =
   // Every replica has every write at once.
   | strong
 
+// The guarantees that are either kept or not, and aren't just a sum of others.
+pub const separate_guarantees: List<Guarantee> = [
+  :read_your_writes,
+  :monotonic_reads,
+  :monotonic_writes,
+  :writes_follow_reads,
+  :consistent_prefix,
+]
+
 // Some guarantees, together with all that they imply.
 pub data Rules {
   read_your_writes: Bool,
@@ -56,16 +65,53 @@ fn limit_of(guarantee: Guarantee) -> Span? {
 // Whether a store that keeps these rules is sure to keep the other ones.
 pub fn Rules.implies(self, other: Rules) -> Bool {
   if @staleness_limit == 0s { return true }
+  @implies_apart_from_limit(other) and is_as_tight(@staleness_limit, other.staleness_limit)
+}
 
+pub fn Rules.implies_apart_from_limit(self, other: Rules) -> Bool {
   (@read_your_writes or not other.read_your_writes)
     and (@monotonic_reads or not other.monotonic_reads)
     and (@monotonic_writes or not other.monotonic_writes)
     and (@writes_follow_reads or not other.writes_follow_reads)
     and (@consistent_prefix or not other.consistent_prefix)
-    and is_as_tight(@staleness_limit, other.staleness_limit)
 }
 
 fn is_as_tight(limit: Span?, other: Span?) -> Bool {
   bound = other else return true
   limit is some(span) and span <= bound
+}
+
+// Every way to add guarantees to these rules, apart from a limit on staleness. It has these rules
+// too, and each comes before those that it's stronger than.
+pub fn Rules.strengthenings(self) -> List<Rules> {
+  var mixes = [@beyond(Rules.of([]))].list()
+  for guarantee in separate_guarantees {
+    mixes = mixes.flat_map(mix => [mix + [guarantee], mix].list())
+  }
+
+  var distinct = List<Rules>()
+  for mix in mixes { distinct.push_unique(Rules.of(mix)) }
+  distinct.sorted_by(rules => -separate_guarantees.count(each => rules.has(each)))
+}
+
+pub fn Rules.has(self, guarantee: Guarantee) -> Bool { @implies(Rules.of([guarantee])) }
+
+// The fewest guarantees that make these rules out of weaker ones.
+pub fn Rules.beyond(self, weaker: Rules) -> List<Guarantee> {
+  if @has(:strong) {
+    return if weaker.has(:strong) { [] } else { [:strong] }
+  }
+
+  var added = separate_guarantees.filter(guarantee => @has(guarantee) and not weaker.has(guarantee))
+  if added.has(:consistent_prefix) {
+    added.retain(guarantee => guarantee is not :monotonic_writes | :writes_follow_reads)
+  } else if added.size > 1 and @has(:causal) {
+    added = [:causal]
+  }
+
+  if @staleness_limit is some(limit) and not weaker.has(:staleness_limit(limit)) {
+    added.push(:staleness_limit(limit))
+  }
+
+  added
 }

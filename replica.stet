@@ -19,6 +19,8 @@ pub type Guarantee = guarantees.Guarantee
 pub type Strategy = chooser.Strategy
 pub type Choice = choices.Choice
 pub type Call = choices.Call
+pub type Trial = diagnosis.Trial
+pub type Effect = diagnosis.Effect
 pub type Coverage = search.Coverage
 pub type Unrepeatable = search.Unrepeatable
 pub type Diagnosis<V: Owned + Copy, E> = diagnosis.Diagnosis<V, E>
@@ -139,6 +141,9 @@ fn Replica.value_at(self, key: Str, version: Version) -> V? { (try @values.get(k
 
 // Lets time pass, which only matters to a limit on staleness. Nothing else moves the store's clock.
 pub fn Replica.advance(edit self, span: Span) { @tracker.advance(span) }
+
+// What this store promises. In a `check`, that may be more than the setup chose.
+pub fn Replica.guarantees(self) -> List<Guarantee> { @tracker.rules.beyond(Rules.of([])) }
 
 // How much time has passed since the store started.
 pub fn Replica.elapsed(self) -> Duration { @tracker.now }

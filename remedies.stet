@@ -1,0 +1,73 @@
+// Finds the weakest guarantees under which the caller's logic stops failing.
+
+import ./choices { Choice }
+import ./guarantees { Rules, Span }
+import ./reduction
+import ./replica { Replica, Setup }
+import ./search { Failure, Unrepeatable }
+
+// Each result is stronger than the setup's rules, and none is stronger than another. `known` is a
+// failure that has at least one stale read.
+pub fn weakest_passing<V: Owned + Copy, E>(
+  setup: Setup<V>,
+  known: [Choice],
+  logic: fn(edit Replica<V>) fails E,
+) -> List<Rules> {
+  var passing = List<Rules>()
+  for candidate in Rules.of(setup.guarantees).strengthenings() {
+    // What failed under stronger rules can happen under these, even if a search would miss it. So
+    // these need a limit on staleness that's at least as tight.
+    stronger = passing.filter(rules => rules.implies_apart_from_limit(candidate))
+    inherited = stronger.filter_map(rules => rules.staleness_limit).min()
+    start = Rules { ..candidate, staleness_limit: inherited else candidate.staleness_limit }
+    passing.push(tighten_until_passing(setup, start, known, logic))
+  }
+
+  weakest(passing)
+}
+
+// A failure is legal under any limit that's longer than the oldest write which it missed. So that
+// write's age is the next limit that's worth a try. At 0s, no read can be stale.
+fn tighten_until_passing<V: Owned + Copy, E>(
+  setup: Setup<V>,
+  start: Rules,
+  known: [Choice],
+  logic: fn(edit Replica<V>) fails E,
+) -> Rules {
+  var rules = start
+  while find_failure(setup_with(setup, rules), known, logic) is some(failure) {
+    age = failure.stale_reads.map(stale => stale.missed_age).max() else fail Unrepeatable {}
+    rules.staleness_limit = Span(age)
+  }
+
+  rules
+}
+
+fn setup_with<V: Owned + Copy>(setup: Setup<V>, rules: Rules) -> Setup<V> {
+  Setup { ..setup, guarantees: rules.beyond(Rules.of([])) }
+}
+
+// That the known failure is gone isn't enough, since the logic may have another.
+fn find_failure<V: Owned + Copy, E>(
+  setup: Setup<V>,
+  known: [Choice],
+  logic: fn(edit Replica<V>) fails E,
+) -> Failure<V, E>? {
+  if search.attempt(setup, :replay(known), logic) is some(failure) {
+    return reduction.reduce(setup, failure.choices(), logic)
+  }
+
+  :failed(failure) = search.search(setup, logic) else return none
+  reduction.reduce(setup, failure.choices(), logic)
+}
+
+fn weakest(candidates: [Rules]) -> List<Rules> {
+  var kept = List<Rules>()
+  for rules in candidates {
+    if kept.any(other => rules.implies(other)) { continue }
+    kept.retain(other => not other.implies(rules))
+    kept.push(rules)
+  }
+
+  kept
+}

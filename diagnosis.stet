@@ -5,6 +5,7 @@ import ./guarantees { Guarantee, Rules }
 import ./reduction
 import ./remedies
 import ./replica { Replica, Setup, StaleRead }
+import ./report
 import ./search { Failure }
 
 pub data Diagnosis<V: Owned + Copy, E> {
@@ -17,6 +18,10 @@ pub data Diagnosis<V: Owned + Copy, E> {
   needs: List<List<Guarantee>>,
   // What adding each stronger guarantee does by itself.
   trials: List<Trial>,
+}
+
+Diagnosis<V: Owned + Copy + Shown, E: Shown> is Shown {
+  fn text(self) -> Text { report.describe(self) }
 }
 
 pub data Trial { guarantee: Guarantee, effect: Effect }

@@ -1,0 +1,59 @@
+// Puts a diagnosis into words.
+
+import ./diagnosis { Diagnosis, Effect }
+import ./guarantees { Guarantee }
+import ./replica { StaleRead }
+
+pub fn describe<V: Owned + Copy + Shown, E: Shown>(found: Diagnosis<V, E>) -> Text {
+  var lines: List<Text> = ["Failed with {found.error}"]
+  if found.stale_reads.is_empty() {
+    lines.push("It fails with no stale read, so no guarantee will help.")
+    return lines.join("\n")
+  }
+
+  lines.push("Stale reads that mattered:")
+  for stale in found.stale_reads { lines.push("  {describe_read(stale)}") }
+
+  lines.push("With each stronger guarantee:")
+  for trial in found.trials {
+    lines.push("  {name_of(trial.guarantee).pad_end(24)} {effect_words(trial.effect)}")
+  }
+
+  needs = found.needs.map(added => added.map(name_of).join(" and "))
+  lines.push("It appears to need {needs.join(", or else ")}.")
+  lines.join("\n")
+}
+
+fn describe_read<V: Owned + Copy + Shown>(stale: StaleRead<V>) -> Text {
+  choice = stale.choice
+  call = match choice.call {
+    :get => "get {choice.nth} of \"{choice.key}\" gave"
+    :list => "listing {choice.nth} of \"{choice.key}\" gave"
+  }
+
+  values = "{describe_value(stale.got)} instead of {describe_value(stale.newest)}"
+  "{choice.client}'s {call} {values}. {describe_missed(stale)}"
+}
+
+fn describe_missed<V: Owned + Copy>(stale: StaleRead<V>) -> Text {
+  moment = if stale.missed_age == 0s { "just before" } else { "{stale.missed_age} before" }
+  first = if stale.choice.behind == 1 {
+    "a write"
+  } else {
+    "{stale.choice.behind} writes, the first"
+  }
+
+  "It missed {first} by {stale.missed_writer} {moment}."
+}
+
+fn describe_value<V: Shown>(value: V?) -> Text {
+  if value is some(present) { "\"{present}\"" } else { "nothing" }
+}
+
+fn name_of(guarantee: Guarantee) -> Text { "{guarantee}" }
+
+table effect_words(effect: Effect) -> Str {
+  :helps             => "helps"
+  :still_fails       => "still fails"
+  :fails_another_way => "fails another way"
+}

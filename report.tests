@@ -1,0 +1,43 @@
+import ./replica { Replica, Setup }
+import ./samples { Broken }
+
+fn report_of(logic: fn(edit Replica<Int>) fails Broken) -> Text {
+  _ = Setup<Int> { guarantees: [:monotonic_writes] }.check(logic) catch Diagnosis(found) {
+    return "{found}"
+  }
+
+  panic("it passed")
+}
+
+test "a report has the error, the reads, the trials and the needs" {
+  report = report_of((edit store) => {
+    store.put("ann", "stock", 7)
+    store.settle()
+    store.put("cy", "stock", 6)
+    store.advance(1500ms)
+    store.delete("ann", "stock")
+    if store.list("ann").get("stock") == 7 { fail Broken { why: "oversold" } }
+  })
+
+  expect report == """
+    Failed with Broken \{ why: "oversold" }
+    Stale reads that mattered:
+      ann's listing 1 of "stock" gave "7" instead of nothing. It missed 2 writes, the first by cy 1.5s before.
+    With each stronger guarantee:
+      read_your_writes         helps
+      monotonic_reads          still fails
+      writes_follow_reads      still fails
+      consistent_prefix        still fails
+      causal                   helps
+      staleness_limit(1.5s)    helps
+      strong                   helps
+    It appears to need read_your_writes, or else staleness_limit(1.5s).
+    """
+}
+
+test "a report says when staleness isn't to blame" {
+  expect report_of((edit _store) => fail Broken { why: "always" }) == """
+    Failed with Broken \{ why: "always" }
+    It fails with no stale read, so no guarantee will help.
+    """
+}

@@ -4,38 +4,8 @@ import ./choices { Choice }
 import ./guarantees { Guarantee, Rules }
 import ./reduction
 import ./remedies
-import ./replica { Replica, Setup, StaleRead }
-import ./report
+import ./replica { Diagnosis, Effect, Replica, Setup, Trial }
 import ./search { Failure }
-
-pub data Diagnosis<V: Owned + Copy, E> {
-  // How the logic failed.
-  error: E,
-  // The stale reads that mattered, in order. With none, the logic fails on a perfect store too.
-  stale_reads: List<StaleRead<V>>,
-  // The weakest additions to the chosen guarantees under which no failure was found, shortest
-  // first. Any one of the lists will do, and all that's in it is needed.
-  needs: List<List<Guarantee>>,
-  // What adding each stronger guarantee does by itself.
-  trials: List<Trial>,
-}
-
-Diagnosis<V: Owned + Copy + Shown, E: Shown> is Shown {
-  fn text(self) -> Text { report.describe(self) }
-}
-
-pub data Trial { guarantee: Guarantee, effect: Effect }
-
-pub type Effect =
-  // No failure was found.
-  | helps
-  // The same choices, as far as they're still legal, make the logic fail.
-  | still_fails
-  // Those choices pass, but others don't.
-  | fails_another_way
-
-// Start the same setup with `:replay` of these to see the failure again.
-pub fn Diagnosis.choices(self) -> List<Choice> { @stale_reads.map(stale => stale.choice) }
 
 pub fn diagnose<V: Owned + Copy, E>(
   setup: Setup<V>,

@@ -39,7 +39,7 @@ test "a reply that's listed without its question needs writes_follow_reads" {
   found = diagnosis_of([], (edit store) => {
     store.put("ann", "question", 1)
     if store.get("bo", "question") is not none { store.put("bo", "reply", 1) }
-    if store.list("cy").keys() == ["reply"] { fail Broken { why: "a reply to nothing" } }
+    if store.list("cy", "").keys() == ["reply"] { fail Broken { why: "a reply to nothing" } }
   })
 
   expect found.needs == [[:writes_follow_reads]]

@@ -1,5 +1,5 @@
 import random
-import ./diagnosis { Diagnosis }
+import ./replica { Diagnosis }
 import ./model
 import ./samples { Broken }
 

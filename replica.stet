@@ -8,6 +8,7 @@ import ./chooser { Chooser, Offer }
 import ./diagnosis
 import ./guarantees { Rules }
 import ./history { Version }
+import ./report
 import ./search
 import ./tracker { KeyVersion, Tracker }
 
@@ -19,11 +20,8 @@ pub type Guarantee = guarantees.Guarantee
 pub type Strategy = chooser.Strategy
 pub type Choice = choices.Choice
 pub type Call = choices.Call
-pub type Trial = diagnosis.Trial
-pub type Effect = diagnosis.Effect
 pub type Coverage = search.Coverage
 pub type Unrepeatable = search.Unrepeatable
-pub type Diagnosis<V: Owned + Copy, E> = diagnosis.Diagnosis<V, E>
 
 // Describes a store whose keys are text and whose values are Vs.
 pub data Setup<V: Owned + Copy> {
@@ -49,7 +47,36 @@ pub fn Setup.check<V: Owned + Copy, E>(self, logic: fn(edit Replica<V>) fails E)
   }
 }
 
-pub type Replica<V: Owned + Copy> {
+pub data Diagnosis<V: Owned + Copy, E> {
+  // How the logic failed.
+  error: E,
+  // The stale reads that mattered, in order. With none, the logic fails on a perfect store too.
+  stale_reads: List<StaleRead<V>>,
+  // The weakest additions to the chosen guarantees under which no failure was found, shortest
+  // first. Any one of the lists will do, and all that's in it is needed.
+  needs: List<List<Guarantee>>,
+  // What adding each stronger guarantee does by itself.
+  trials: List<Trial>,
+}
+
+Diagnosis<V: Owned + Copy + Shown, E: Shown> is Shown {
+  fn text(self) -> Text { report.describe(self) }
+}
+
+pub data Trial { guarantee: Guarantee, effect: Effect }
+
+pub type Effect =
+  // No failure was found.
+  | helps
+  // The same choices, as far as they're still legal, make the logic fail.
+  | still_fails
+  // Those choices pass, but others don't.
+  | fails_another_way
+
+// Start the same setup with `:replay` of these to see the failure again.
+pub fn Diagnosis.choices(self) -> List<Choice> { @stale_reads.map(stale => stale.choice) }
+
+pub shared type Replica<V: Owned + Copy> {
   tracker: Tracker,
   chooser: Chooser,
   // Each version of each key, in order. It's none where the key was missing or deleted.
@@ -82,30 +109,52 @@ pub fn Setup.start(self, strategy: Strategy = :oldest) -> Replica<V> {
   }
 }
 
-// A client is any name. Each has its own session.
-pub fn Replica.put(edit self, client: Str, key: Str, take value: V) { @write(client, key, value) }
+// A Replica has each of these calls as a method. They're a port too, so that a fake of your own
+// port can pass its calls on. A client is any name, and each has its own session.
+pub port Store<V: Owned + Copy> {
+  put(client: Str, key: Str, take value: V)
+  delete(client: Str, key: Str)
+  get(client: Str, key: Str) -> V?
 
-pub fn Replica.delete(edit self, client: Str, key: Str) { @write(client, key, none) }
+  // The entries whose keys begin with the prefix, in order of key. One replica answers for them
+  // all.
+  list(client: Str, prefix: Str) -> Map<Text, V>
+
+  // Lets time pass, which only matters to a limit on staleness. Nothing else moves the store's
+  // clock.
+  advance(span: Span)
+
+  // Brings every write so far to every replica. Later writes can lag again.
+  settle()
+}
+
+pub Replica<V> is Store<V> {
+  pub fn put(edit self, client: Str, key: Str, take value: V) { @write(client, key, value) }
+
+  pub fn delete(edit self, client: Str, key: Str) { @write(client, key, none) }
+
+  pub fn get(edit self, client: Str, key: Str) -> V? { @serve(@choose(client, :get, key)) }
+
+  pub fn list(edit self, client: Str, prefix: Str) -> Map<Text, V> {
+    reads = @keys_under(prefix).map(key => @choose(client, :list, key))
+    wanted = reads.map(chosen => KeyVersion { key: chosen.id.key, version: chosen.version })
+    var entries = Map<Text, V>()
+    for index, version in @tracker.reconcile(client, wanted) {
+      chosen = reads[index]
+      if @serve(Read { ..chosen, version }) is some(value) { entries[chosen.id.key] = value }
+    }
+
+    entries
+  }
+
+  pub fn advance(edit self, span: Span) { @tracker.advance(span) }
+
+  pub fn settle(edit self) { @tracker.settle() }
+}
 
 fn Replica.write(edit self, client: Str, key: Str, take value: V?) {
   @values.get_or_insert(key, [none]).push(value)
   @tracker.record_write(client, key)
-}
-
-pub fn Replica.get(edit self, client: Str, key: Str) -> V? { @serve(@choose(client, :get, key)) }
-
-// Returns the entries whose keys begin with the prefix, in order of key. One replica answers for
-// all of them.
-pub fn Replica.list(edit self, client: Str, prefix: Str = "") -> Map<Text, V> {
-  reads = @keys_under(prefix).map(key => @choose(client, :list, key))
-  wanted = reads.map(chosen => KeyVersion { key: chosen.id.key, version: chosen.version })
-  var entries = Map<Text, V>()
-  for index, version in @tracker.reconcile(client, wanted) {
-    chosen = reads[index]
-    if @serve(Read { ..chosen, version }) is some(value) { entries[chosen.id.key] = value }
-  }
-
-  entries
 }
 
 // This has deleted keys too, since a listing may still show them.
@@ -139,17 +188,11 @@ fn Replica.serve(edit self, take chosen: Read) -> V? {
 
 fn Replica.value_at(self, key: Str, version: Version) -> V? { (try @values.get(key))[version] }
 
-// Lets time pass, which only matters to a limit on staleness. Nothing else moves the store's clock.
-pub fn Replica.advance(edit self, span: Span) { @tracker.advance(span) }
-
 // What this store promises. In a `check`, that may be more than the setup chose.
 pub fn Replica.guarantees(self) -> List<Guarantee> { @tracker.rules.beyond(Rules.of([])) }
 
 // How much time has passed since the store started.
 pub fn Replica.elapsed(self) -> Duration { @tracker.now }
-
-// Brings every write so far to every replica. Later writes can lag again.
-pub fn Replica.settle(edit self) { @tracker.settle() }
 
 // What the store will hold once it settles, in order of key. This doesn't count as a read.
 pub fn Replica.contents(self) -> Map<Text, V> {

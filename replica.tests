@@ -1,5 +1,6 @@
 import json
 import random
+import tasks
 import ./model { Model, Step }
 
 fn shop(guarantees: [Guarantee]) -> Setup<Int> {
@@ -13,18 +14,18 @@ test "it serves old values, missing entries and outdated listings until it settl
   store.delete("ann", "jam")
   expect store.get("ann", "tea") == 3
   expect store.get("ann", "bun") is none
-  expect store.list("ann").keys() == ["jam", "tea"]
+  expect store.list("ann", "").keys() == ["jam", "tea"]
   expect store.contents() == Map.of_pairs([("bun", 1), ("tea", 4)])
 
   store.settle()
   expect store.get("bo", "jam") is none
-  expect store.list("bo").keys() == ["bun", "tea"]
+  expect store.list("bo", "").keys() == ["bun", "tea"]
   expect store.list("bo", "t") == Map.of_pairs([("tea", 4)])
 }
 
 test "an empty store, an empty key and an unnamed client are nothing special" {
   var store = Setup<Text> { guarantees: [:read_your_writes] }.start()
-  expect store.get("", "") is none and store.list("").is_empty()
+  expect store.get("", "") is none and store.list("", "").is_empty()
   store.put("", "", "")
   expect store.get("", "") == "" and store.get("bo", "") is none
 }
@@ -32,7 +33,7 @@ test "an empty store, an empty key and an unnamed client are nothing special" {
 test "a value that's itself optional isn't mistaken for a deletion" {
   var store = Setup<Int?> { guarantees: [:strong] }.start()
   store.put("ann", "tea", none)
-  expect store.get("ann", "tea") is not none and store.list("ann").has("tea")
+  expect store.get("ann", "tea") is not none and store.list("ann", "").has("tea")
 }
 
 test "a client that keeps reading catches up when the store's patience ends" {
@@ -73,7 +74,7 @@ test "a stale read says what it hid" {
   store.advance(2s)
   store.delete("cy", "tea")
   _ = store.get("bo", "jam")
-  _ = store.list("bo")
+  _ = store.list("bo", "")
   choice = Choice { client: "bo", call: :list, key: "tea", nth: 1, behind: 2 }
   expect store.stale_reads()
     == [StaleRead { choice, got: 3, newest: none, missed_writer: "ann", missed_age: 2s }]
@@ -155,7 +156,7 @@ test "every answer is real and legal, and everyone agrees after a settle" (seed:
     store.settle()
     contents = store.contents()
     for client in model.clients + ["newcomer"] {
-      expect store.list(client) == contents
+      expect store.list(client, "") == contents
       for key in model.all_keys { expect store.get(client, key) == contents.get(key) }
     }
   }
@@ -174,4 +175,27 @@ test "replaying saved choices gives the same answers" (seed: Int) {
     expect tell(edit again, guarantees, story) == answers
     expect again.stale_reads() == first.stale_reads()
   }
+}
+
+test "tasks can share a store, and each keeps its own session" (seed: Int) {
+  var store = shop([:read_your_writes, :monotonic_reads]).start(:erratic(seed))
+  with Store = edit store {
+    simulate(only: [], () => tasks.each_index(3, index => {
+      client = model.clients[index]
+      for round in 1..=3 {
+        Store<Int>.put(client, client, round)
+        _ = tasks.yield_now()
+        expect Store<Int>.get(client, client) == round
+        expect Store<Int>.list(client, "").get(client) == round
+      }
+
+      Store<Int>.delete(client, "tea")
+    }))
+
+    Store<Int>.advance(1s)
+    Store<Int>.settle()
+    expect Store<Int>.list("di", "") == Map.of_pairs([("ann", 3), ("bo", 3), ("cy", 3), ("jam", 5)])
+  }
+
+  expect store.elapsed() == 1s
 }

@@ -1,8 +1,7 @@
 // Puts a diagnosis into words.
 
-import ./diagnosis { Diagnosis, Effect }
 import ./guarantees { Guarantee }
-import ./replica { StaleRead }
+import ./replica { Diagnosis, Effect, StaleRead }
 
 pub fn describe<V: Owned + Copy + Shown, E: Shown>(found: Diagnosis<V, E>) -> Text {
   var lines: List<Text> = ["Failed with {found.error}"]

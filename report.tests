@@ -16,7 +16,7 @@ test "a report has the error, the reads, the trials and the needs" {
     store.put("cy", "stock", 6)
     store.advance(1500ms)
     store.delete("ann", "stock")
-    if store.list("ann").get("stock") == 7 { fail Broken { why: "oversold" } }
+    if store.list("ann", "").get("stock") == 7 { fail Broken { why: "oversold" } }
   })
 
   expect report == """

@@ -1,5 +1,4 @@
 import random
-import ./guarantees { Guarantee }
 import ./model { Model, Step }
 import ./samples { Broken }
 

@@ -23,8 +23,7 @@ pub fn diagnose<V: Owned + Copy, E>(
 
   needs = passing.map(rules => rules.beyond(chosen)).sorted_by(added => added.size)
   trials = worth_trying(chosen, passing).map(guarantee => {
-    stronger = Setup { ..setup, guarantees: setup.guarantees + [guarantee] }
-    Trial { guarantee, effect: effect_under(stronger, known, passing, logic) }
+    Trial { guarantee, effect: effect_of(guarantee, setup, known, passing, logic) }
   })
 
   Failure { error, stale_reads } = take failure
@@ -42,14 +41,16 @@ fn worth_trying(chosen: Rules, passing: [Rules]) -> List<Guarantee> {
   stronger.filter(guarantee => not chosen.has(guarantee))
 }
 
-fn effect_under<V: Owned + Copy, E>(
+fn effect_of<V: Owned + Copy, E>(
+  added: Guarantee,
   setup: Setup<V>,
   known: [Choice],
   passing: [Rules],
   logic: fn(edit Replica<V>) fails E,
 ) -> Effect {
-  if passing.any(rules => Rules.of(setup.guarantees).implies(rules)) { return :helps }
-  if search.attempt(setup, :replay(known), logic) is none {
+  stronger = Setup { ..setup, guarantees: setup.guarantees + [added] }
+  if passing.any(rules => Rules.of(stronger.guarantees).implies(rules)) { return :helps }
+  if search.attempt(stronger, :replay(known), logic) is none {
     :fails_another_way
   } else {
     :still_fails

@@ -15,10 +15,39 @@ pub type History {
   positions_by_key: Map<Text, List<Position>> = Map(),
   causes_by_client: Map<Text, List<Position>> = Map(),
 }
+  // The index by key has each write, in order, and nothing else.
+  claim every position, write in @writes {
+    @positions_by_key.get(write.key) is some(positions)
+      and 1 <= write.version <= positions.size
+      and positions[write.version - 1] == position
+  }
+  claim every key, positions in @positions_by_key {
+    every index, position in positions {
+      position < @writes.size
+        and @writes[position].key == key
+        and @writes[position].version == index + 1
+    }
+  }
+  claim every _, positions in @positions_by_key {
+    every later in 0..positions.size {
+      every earlier in 0..later { positions[earlier] < positions[later] }
+    }
+  }
+  // Time never goes back.
+  claim every later in 0..@writes.size {
+    every earlier in 0..later { @writes[earlier].at <= @writes[later].at }
+  }
 
 pub fn History.new() -> History { History {} }
 
 pub fn History.add(edit self, client: Str, key: Str, at: Duration) -> Position {
+  proved require every write in @writes { write.at <= at }
+  claim result == old @writes.size and @writes.size == result + 1
+  claim every position in 0..result { @writes[position] == (old @writes)[position] }
+  claim @writes[result].client == client and @writes[result].key == key and @writes[result].at == at
+  claim @writes[result].version == @newest(key) and @newest(key) == (old self).newest(key) + 1
+  claim every other: Text { other == key or @newest(other) == (old self).newest(other) }
+
   position = @writes.size
   cause_count = @causes(client).size
   @writes.push(Write { client, key, version: @newest(key) + 1, at, cause_count })
@@ -42,17 +71,25 @@ pub fn History.newest(self, key: Str) -> Version { @positions_by_key.get(key)?.s
 // The write that made a version, which can't be the initial one.
 pub fn History.position_of(self, key: Str, version: Version) -> Position {
   require 1 <= version <= @newest(key)
+  claim result < @writes.size and @writes[result].key == key and @writes[result].version == version
 
   @positions_by_key[key][version - 1]
 }
 
 // The version that a key had after the first `count` writes to the store.
 pub fn History.version_after(self, count: Size, key: Str) -> Version {
+  claim result <= @newest(key)
+  claim every position, write in @writes {
+    if write.key == key { (write.version <= result) == (position < count) }
+  }
+
   positions = @positions_by_key.get(key) else return 0
   positions.partition_point(position => position < count)
 }
 
 // How many writes had been made by a given time.
 pub fn History.count_by(self, time: Duration) -> Size {
+  claim every position, write in @writes { (position < result) == (write.at <= time) }
+
   @writes.partition_point(write => write.at <= time)
 }

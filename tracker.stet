@@ -17,6 +17,37 @@ pub type Tracker {
   settled: Size = 0,
   // The writes that a replica needs before it may answer each client.
   needs: Map<Text, View> = Map(),
+  // Every write that a client has been shown.
+  pub readonly sightings: ProofOnly<List<Sighting>> = proof_only([]),
+}
+  claim every write in @history.writes { write.at <= @now }
+  claim every _, view in @needs { view.is_within(@history) }
+  claim if @rules.read_your_writes {
+    every position, write in @history.writes { is_needed(@needs, @history, write.client, position) }
+  }
+  claim if @rules.monotonic_reads {
+    every sighting in @sightings {
+      is_needed(@needs, @history, sighting.client, sighting.position)
+    }
+  }
+
+pub data Sighting { client: Text, position: Position }
+
+spec fn is_needed(needs: Map<Text, View>, history: History, client: Str, position: Int) -> Bool {
+  needs.get(client) is some(view) and view.has(history, position)
+}
+
+// Whether the guarantees promise that a client sees a write, or a later one to the same key. This
+// leaves out the writes that it's only owed as the causes of others.
+pub spec fn Tracker.owes(self, client: Str, position: Int) -> Bool {
+  0 <= position < @history.writes.size
+    and (position < @settled
+      or (@rules.staleness_limit is some(limit)
+        and @now.micros() - @history.writes[position].at.micros() >= limit.micros())
+      or (@rules.read_your_writes and @history.writes[position].client == client)
+      or (@rules.monotonic_reads and any sighting in @sightings {
+        sighting.client == client and sighting.position == position
+      }))
 }
 
 pub fn Tracker.new(rules: Rules) -> Tracker { Tracker { rules } }
@@ -26,6 +57,11 @@ pub fn Tracker.allows(self, client: Str, key: Str, version: Version) -> Bool {
 }
 
 pub fn Tracker.oldest_allowed(self, client: Str, key: Str) -> Version {
+  claim result <= @history.newest(key)
+  claim every position, write in @history.writes {
+    if write.key == key and @owes(client, position) { write.version <= result }
+  }
+
   everywhere = @history.version_after(@count_everywhere(), key)
   needs = @needs.get(client) else return everywhere
   max(everywhere, needs.version(@history, key))
@@ -40,7 +76,7 @@ fn Tracker.count_everywhere(self) -> Size {
 pub fn Tracker.record_write(edit self, client: Str, key: Str) {
   position = @history.add(client, key, @now)
   if @rules.monotonic_writes { @history.add_cause(client, position) }
-  if @rules.read_your_writes { @add_need(client, position) }
+  if @rules.read_your_writes { add_need(edit @needs, @history, @rules, client, position) }
 }
 
 pub fn Tracker.record_read(edit self, client: Str, key: Str, version: Version) {
@@ -49,11 +85,28 @@ pub fn Tracker.record_read(edit self, client: Str, key: Str, version: Version) {
   if version == 0 { return }
   position = @history.position_of(key, version)
   if @rules.writes_follow_reads { @history.add_cause(client, position) }
-  if @rules.monotonic_reads { @add_need(client, position) }
+  if @rules.monotonic_reads { add_need(edit @needs, @history, @rules, client, position) }
+  @sightings = proof_only(@sightings + [Sighting { client, position }])
 }
 
-fn Tracker.add_need(edit self, client: Str, position: Position) {
-  add_to_view(edit @needs.get_or_insert(client, View.new()), @history, @rules, position)
+fn add_need(
+  edit needs: Map<Text, View>,
+  history: History,
+  rules: Rules,
+  client: Str,
+  position: Position,
+) {
+  proved require position < history.writes.size
+  proved require every _, view in needs { view.is_within(history) }
+  claim every _, view in needs { view.is_within(history) }
+  claim is_needed(needs, history, client, position)
+  claim every anyone: Text {
+    every other in 0..history.writes.size {
+      if is_needed(old needs, history, anyone, other) { is_needed(needs, history, anyone, other) }
+    }
+  }
+
+  add_to_view(edit needs.get_or_insert(client, View.new()), history, rules, position)
 }
 
 fn add_to_view(edit view: View, history: History, rules: Rules, position: Position) {
@@ -66,10 +119,8 @@ fn add_to_view(edit view: View, history: History, rules: Rules, position: Positi
 
 // One replica answers for all the keys of a read, and to have the version that's wanted of one key,
 // it may need a newer version of another. Returns the oldest versions that one replica can have
-// together, without going below any that's wanted.
+// together, without going below any that's wanted. Each of those has to be allowed.
 pub fn Tracker.reconcile(self, client: Str, wanted: [KeyVersion]) -> List<Version> {
-  require wanted.all(want => @allows(client, want.key, want.version))
-
   // A write's causes are older than it is, so one key can't be in conflict with itself.
   if wanted.size == 1 { return [wanted[0].version] }
 

@@ -13,8 +13,25 @@ pub type View {
 
 pub fn View.new() -> View { View {} }
 
+// Whether it has this write, or a later one to the same key.
+pub spec fn View.has(self, history: History, position: Int) -> Bool {
+  0 <= position < history.writes.size
+    and (position < @prefix
+      or history.writes[position].version <= (@versions.get(history.writes[position].key) else 0))
+}
+
+// Whether it has only writes that were made.
+pub spec fn View.is_within(self, history: History) -> Bool {
+  every key, version in @versions { version <= history.newest(key) }
+}
+
 // The version that a replica with just these writes would answer with.
 pub fn View.version(self, history: History, key: Str) -> Version {
+  claim if @is_within(history) { result <= history.newest(key) }
+  claim every position, write in history.writes {
+    if write.key == key and @has(history, position) { write.version <= result }
+  }
+
   max(history.version_after(@prefix, key), @versions.get(key) else 0)
 }
 
@@ -23,8 +40,22 @@ pub fn View.add_through(edit self, position: Position) { @prefix = max(@prefix, 
 
 // Adds a write, its causes, their causes and so on.
 pub fn View.add_with_causes(edit self, history: History, position: Position) {
+  claim @has(history, position)
+  claim every other in 0..history.writes.size {
+    if (old self).has(history, other) { @has(history, other) }
+  }
+
+  claim if (old self).is_within(history) { @is_within(history) }
+
   var pending: List<Position> = [position]
   while pending.pop() is some(next) {
+    invariant @has(history, position) or pending == [position]
+    invariant every other in 0..history.writes.size {
+      if (old self).has(history, other) { @has(history, other) }
+    }
+
+    invariant if (old self).is_within(history) { @is_within(history) }
+
     write = history.writes[next]
     if write.version > (@versions.get(write.key) else 0) { @versions[write.key] = write.version }
 

@@ -33,6 +33,7 @@ pub type History {
       every earlier in 0..later { positions[earlier] < positions[later] }
     }
   }
+  claim every write in @writes { write.cause_count <= @causes(write.client).size }
   // Time never goes back.
   claim every later in 0..@writes.size {
     every earlier in 0..later { @writes[earlier].at <= @writes[later].at }
@@ -46,6 +47,8 @@ pub fn History.add(edit self, client: Str, key: Str, at: Duration) -> Position {
   claim every position in 0..result { @writes[position] == (old @writes)[position] }
   claim @writes[result].client == client and @writes[result].key == key and @writes[result].at == at
   claim @writes[result].version == @newest(key) and @newest(key) == (old self).newest(key) + 1
+  claim @writes[result].cause_count == @causes(client).size
+  claim every anyone: Text { @causes(anyone) == (old self).causes(anyone) }
   claim every other: Text { other == key or @newest(other) == (old self).newest(other) }
 
   position = @writes.size
@@ -57,6 +60,11 @@ pub fn History.add(edit self, client: Str, key: Str, at: Duration) -> Position {
 
 // Makes a write a cause of all that the client writes from now on.
 pub fn History.add_cause(edit self, client: Str, position: Position) {
+  claim @causes(client) == (old self).causes(client) + [position]
+  claim every other: Text {
+    other == client or @causes(other) == (old self).causes(other)
+  }
+
   @causes_by_client.get_or_insert(client, []).push(position)
 }
 

@@ -1,5 +1,7 @@
 // Tracks which versions each client may legally see.
 
+part proofs/tracker
+
 import ./guarantees { Rules, Span }
 import ./history { History, Position, Version }
 import ./view { View }
@@ -21,7 +23,7 @@ pub type Tracker {
   pub readonly sightings: ProofOnly<List<Sighting>> = proof_only([]),
 }
   claim every write in @history.writes { write.at <= @now }
-  claim every _, view in @needs { view.is_within(@history) }
+  claim every _, view in @needs { is_sound(view, @history, @rules) }
   claim if @rules.read_your_writes {
     every position, write in @history.writes { is_needed(@needs, @history, write.client, position) }
   }
@@ -30,25 +32,22 @@ pub type Tracker {
       is_needed(@needs, @history, sighting.client, sighting.position)
     }
   }
+  claim every sighting in @sightings {
+    sighting.position < sighting.write_count <= @history.writes.size
+  }
+  claim if @rules.monotonic_writes {
+    every position, write in @history.writes {
+      is_cause_from(@history, position, write.client, position + 1)
+    }
+  }
+  claim if @rules.writes_follow_reads {
+    every sighting in @sightings {
+      is_cause_from(@history, sighting.position, sighting.client, sighting.write_count)
+    }
+  }
 
-pub data Sighting { client: Text, position: Position }
-
-spec fn is_needed(needs: Map<Text, View>, history: History, client: Str, position: Int) -> Bool {
-  needs.get(client) is some(view) and view.has(history, position)
-}
-
-// Whether the guarantees promise that a client sees a write, or a later one to the same key. This
-// leaves out the writes that it's only owed as the causes of others.
-pub spec fn Tracker.owes(self, client: Str, position: Int) -> Bool {
-  0 <= position < @history.writes.size
-    and (position < @settled
-      or (@rules.staleness_limit is some(limit)
-        and @now.micros() - @history.writes[position].at.micros() >= limit.micros())
-      or (@rules.read_your_writes and @history.writes[position].client == client)
-      or (@rules.monotonic_reads and any sighting in @sightings {
-        sighting.client == client and sighting.position == position
-      }))
-}
+// A client was shown a write, when so many writes had been made.
+pub data Sighting { client: Text, position: Position, write_count: Size }
 
 pub fn Tracker.new(rules: Rules) -> Tracker { Tracker { rules } }
 
@@ -59,7 +58,13 @@ pub fn Tracker.allows(self, client: Str, key: Str, version: Version) -> Bool {
 pub fn Tracker.oldest_allowed(self, client: Str, key: Str) -> Version {
   claim result <= @history.newest(key)
   claim every position, write in @history.writes {
-    if write.key == key and @owes(client, position) { write.version <= result }
+    if write.key == key and @must_see(client, position) { write.version <= result }
+  }
+
+  prove every position in 0..@history.writes.size {
+    if @must_see(client, position) { is_enforced(self, client, position) }
+  } by {
+    enforces_all(self, client, position)
   }
 
   everywhere = @history.version_after(@count_everywhere(), key)
@@ -86,7 +91,8 @@ pub fn Tracker.record_read(edit self, client: Str, key: Str, version: Version) {
   position = @history.position_of(key, version)
   if @rules.writes_follow_reads { @history.add_cause(client, position) }
   if @rules.monotonic_reads { add_need(edit @needs, @history, @rules, client, position) }
-  @sightings = proof_only(@sightings + [Sighting { client, position }])
+  @sightings =
+    proof_only(@sightings + [Sighting { client, position, write_count: @history.writes.size }])
 }
 
 fn add_need(
@@ -97,8 +103,8 @@ fn add_need(
   position: Position,
 ) {
   proved require position < history.writes.size
-  proved require every _, view in needs { view.is_within(history) }
-  claim every _, view in needs { view.is_within(history) }
+  proved require every _, view in needs { is_sound(view, history, rules) }
+  claim every _, view in needs { is_sound(view, history, rules) }
   claim is_needed(needs, history, client, position)
   claim every anyone: Text {
     every other in 0..history.writes.size {
@@ -141,3 +147,39 @@ pub fn Tracker.advance(edit self, span: Span) {
 }
 
 pub fn Tracker.settle(edit self) { @settled = @history.writes.size }
+
+// The claims above rest on these definitions, which say what the guarantees mean.
+
+// Whether every answer to this client has to have a write, or a later one to the same key.
+pub spec fn Tracker.must_see(self, client: Str, position: Int) -> Bool {
+  decreases @history.writes.size - position
+
+  @owes(client, position) or any later in position + 1..@history.writes.size {
+    @must_precede(position, later) and @must_see(client, later)
+  }
+}
+
+// Whether a guarantee promises this client the write itself, and not just as the cause of another.
+pub spec fn Tracker.owes(self, client: Str, position: Int) -> Bool {
+  0 <= position < @history.writes.size
+    and (position < @settled
+      or (@rules.staleness_limit is some(limit)
+        and @now.micros() - @history.writes[position].at.micros() >= limit.micros())
+      or (@rules.read_your_writes and @history.writes[position].client == client)
+      or (@rules.monotonic_reads and any sighting in @sightings {
+        sighting.client == client and sighting.position == position
+      }))
+}
+
+// Whether the guarantees keep a replica from having the later write without the earlier one.
+pub spec fn Tracker.must_precede(self, earlier: Int, later: Int) -> Bool {
+  0 <= earlier < later < @history.writes.size
+    and (@rules.consistent_prefix
+      or (@rules.monotonic_writes
+        and @history.writes[earlier].client == @history.writes[later].client)
+      or (@rules.writes_follow_reads and any sighting in @sightings {
+        sighting.position == earlier
+          and sighting.client == @history.writes[later].client
+          and sighting.write_count <= later
+      }))
+}

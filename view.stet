@@ -13,12 +13,30 @@ pub type View {
 
 pub fn View.new() -> View { View {} }
 
-// Whether it has this write, or a later one to the same key.
+// Whether it has a write, or a later one to the same key, and has followed that write's causes.
 pub spec fn View.has(self, history: History, position: Int) -> Bool {
-  0 <= position < history.writes.size
-    and (position < @prefix
-      or history.writes[position].version <= (@versions.get(history.writes[position].key) else 0))
+  if position < 0 or position >= history.writes.size { return false }
+  write = history.writes[position]
+  position < @prefix
+    or (write.version <= (@versions.get(write.key) else 0)
+      and write.cause_count <= @followed(write.client))
 }
+
+// Whether it has each cause that it has followed, apart from those that are still to be added.
+pub spec fn View.has_causes(self, history: History, pending: [Position]) -> Bool {
+  every client: Text {
+    @followed(client) <= history.causes(client).size and every index in 0..@followed(client) {
+      @has(history, history.causes(client)[index]) or pending.has(history.causes(client)[index])
+    }
+  }
+}
+
+// A view is built either by prefixes or by causes, and never by both.
+pub spec fn View.is_built(self, by_prefix: Bool) -> Bool {
+  if by_prefix { @versions.is_empty() and @cause_counts.is_empty() } else { @prefix == 0 }
+}
+
+fn View.followed(self, client: Str) -> Size { @cause_counts.get(client) else 0 }
 
 // Whether it has only writes that were made.
 pub spec fn View.is_within(self, history: History) -> Bool {
@@ -46,6 +64,7 @@ pub fn View.add_with_causes(edit self, history: History, position: Position) {
   }
 
   claim if (old self).is_within(history) { @is_within(history) }
+  claim if (old self).has_causes(history, []) { @has_causes(history, []) }
 
   var pending: List<Position> = [position]
   while pending.pop() is some(next) {
@@ -55,11 +74,12 @@ pub fn View.add_with_causes(edit self, history: History, position: Position) {
     }
 
     invariant if (old self).is_within(history) { @is_within(history) }
+    invariant if (old self).has_causes(history, []) { @has_causes(history, pending) }
 
     write = history.writes[next]
     if write.version > (@versions.get(write.key) else 0) { @versions[write.key] = write.version }
 
-    followed = @cause_counts.get(write.client) else 0
+    followed = @followed(write.client)
     if followed < write.cause_count {
       pending.extend(history.causes(write.client)[followed..write.cause_count])
       @cause_counts[write.client] = write.cause_count

@@ -44,6 +44,8 @@ pub fn Chooser.new(strategy: Strategy, patience: Count) -> Chooser {
 }
 
 pub fn Chooser.choose(edit self, id: ReadId, offer: Offer) -> Version {
+  claim offer.oldest <= result <= offer.newest
+
   match edit self {
     :improvising(improviser) => improviser.choose(id, offer)
     :replaying(behind) => max(offer.oldest, offer.newest - (behind.get(id) else 0))

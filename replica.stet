@@ -13,9 +13,7 @@ import ./search
 import ./tracker { KeyVersion, Tracker }
 
 pub type Span = guarantees.Span
-
 pub type Count = choices.Count
-
 pub type Guarantee = guarantees.Guarantee
 pub type Strategy = chooser.Strategy
 pub type Choice = choices.Choice
@@ -85,6 +83,9 @@ pub shared type Replica<V: Owned + Copy> {
   // The reads that could have been stale, in order.
   internal readonly open_reads: List<Read> = [],
 }
+  claim every key: Text {
+    (@values.get(key)?.size else 1) == @tracker.history.newest(key) + 1
+  }
 
 // One key's part in a get or a listing.
 internal data Read { id: ReadId, offer: Offer, version: Version, at: Duration }
@@ -100,8 +101,22 @@ pub data StaleRead<V: Owned + Copy> {
 }
 
 pub fn Setup.start(self, strategy: Strategy = :oldest) -> Replica<V> {
+  claim result.tracker.rules == Rules.of(@guarantees) and result.tracker.history.writes.is_empty()
+  claim every key: Text { identical(result.value_at(key, 0), @initial.get(key)) }
+
   var values = Map<Text, List<V?>>()
-  for key, value in @initial { values[key] = [some(copy value)] }
+  for key, value in @initial {
+    invariant every any_key: Text {
+      if @initial.get(any_key) is some(first) and not _rest.has(any_key) {
+        identical(values.get(any_key), some([some(first)].list()))
+      } else {
+        not values.has(any_key)
+      }
+    }
+
+    values[key] = [some(copy value)]
+  }
+
   Replica {
     tracker: Tracker.new(Rules.of(@guarantees)),
     chooser: Chooser.new(strategy, @patience),
@@ -133,32 +148,64 @@ pub Replica<V> is Store<V> {
 
   pub fn delete(edit self, client: Str, key: Str) { @write(client, key, none) }
 
-  pub fn get(edit self, client: Str, key: Str) -> V? { @serve(@choose(client, :get, key)) }
-
-  pub fn list(edit self, client: Str, prefix: Str) -> Map<Text, V> {
-    reads = @keys_under(prefix).map(key => @choose(client, :list, key))
-    wanted = reads.map(chosen => KeyVersion { key: chosen.id.key, version: chosen.version })
-    var entries = Map<Text, V>()
-    for index, version in @tracker.reconcile(client, wanted) {
-      chosen = reads[index]
-      if @serve(Read { ..chosen, version }) is some(value) { entries[chosen.id.key] = value }
+  pub fn get(edit self, client: Str, key: Str) -> V? {
+    claim (old self).may_answer(client, key, result)
+    claim identical(@values, old @values)
+    claim if (old @tracker).has_settled() {
+      @tracker.has_settled() and identical(result, @newest_value(key))
     }
 
-    entries
+    versions = @serve(client, :get, [key])
+    @value_at(key, versions[0])
+  }
+
+  pub fn list(edit self, client: Str, prefix: Str) -> Map<Text, V> {
+    claim every key: Text {
+      if key.starts_with(prefix) {
+        (old self).may_answer(client, key, result.get(key))
+      } else {
+        not result.has(key)
+      }
+    }
+
+    claim identical(@values, old @values)
+    claim if (old @tracker).has_settled() {
+      @tracker.has_settled() and every key: Text {
+        if key.starts_with(prefix) { identical(result.get(key), @newest_value(key)) }
+      }
+    }
+
+    keys = @keys_under(prefix)
+    versions = @serve(client, :list, keys)
+    @entries_at(keys, versions)
   }
 
   pub fn advance(edit self, span: Span) { @tracker.advance(span) }
 
-  pub fn settle(edit self) { @tracker.settle() }
+  pub fn settle(edit self) {
+    claim @tracker.has_settled()
+
+    @tracker.settle()
+  }
 }
 
 fn Replica.write(edit self, client: Str, key: Str, take value: V?) {
+  // The value becomes the key's next version, and no other version changes.
+  claim identical(@values[key], ((old @values).get(key) else [none]) + [old value])
+  claim every other: Text {
+    other == key or identical(@values.get(other), (old @values).get(other))
+  }
+
   @values.get_or_insert(key, [none]).push(value)
   @tracker.record_write(client, key)
 }
 
 // This has deleted keys too, since a listing may still show them.
 fn Replica.keys_under(self, prefix: Str) -> List<Text> {
+  claim every key: Text {
+    result.has(key) == (@values.has(key) and key.starts_with(prefix))
+  }
+
   var keys = List<Text>()
   for key, _ in @values {
     if key.starts_with(prefix) { keys.push(key) }
@@ -168,25 +215,97 @@ fn Replica.keys_under(self, prefix: Str) -> List<Text> {
   keys
 }
 
-fn Replica.choose(edit self, client: Str, call: Call, key: Str) -> Read {
-  id = @counter.next(client, call, key)
-  offer = Offer {
-    oldest: @tracker.oldest_allowed(client, key),
-    newest: @tracker.history.newest(key),
+// Picks a version of each key, such that one replica could have them all, and records the reads.
+fn Replica.serve(edit self, client: Str, call: Call, keys: [Text]) -> List<Version> {
+  claim result.size == keys.size
+  claim every index, key in keys { (old @tracker).is_legal(client, key, result[index]) }
+  claim identical(@values, old @values)
+  claim if (old @tracker).has_settled() {
+    @tracker.has_settled()
+      and every index, key in keys { result[index] == @tracker.history.newest(key) }
   }
 
-  version = @chooser.choose(id, offer)
-  Read { id, offer, version, at: @tracker.now }
+  var reads = List<Read>(), wanted = List<KeyVersion>()
+  for index, key in keys {
+    invariant wanted.size == index and reads.size == index
+    invariant every done, want in wanted {
+      want.key == keys[done] and @tracker.is_legal(client, want.key, want.version)
+    }
+
+    id = @counter.next(client, call, key)
+    offer = Offer {
+      oldest: @tracker.oldest_allowed(client, key),
+      newest: @tracker.history.newest(key),
+    }
+
+    version = @chooser.choose(id, offer)
+    wanted.push(KeyVersion { key, version })
+    reads.push(Read { id, offer, version, at: @tracker.now })
+  }
+
+  versions = @tracker.reconcile(client, wanted)
+  prove every index, key in keys {
+    if @tracker.has_settled() { versions[index] == @tracker.history.newest(key) }
+  } by {
+    tracker.only_newest_is_legal(@tracker, client, key, versions[index])
+  }
+
+  for index, chosen in take reads {
+    invariant if (old @tracker).has_settled() { @tracker.has_settled() }
+    invariant every key: Text {
+      @tracker.history.newest(key) == (old @tracker).history.newest(key)
+    }
+
+    // allow(slow-guard): the check is two binary searches, and an illegal answer mustn't get out.
+    @tracker.record_read(client, keys[index], versions[index])
+    if chosen.offer.oldest < chosen.offer.newest {
+      @open_reads.push(Read { ..chosen, version: versions[index] })
+    }
+  }
+
+  versions
 }
 
-fn Replica.serve(edit self, take chosen: Read) -> V? {
-  @tracker.record_read(chosen.id.client, chosen.id.key, chosen.version)
-  value = @value_at(chosen.id.key, chosen.version)
-  if chosen.offer.oldest < chosen.offer.newest { @open_reads.push(chosen) }
-  value
+fn Replica.entries_at(self, keys: [Text], versions: [Version]) -> Map<Text, V> {
+  require keys.size == versions.size
+  claim every key, value in result {
+    any index, listed in keys {
+      listed == key and identical(some(value), @value_at(key, versions[index]))
+    }
+  }
+
+  claim every index, key in keys { result.has(key) or @value_at(key, versions[index]) is none }
+
+  var entries = Map<Text, V>()
+  for at, key in keys {
+    invariant every entered, value in entries {
+      any index in 0..at {
+        keys[index] == entered and identical(some(value), @value_at(entered, versions[index]))
+      }
+    }
+
+    invariant every index in 0..at {
+      entries.has(keys[index]) or @value_at(keys[index], versions[index]) is none
+    }
+
+    if @value_at(key, versions[at]) is some(value) { entries[key] = value }
+  }
+
+  entries
 }
 
 fn Replica.value_at(self, key: Str, version: Version) -> V? { (try @values.get(key))[version] }
+
+// Whether an answer is what some legal version of the key held.
+pub spec fn Replica.may_answer(self, client: Str, key: Str, answer: V?) -> Bool {
+  any version in 0..=@tracker.history.newest(key) {
+    @tracker.is_legal(client, key, version) and identical(answer, @value_at(key, version))
+  }
+}
+
+pub spec fn Replica.newest_value(self, key: Str) -> V? {
+  @value_at(key, @tracker.history.newest(key))
+}
 
 // What this store promises. In a `check`, that may be more than the setup chose.
 pub fn Replica.guarantees(self) -> List<Guarantee> { @tracker.rules.beyond(Rules.of([])) }
@@ -196,12 +315,10 @@ pub fn Replica.elapsed(self) -> Duration { @tracker.now }
 
 // What the store will hold once it settles, in order of key. This doesn't count as a read.
 pub fn Replica.contents(self) -> Map<Text, V> {
-  var entries = Map<Text, V>()
-  for key in @keys_under("") {
-    if @value_at(key, @tracker.history.newest(key)) is some(value) { entries[key] = value }
-  }
+  claim every key: Text { identical(result.get(key), @newest_value(key)) }
 
-  entries
+  keys = @keys_under("")
+  @entries_at(keys, keys.map(key => @tracker.history.newest(key)))
 }
 
 // Starting the same setup with `:replay` of these, and making the same calls, gives the same

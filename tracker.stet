@@ -56,10 +56,7 @@ pub fn Tracker.allows(self, client: Str, key: Str, version: Version) -> Bool {
 }
 
 pub fn Tracker.oldest_allowed(self, client: Str, key: Str) -> Version {
-  claim result <= @history.newest(key)
-  claim every position, write in @history.writes {
-    if write.key == key and @must_see(client, position) { write.version <= result }
-  }
+  claim @is_legal(client, key, result)
 
   prove every position in 0..@history.writes.size {
     if @must_see(client, position) { is_enforced(self, client, position) }
@@ -79,6 +76,16 @@ fn Tracker.count_everywhere(self) -> Size {
 }
 
 pub fn Tracker.record_write(edit self, client: Str, key: Str) {
+  claim @history.writes.size == old @history.writes.size + 1
+  claim @history.writes.last() is some(write)
+    and write.client == client
+    and write.key == key
+    and write.at == @now
+  claim @history.newest(key) == (old @history).newest(key) + 1
+  claim every other: Text {
+    other == key or @history.newest(other) == (old @history).newest(other)
+  }
+
   position = @history.add(client, key, @now)
   if @rules.monotonic_writes { @history.add_cause(client, position) }
   if @rules.read_your_writes { add_need(edit @needs, @history, @rules, client, position) }
@@ -86,6 +93,15 @@ pub fn Tracker.record_write(edit self, client: Str, key: Str) {
 
 pub fn Tracker.record_read(edit self, client: Str, key: Str, version: Version) {
   require @allows(client, key, version)
+  claim every any_key: Text { @history.newest(any_key) == (old @history).newest(any_key) }
+  claim @has_settled() == (old self).has_settled()
+  claim if version > 0 {
+    @sightings.size == old @sightings.size + 1
+      and @sightings.last() is some(sighting)
+      and sighting.client == client
+      and sighting.position == @history.position_of(key, version)
+      and sighting.write_count == @history.writes.size
+  }
 
   if version == 0 { return }
   position = @history.position_of(key, version)
@@ -127,12 +143,26 @@ fn add_to_view(edit view: View, history: History, rules: Rules, position: Positi
 // it may need a newer version of another. Returns the oldest versions that one replica can have
 // together, without going below any that's wanted. Each of those has to be allowed.
 pub fn Tracker.reconcile(self, client: Str, wanted: [KeyVersion]) -> List<Version> {
+  claim result.size == wanted.size
+  claim every index, want in wanted {
+    if want.version <= @history.newest(want.key) {
+      want.version <= result[index] <= @history.newest(want.key)
+    }
+  }
+
   // A write's causes are older than it is, so one key can't be in conflict with itself.
   if wanted.size == 1 { return [wanted[0].version] }
 
   // Starting from the client's needs saves following their causes again.
   var view = copy @needs.get(client) else View.new()
-  for want in wanted {
+  for index, want in wanted {
+    invariant is_sound(view, @history, @rules)
+    invariant every done in wanted[..index] {
+      done.version == 0
+        or done.version <= @history.newest(done.key)
+          and view.has(@history, @history.position_of(done.key, done.version))
+    }
+
     if want.version == 0 { continue }
     add_to_view(edit view, @history, @rules, @history.position_of(want.key, want.version))
   }
@@ -146,9 +176,32 @@ pub fn Tracker.advance(edit self, span: Span) {
   @now += span
 }
 
-pub fn Tracker.settle(edit self) { @settled = @history.writes.size }
+pub fn Tracker.settle(edit self) {
+  claim @has_settled()
+
+  @settled = @history.writes.size
+}
+
+// Whether every client is left with just the newest version of each key.
+pub spec fn Tracker.has_settled(self) -> Bool { @settled >= @history.writes.size }
+
+pub proof fn only_newest_is_legal(tracker: Tracker, client: Str, key: Str, version: Int) {
+  require tracker.has_settled()
+  claim if tracker.is_legal(client, key, version) { version == tracker.history.newest(key) }
+
+  if tracker.history.newest(key) > 0 {
+    prove tracker.must_see(client, tracker.history.position_of(key, tracker.history.newest(key)))
+  }
+}
 
 // The claims above rest on these definitions, which say what the guarantees mean.
+
+// Whether a version exists, and misses no write that the client must see.
+pub spec fn Tracker.is_legal(self, client: Str, key: Str, version: Int) -> Bool {
+  0 <= version <= @history.newest(key) and every position, write in @history.writes {
+    if write.key == key and @must_see(client, position) { write.version <= version }
+  }
+}
 
 // Whether every answer to this client has to have a write, or a later one to the same key.
 pub spec fn Tracker.must_see(self, client: Str, position: Int) -> Bool {

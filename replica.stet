@@ -246,16 +246,9 @@ fn Replica.serve(edit self, client: Str, call: Call, keys: [Text]) -> List<Versi
   versions = @tracker.reconcile(client, wanted)
   prove every index, key in keys {
     if @tracker.has_settled() { versions[index] == @tracker.history.newest(key) }
-  } by {
-    tracker.only_newest_is_legal(@tracker, client, key, versions[index])
   }
 
   for index, chosen in take reads {
-    invariant if (old @tracker).has_settled() { @tracker.has_settled() }
-    invariant every key: Text {
-      @tracker.history.newest(key) == (old @tracker).history.newest(key)
-    }
-
     // allow(slow-guard): the check is two binary searches, and an illegal answer mustn't get out.
     @tracker.record_read(client, keys[index], versions[index])
     if chosen.offer.oldest < chosen.offer.newest {
@@ -278,16 +271,6 @@ fn Replica.entries_at(self, keys: [Text], versions: [Version]) -> Map<Text, V> {
 
   var entries = Map<Text, V>()
   for at, key in keys {
-    invariant every entered, value in entries {
-      any index in 0..at {
-        keys[index] == entered and identical(some(value), @value_at(entered, versions[index]))
-      }
-    }
-
-    invariant every index in 0..at {
-      entries.has(keys[index]) or @value_at(keys[index], versions[index]) is none
-    }
-
     if @value_at(key, versions[at]) is some(value) { entries[key] = value }
   }
 

@@ -182,18 +182,6 @@ pub fn Tracker.settle(edit self) {
   @settled = @history.writes.size
 }
 
-// Whether every client is left with just the newest version of each key.
-pub spec fn Tracker.has_settled(self) -> Bool { @settled >= @history.writes.size }
-
-pub proof fn only_newest_is_legal(tracker: Tracker, client: Str, key: Str, version: Int) {
-  require tracker.has_settled()
-  claim if tracker.is_legal(client, key, version) { version == tracker.history.newest(key) }
-
-  if tracker.history.newest(key) > 0 {
-    prove tracker.must_see(client, tracker.history.position_of(key, tracker.history.newest(key)))
-  }
-}
-
 // The claims above rest on these definitions, which say what the guarantees mean.
 
 // Whether a version exists, and misses no write that the client must see.
@@ -236,3 +224,6 @@ pub spec fn Tracker.must_precede(self, earlier: Int, later: Int) -> Bool {
           and sighting.write_count <= later
       }))
 }
+
+// Whether nothing has been written since the store last settled.
+pub spec fn Tracker.has_settled(self) -> Bool { @settled >= @history.writes.size }

@@ -18,7 +18,9 @@ pub data Offer { oldest: Version, newest: Version } where oldest <= newest
 // How one client is treated when it reads one key.
 type Habit {
   stale_chance: F64,
-  stale_in_a_row: Size = 0,
+  // Since patience last ran out. A fresh read doesn't start this again, or code that waits for many
+  // keys to be fresh at once might never see that happen.
+  stale_count: Size = 0,
   // The newest version when patience last ran out. Nothing older is picked again.
   caught_up_to: Version = 0,
 }
@@ -61,7 +63,10 @@ fn Improviser.new(is_erratic: Bool, seed: Int, patience: Count) -> Improviser {
 fn Improviser.choose(edit self, id: ReadId, offer: Offer) -> Version {
   edit habit =
     @habits.get_or_insert_by((id.client, id.key), () => new_habit(edit @rng, @lagging_share))
-  if habit.stale_in_a_row >= @patience { habit.caught_up_to = offer.newest }
+  if habit.stale_count >= @patience {
+    habit.caught_up_to = offer.newest
+    habit.stale_count = 0
+  }
 
   oldest = habit.caught_up_to.clamp(offer.oldest, offer.newest)
   version = if @is_erratic {
@@ -70,7 +75,7 @@ fn Improviser.choose(edit self, id: ReadId, offer: Offer) -> Version {
     oldest
   }
 
-  habit.stale_in_a_row = if version < offer.newest { habit.stale_in_a_row + 1 } else { 0 }
+  if version < offer.newest { habit.stale_count += 1 }
   version
 }
 

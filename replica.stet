@@ -26,7 +26,7 @@ pub data Setup<V: Owned + Copy> {
   guarantees: List<Guarantee> = [],
   // What every replica begins with.
   initial: Map<Text, V> = Map(),
-  // After this many stale reads of a key in a row, a client catches up with that key, so that code
+  // After this many stale reads of a key, a client catches up with that key, so that code
   // which waits for a write comes to an end. Set it higher than any count of retries in your code.
   patience: Count = 100,
   // The most runs that `check` spends on looking for a failure under one set of guarantees.

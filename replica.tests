@@ -55,6 +55,16 @@ test "code that writes again until it sees its write comes to an end" (seed: Int
   expect price <= 111
 }
 
+test "code that waits for many keys to be listed at once comes to an end" {
+  var store = Setup<Int> { patience: 30 }.start(:erratic(each(0..20))), listings = 1
+  for index in 0..100 { store.put("ann", "part/{index}", index) }
+  while store.list("bo", "").size < 100 {
+    // Each short listing uses up some of the patience for one key or more.
+    expect listings <= 100 * 30
+    listings += 1
+  }
+}
+
 test "an erratic store goes back and forth, and reaches every version" {
   var pairs = Set<(Int?, Int?)>()
   for seed in 0..1000 {

@@ -27,7 +27,7 @@ pub fn diagnose<V: Owned + Copy, E>(
   })
 
   Failure { error, stale_reads } = take failure
-  Diagnosis { error, stale_reads, needs, trials }
+  Diagnosis { error, needs, stale_reads, trials }
 }
 
 // Of all the limits on staleness, this has the longest that's enough by itself, if one is.

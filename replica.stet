@@ -45,14 +45,15 @@ pub fn Setup.check<V: Owned + Copy, E>(self, logic: fn(edit Replica<V>) fails E)
   }
 }
 
+// A failing test prints only the start of this, so the fields are in order of use.
 pub data Diagnosis<V: Owned + Copy, E> {
   // How the logic failed.
   error: E,
-  // The stale reads that mattered, in order. With none, the logic fails on a perfect store too.
-  stale_reads: List<StaleRead<V>>,
   // The weakest additions to the chosen guarantees under which no failure was found, shortest
   // first. Any one of the lists will do, and all that's in it is needed.
   needs: List<List<Guarantee>>,
+  // The stale reads that mattered, in order. With none, the logic fails on a perfect store too.
+  stale_reads: List<StaleRead<V>>,
   // What adding each stronger guarantee does by itself.
   trials: List<Trial>,
 }

@@ -209,3 +209,18 @@ test "tasks can share a store, and each keeps its own session" (seed: Int) {
 
   expect store.elapsed() == 1s
 }
+
+test "the first write of a long chain is still a cause of the last" {
+  set_time_limit(120s)
+  var store = Setup<Int> { guarantees: [:causal] }.start(:replay([
+    Choice { client: "last", call: :get, key: "0", nth: 1, behind: 1 },
+  ]))
+
+  for link in 0..10_000 {
+    client = "relay {link % 10}"
+    _ = store.get(client, "{link - 1}")
+    store.put(client, "{link}", link)
+  }
+
+  expect store.get("last", "9999") == 9999 and store.get("last", "0") == 0
+}

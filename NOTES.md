@@ -17,3 +17,18 @@
 6. A reported failure really happens, and goes away if any one of its stale reads is made fresh.
 7. I'm never told that a guarantee helps if my code was seen to fail under it, or under a stronger
    one.
+
+## Other rules
+- A replay never breaks a guarantee. If the code or the guarantees have changed, a choice that's no
+  longer legal gets the nearest legal version, and one whose read never happens is ignored.
+- A choice names its read by client, key, kind of call and count, and reads that aren't named are
+  fresh. Patience doesn't apply to a replay.
+- A listing reads each key under its prefix that has ever existed, so seeing that a key was deleted
+  counts as reading that deletion.
+- While a failure is being reduced, any failure of the logic counts, so the error that's reported
+  may not be the first that was met.
+- `needs` has only the weakest additions, and has `:strong` only if nothing else will do. A limit on
+  staleness in it is the longest that passed.
+- Logic that fails with no stale read gets a diagnosis with no stale reads and no needs.
+- Given several limits on staleness, the tightest counts. A limit of 0s is the same as `:strong`.
+- Advancing the clock by a negative span, or past about 36,000 years, panics.

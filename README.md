@@ -2,3 +2,130 @@
 
 A fake eventually consistent store for tests. It gives the most awkward answers that your chosen
 guarantees allow, and finds which guarantees your code appears to need.
+
+Add it with `stet add DIR local/replica`, where DIR is this folder. It needs no permissions.
+
+```stet
+import local/replica { Diagnosis, Replica, Setup }
+
+data EditVanished {}
+
+fn edit_profile(edit store: Replica<Text>) {
+  store.put("ann", "bio", "Birdwatcher")
+  if store.get("ann", "bio") != "Birdwatcher" { fail EditVanished {} }
+}
+
+test "editing a profile is safe on our store" {
+  _ = Setup<Text> { guarantees: [:read_your_writes] }.check(edit_profile)
+}
+
+test "it wouldn't be on a weaker one" {
+  expect Setup<Text> {}.check(edit_profile) fails Diagnosis { needs: [[:read_your_writes]], .. }
+}
+```
+
+`check` runs your logic many times, each on a new store with other legal answers. If a run fails, it
+cuts that run down to the stale reads that mattered, searches again under each mix of stronger
+guarantees, and fails with a `Diagnosis`. In a string, one reads like this:
+
+    Failed with a dead link from posts/heron to photos/heron
+    Stale reads that mattered:
+      bo's get 1 of "photos/heron" gave nothing instead of "a heron at dawn". It missed a write by ann just before.
+    With each stronger guarantee:
+      monotonic_reads          still fails
+      monotonic_writes         still fails
+      writes_follow_reads      still fails
+      consistent_prefix        still fails
+      causal                   helps
+      strong                   helps
+    It appears to need monotonic_reads and monotonic_writes.
+
+That's from demo/main.stet, which `stet run demo/main.stet` builds and runs. Start from it if your
+code reaches its storage through a port of its own.
+
+- **Use `fail` in the logic.** A panic or a false `expect` ends the whole test, with no diagnosis.
+- **Given the same answers, the logic has to do the same things.** So seed its random ids, and keep
+  nothing from one run to the next. If `check` notices a difference, it fails with `Unrepeatable`.
+- **A pass is only evidence,** unless the `Coverage` that's returned says `is_exhaustive`. The same
+  goes for "helps", which means that no failure was found.
+
+## The store
+Keys are text, and values are any type that can be copied. A client is any name.
+
+| Call | What it does |
+|-|-|
+| `put(client, key, value)`, `delete(client, key)` | Writes. Of two writes to a key, the later wins. |
+| `get(client, key)` | Returns a value that may be old, or none. |
+| `list(client, prefix)` | Returns a Map in order of key, which may be outdated. |
+| `advance(5s)`, `elapsed()` | Moves or reads the store's clock. Nothing else moves it. |
+| `settle()` | Brings every write so far to every replica. |
+| `contents()` | Returns what the store will hold once it settles, for your assertions. |
+| `choices()`, `stale_reads()` | Return the stale reads so far, to replay or to inspect. |
+
+A `Setup` has `guarantees`, the `initial` contents, how many `runs` a search gets (1000), a `seed`,
+and `patience` (100). After that many stale reads of a key, a client catches up with it, so that
+code which waits for a write comes to an end. Set it higher than any count of retries in your code.
+
+For a single run, call `setup.start()`, which always gives the oldest answer that it may,
+`setup.start(:erratic(seed))` or `setup.start(:replay(choices))`. A diagnosis has `choices()` too,
+and they can be saved as JSON.
+
+```stet
+test "one run, and its replay" {
+  setup = Setup<Int> { initial: Map.of_pairs([("stock", 3)]) }
+  var store = setup.start()
+  store.put("ann", "stock", 2)
+  expect store.get("bo", "stock") == 3
+  store.settle()
+  expect store.get("bo", "stock") == 2
+
+  var again = setup.start(:replay(store.choices()))
+  again.put("ann", "stock", 2)
+  expect again.get("bo", "stock") == 3
+}
+```
+
+## The guarantees
+Each get or listing is answered by some replica, which has some of the writes. With no guarantee,
+any replica may answer, so a client can even go back in time.
+
+| Guarantee | The replica that answers has |
+|-|-|
+| `:read_your_writes` | this client's writes |
+| `:monotonic_reads` | the writes that this client has read |
+| `:monotonic_writes` | with each write, its author's earlier writes |
+| `:writes_follow_reads` | with each write, the writes that its author had read |
+| `:causal` | all four of those |
+| `:consistent_prefix` | with each write, everyone's earlier writes |
+| `:staleness_limit(5s)` | each write that's at least that old |
+| `:strong` | every write |
+
+The next read may go to another replica. So a guarantee about the order of writes shapes a single
+listing, but only carries over to later reads together with `:monotonic_reads` or
+`:read_your_writes`.
+
+A million calls by 20 clients take from under a second to about ten seconds. Under the guarantees
+that follow causes, time and memory can grow with clients times writes, so thousands of clients are
+slow. A diagnosis takes about 20 searches, and more if it has to find a limit on staleness.
+
+## What's proved
+The proofs are checked for stores of Text and of Int, and cover the calls that return.
+
+- What a get or a listing says of a key is what that key began as, or what a write made it.
+- That answer never misses a write that the guarantees owe the client: one that has settled or
+  reached the limit on staleness, its own, one that it has read, or a cause of those, however
+  indirect. This goes by the store's record of who wrote and read what, and of which guarantees
+  were chosen. That your calls and your setup reach that record is only tested.
+- After a settle, and until the next write, every get and listing agrees with `contents()`.
+
+## What's only tested
+The first two are compared with a model that tries every set of writes, under every mix of
+guarantees.
+
+- One replica could have all the entries of a listing at once.
+- The store can give every legal answer, and an exhaustive search reaches every legal run.
+- Replaying recorded choices gives the same answers.
+- A reduced failure happens, and needs each of its stale reads.
+- Where searches are exhaustive, logic passes under just the guarantees that cover one of its
+  `needs`. Where they aren't, no need is covered by guarantees that failed in some run.
+- Code that waits for a write comes to an end.

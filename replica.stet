@@ -181,10 +181,15 @@ pub Replica<V> is Store<V> {
     @entries_at(keys, versions)
   }
 
-  pub fn advance(edit self, span: Span) { @tracker.advance(span) }
+  pub fn advance(edit self, span: Span) {
+    claim @tracker.now.micros() == old @tracker.now.micros() + span.micros()
+    claim @tracker.has_settled() == (old @tracker).has_settled() and identical(@values, old @values)
+
+    @tracker.advance(span)
+  }
 
   pub fn settle(edit self) {
-    claim @tracker.has_settled()
+    claim @tracker.has_settled() and identical(@values, old @values)
 
     @tracker.settle()
   }

@@ -8,7 +8,7 @@ import ./guarantees { Guarantee }
 // A set of writes has one bit for each.
 type Writes = Int
 
-data ModelWrite { client: Text, key: Text, at: Duration, author_had_read: Writes }
+data ModelWrite { client: Text, key: Text, is_delete: Bool, at: Duration, author_had_read: Writes }
 
 pub type Model {
   guarantees: List<Guarantee>,
@@ -20,9 +20,19 @@ pub type Model {
 
 pub fn Model.new(guarantees: [Guarantee]) -> Model { Model { guarantees } }
 
-pub fn Model.write(edit self, client: Str, key: Str) {
+pub fn Model.put(edit self, client: Str, key: Str) { @write(client, key, is_delete: false) }
+
+pub fn Model.delete(edit self, client: Str, key: Str) { @write(client, key, is_delete: true) }
+
+fn Model.write(edit self, client: Str, key: Str, is_delete: Bool) {
   author_had_read = @read_by.get(client) else 0
-  @writes.push(ModelWrite { client, key, at: @now, author_had_read })
+  @writes.push(ModelWrite { client, key, is_delete, at: @now, author_had_read })
+}
+
+// Each value is its own version, so only an answer of none doesn't show where it came from.
+pub fn Model.value_at(self, key: Str, version: Int) -> Int? {
+  if version == 0 { return initial.get(key) }
+  if @writes[@writes_to(key)[version - 1]].is_delete { none } else { version }
 }
 
 pub fn Model.read(edit self, client: Str, key: Str, version: Int) {
@@ -93,11 +103,20 @@ fn has(writes: Writes, index: Int) -> Bool { ((writes >> index) & 1) == 1 }
 
 // The rest of this file makes up the stories that the package and the model are both told.
 
-pub type Step = write(Text, Text) | get(Text, Text) | list(Text, Text) | advance | settle
+pub type Step =
+  | put(Text, Text)
+  | delete(Text, Text)
+  | get(Text, Text)
+  | list(Text, Text)
+  | advance
+  | settle
 
 // In order, as a listing has them.
 pub const all_keys: List<Text> = ["a/1", "a/2", "b"]
 pub const clients: List<Text> = ["ann", "bo", "cy"]
+
+// Key a/1 is missing at first.
+pub const initial: Map<Text, Int> = Map.of_pairs([("a/2", 0), ("b", 0)])
 
 // Each write doubles the model's work.
 const max_writes = 7
@@ -108,11 +127,12 @@ pub fn story(edit rng: random.Rng, size: Int) -> List<Step> {
   while steps.size < size {
     client = clients[rng.below(clients.size)]
     key = all_keys[rng.below(all_keys.size)]
-    may_write = steps.count(step => step is :write(_, _)) < max_writes
+    may_write = steps.count(step => step is :put(_, _) | :delete(_, _)) < max_writes
     steps.push(match rng.below(30) {
       0 => :settle
       1..=3 => :advance
-      4..=13 if may_write => :write(client, key)
+      4..=10 if may_write => :put(client, key)
+      11..=13 if may_write => :delete(client, key)
       14..=16 => :list(client, "")
       17..=18 => :list(client, "a/")
       else => :get(client, key)

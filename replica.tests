@@ -36,6 +36,15 @@ test "a value that's itself optional isn't mistaken for a deletion" {
   expect store.get("ann", "tea") is not none and store.list("ann", "").has("tea")
 }
 
+test "with monotonic_reads, a key that was seen to be deleted doesn't come back" {
+  choice = Choice { client: "bo", call: :get, key: "tea", nth: 1, behind: 1 }
+  var store = shop([:monotonic_reads]).start(:replay([choice, Choice { ..choice, client: "cy" }]))
+  store.delete("ann", "tea")
+  expect not store.list("bo", "").has("tea")
+  expect store.get("bo", "tea") is none
+  expect store.get("cy", "tea") == 3
+}
+
 test "a client that keeps reading catches up when the store's patience ends" {
   var store = Setup<Int> { ..shop([]), patience: 2 }.start()
   store.put("ann", "tea", 4)
@@ -101,45 +110,61 @@ test "a replay never breaks a guarantee, whatever its choices say" {
   expect store.choices() == [Choice { ..choice, behind: 1 }]
 }
 
-// In a story, each value is its own key and version, so an answer shows where it came from. Key
-// a/1 is missing at first, and the others aren't.
+// In a story, each value is its own key and version, so an answer shows where it came from.
 type Stamp = (Text, Int)
 
 fn story_setup(guarantees: [Guarantee]) -> Setup<Stamp> {
-  initial = Map<Text, Stamp>.of_pairs([("a/2", ("a/2", 0)), ("b", ("b", 0))])
+  initial = Map.of_pairs(model.initial.map((key, version) => (copy key, (copy key, version))))
   Setup { guarantees, initial, patience: 3 }
 }
 
-fn version_in(answer: Stamp?, key: Str) -> Int {
-  expect answer is not none or key == "a/1"
-  (written_key, version) = answer else return 0
-  expect written_key == key
-  version
+// A get or a listing, with the choices that the store recorded for it.
+data Answer { keys: List<Text>, values: List<Stamp?>, choices: List<Choice> }
+
+// An answer of none could come from any deletion, so the choices say which versions were served.
+// Those have to have the values that were given, and the model has to allow them.
+fn judge(edit plain: Model, client: Str, answer: Answer) -> List<Int> {
+  versions = answer.keys.map(key => {
+    behind = answer.choices.first_where(choice => choice.key == key)?.behind else 0
+    plain.writes_to(key).size - behind
+  })
+
+  expect plain.legal_answers(client, answer.keys).has(versions)
+  for index, key in answer.keys {
+    expect answer.values[index]
+      == plain.value_at(key, versions[index]).map(value => (copy key, value))
+    plain.read(client, key, versions[index])
+  }
+
+  versions
 }
 
-// Runs a story, and returns the versions in each answer, which the model has to allow.
+// Runs a story, and returns the versions in each answer.
 fn tell(edit store: Replica<Stamp>, guarantees: [Guarantee], story: [Step]) -> List<List<Int>> {
   var plain = Model.new(guarantees), answers = List<List<Int>>()
   for step in story {
+    earlier = store.choices().size
     match step {
-      :write(client, key) => {
-        plain.write(client, key)
+      :put(client, key) => {
+        plain.put(client, key)
         store.put(client, key, (key, plain.writes_to(key).size))
       }
+      :delete(client, key) => {
+        plain.delete(client, key)
+        store.delete(client, key)
+      }
       :get(client, key) => {
-        version = version_in(store.get(client, key), key)
-        expect plain.legal_answers(client, [key]).has([version])
-        plain.read(client, key, version)
-        answers.push([version])
+        value = store.get(client, key)
+        answer = Answer { keys: [key], values: [value], choices: store.choices()[earlier..] }
+        answers.push(judge(edit plain, client, answer))
       }
       :list(client, prefix) => {
         keys = model.all_keys.filter(key => key.starts_with(prefix))
         listing = store.list(client, prefix)
         expect listing.keys() == keys.filter(key => listing.has(key))
-        versions = keys.map(key => version_in(listing.get(key), key))
-        expect plain.legal_answers(client, keys).has(versions)
-        for index, key in keys { plain.read(client, key, versions[index]) }
-        answers.push(versions)
+        values = keys.map(key => listing.get(key))
+        answer = Answer { keys, values, choices: store.choices()[earlier..] }
+        answers.push(judge(edit plain, client, answer))
       }
       :advance => {
         store.advance(1s)
@@ -152,6 +177,8 @@ fn tell(edit store: Replica<Stamp>, guarantees: [Guarantee], story: [Step]) -> L
     }
   }
 
+  expect store.contents().keys()
+    == model.all_keys.filter(key => plain.value_at(key, plain.writes_to(key).size) is not none)
   answers
 }
 

@@ -39,21 +39,25 @@ pub fn chatter(edit store: Replica<Int>, rounds: Int) {
 }
 
 // Follows a story in which each value is its own version, and returns all that was read.
-pub fn versions_seen(edit store: Replica<Int>, story: [Step]) -> List<Int> {
-  var written = Map<Text, Int>(), seen = List<Int>()
+pub fn values_seen(edit store: Replica<Int>, story: [Step]) -> List<Int?> {
+  var written = Map<Text, Int>(), seen = List<Int?>()
   for step in story {
     match step {
-      :write(client, key) => {
+      :put(client, key) => {
         written.increment(key)
         store.put(client, key, written[key])
       }
+      :delete(client, key) => {
+        written.increment(key)
+        store.delete(client, key)
+      }
       :advance => store.advance(1s)
       :settle => store.settle()
-      :get(client, key) => seen.push(store.get(client, key) else 0)
+      :get(client, key) => seen.push(store.get(client, key))
       :list(client, prefix) => {
         listing = store.list(client, prefix)
         keys = model.all_keys.filter(key => key.starts_with(prefix))
-        seen += keys.map(key => listing.get(key) else 0)
+        seen += keys.map(key => listing.get(key))
       }
     }
   }
@@ -64,8 +68,8 @@ pub fn versions_seen(edit store: Replica<Int>, story: [Step]) -> List<Int> {
 // Fails on about one in eight of a story's runs, which the salt picks with no pattern.
 pub fn picky(edit store: Replica<Int>, story: [Step], salt: Int) fails Broken {
   var mixed = salt
-  for version in versions_seen(edit store, story) {
-    var rng = random.new(mixed + version)
+  for value in values_seen(edit store, story) {
+    var rng = random.new(mixed + (value else -1))
     mixed = rng.below(1_000_000)
   }
 

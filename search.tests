@@ -54,12 +54,13 @@ test "logic whose keys differ from run to run is refused, and isn't called safe"
   }) fails Unrepeatable {}
 }
 
-// All the answers that the model allows in a story, one list of versions for each whole run.
-fn legal_runs(plain: Model, story: [Step]) -> List<List<Int>> {
+// All the answers that the model allows in a story, one list of values for each whole run.
+fn legal_runs(plain: Model, story: [Step]) -> List<List<Int?>> {
   step = story.first() else return [[]]
-  var next = copy plain, runs = List<List<Int>>()
+  var next = copy plain, runs = List<List<Int?>>()
   match step {
-    :write(client, key) => next.write(client, key)
+    :put(client, key) => next.put(client, key)
+    :delete(client, key) => next.delete(client, key)
     :advance => next.advance(1s)
     :settle => next.settle()
     :get(client, prefix) | :list(client, prefix) => {
@@ -67,7 +68,8 @@ fn legal_runs(plain: Model, story: [Step]) -> List<List<Int>> {
       for versions in plain.legal_answers(client, keys) {
         next = plain
         for index, key in keys { next.read(client, key, versions[index]) }
-        runs += legal_runs(next, story[1..]).map(rest => versions + rest)
+        values = List.filled_by(keys.size, index => plain.value_at(keys[index], versions[index]))
+        runs += legal_runs(next, story[1..]).map(rest => values + rest)
       }
 
       return runs
@@ -82,10 +84,9 @@ test "an exhaustive search gives exactly the runs that the model allows" (seed: 
   var rng = random.new(seed)
   for guarantees in model.every_mix() {
     story = model.story(edit rng, 9)
-    var seen = Set<List<Int>>()
-    coverage = Setup<Int> { guarantees, runs: 1_000_000 }.check((edit store) => {
-      seen.add(samples.versions_seen(edit store, story))
-    })
+    var seen = Set<List<Int?>>()
+    setup = Setup<Int> { guarantees, initial: model.initial, runs: 1_000_000 }
+    coverage = setup.check((edit store) => { seen.add(samples.values_seen(edit store, story)) })
 
     expect coverage.is_exhaustive
     expect seen == Set.of(legal_runs(Model.new(guarantees), story))

@@ -106,9 +106,13 @@ test "it allows exactly the answers that the model does" (seed: Int) {
     var tracker = Tracker.new(Rules.of(guarantees)), plain = Model.new(guarantees)
     for step in model.story(edit rng, 24) {
       match step {
-        :write(client, key) => {
+        :put(client, key) => {
           tracker.record_write(client, key)
-          plain.write(client, key)
+          plain.put(client, key)
+        }
+        :delete(client, key) => {
+          tracker.record_write(client, key)
+          plain.delete(client, key)
         }
         :get(client, key) => read_both(edit tracker, edit plain, client, [key], rng.below(1000))
         :list(client, prefix) => {

@@ -1,6 +1,7 @@
 import random
-import ./model
+import ./model { Step }
 import ./samples { Broken }
+import ./search { Unrepeatable }
 
 fn diagnosis_of(
   chosen: [Guarantee],
@@ -72,6 +73,19 @@ test "where either of two guarantees will do, both are given" {
   expect found.needs == [[:read_your_writes], [:staleness_limit(3s)]]
 }
 
+test "the shortest need comes first" {
+  found = diagnosis_of([], (edit store) => {
+    store.put("ann", "photo", 1)
+    store.advance(3s)
+    store.put("ann", "album", 1)
+    if store.get("bo", "album") is not none and store.get("bo", "photo") is none {
+      fail Broken { why: "the link is dead" }
+    }
+  })
+
+  expect found.needs == [[:staleness_limit(3s)], [:monotonic_reads, :monotonic_writes]]
+}
+
 test "a counter that two clients add to needs a strong store" {
   found = diagnosis_of([:causal], (edit store) => {
     for client in ["ann", "bo"] { store.put(client, "n", 1 + (store.get(client, "n") else 0)) }
@@ -86,24 +100,117 @@ test "nothing helps logic that fails on a perfect store" {
   expect found.needs == [] and found.trials.all(trial => trial.effect == :still_fails)
 }
 
+test "a failure that takes the initial contents is retried with them" {
+  setup = Setup<Int> { initial: Map.of_pairs([("stock", 1)]) }
+  _ = setup.check((edit store) => {
+    store.put("ann", "stock", 0)
+    if store.get("ann", "stock") == 1 { fail Broken { why: "oversold" } }
+  }) catch Diagnosis(found) {
+    expect found.needs == [[:read_your_writes]]
+    expect found.trials.map(trial => trial.effect)
+      == [:helps, :still_fails, :still_fails, :still_fails, :still_fails, :helps, :helps]
+    return
+  }
+
+  panic("it passed")
+}
+
+// What Bo got in each run that `check` made under read_your_writes alone.
+fn runs_with_own_writes(setup: Setup<Int>) -> List<List<Int?>> {
+  var runs = List<List<Int?>>()
+  _ = setup.check((edit store) => {
+    store.put("cy", "stock", 0)
+    got = List.filled_by(8, _ => store.get("bo", "stock"))
+    if store.guarantees() == [:read_your_writes] { runs.push(got) }
+    samples.save_then_show(edit store)
+  }) catch Diagnosis(_) {
+    return runs
+  }
+
+  runs
+}
+
+test "a retry is the whole search that the setup asks for, with only the guarantees changed" {
+  setup = Setup<Int> { initial: Map.of_pairs([("stock", 1)]), patience: 5, runs: 40, seed: 7 }
+  direct = runs_with_own_writes(Setup { ..setup, guarantees: [:read_your_writes] })
+  expect direct.size == 40
+
+  // Its first run is a replay of the failure.
+  expect runs_with_own_writes(setup)[1..] == direct
+}
+
+test "logic that fails under a stronger guarantee with no stale read is refused" {
+  expect Setup<Int> {}.check((edit store) => {
+    if store.guarantees().has(:consistent_prefix) { fail Broken { why: "not about the answers" } }
+    samples.save_then_show(edit store)
+  }) fails Unrepeatable {}
+}
+
+fn replay_fails(setup: Setup<Int>, choices: [Choice], story: [Step], salt: Int) -> Bool {
+  var store = setup.start(:replay(choices))
+  samples.picky(edit store, story, salt) catch _ { return true }
+  false
+}
+
+fn search_passes(setup: Setup<Int>, story: [Step], salt: Int) -> Bool {
+  search.search(setup, (edit store) => samples.picky(edit store, story, salt)) is :passed(_)
+}
+
 // These stories are short enough for every search to be exhaustive, so each verdict is exact.
 test "logic passes under just those guarantees that cover one of its needs" (seed: Int) {
   set_time_limit(120s)
   var rng = random.new(seed)
   story = model.story(edit rng, 9)
   salt = rng.below(1_000_000)
-  setup = Setup<Int> { runs: 1_000_000 }
+  setup = Setup<Int> { initial: model.initial, runs: 1_000_000 }
   _ = setup.check((edit store) => samples.picky(edit store, story, salt)) catch Diagnosis(found) {
     for guarantees in model.every_mix() + [[:staleness_limit(1s)]] {
-      outcome = search.search(
-        Setup { ..setup, guarantees },
-        (edit store) => samples.picky(edit store, story, salt),
-      )
-      expect (outcome is :passed(_))
+      expect search_passes(Setup { ..setup, guarantees }, story, salt)
         == found.needs.any(need => Rules.of(guarantees).implies(Rules.of(need)))
     }
 
     return
+  }
+}
+
+test "each trial has its true effect, and no need has more than it takes" (seed: Int) {
+  set_time_limit(120s)
+  var rng = random.new(seed)
+  for chosen in model.every_mix().filter(_ => rng.chance(0.1)) {
+    story = model.story(edit rng, 9)
+    salt = rng.below(1_000_000)
+    setup = Setup<Int> { guarantees: chosen, initial: model.initial, runs: 1_000_000 }
+    _ = setup.check((edit store) => samples.picky(edit store, story, salt)) catch Diagnosis(found) {
+      for trial in found.trials {
+        stronger = Setup { ..setup, guarantees: chosen + [trial.guarantee] }
+        expect (trial.effect == :helps) == search_passes(stronger, story, salt)
+        expect (trial.effect == :still_fails)
+          == replay_fails(stronger, found.choices(), story, salt)
+      }
+
+      expect found.needs.map(need => need.size).is_sorted()
+      for need in found.needs {
+        expect search_passes(Setup { ..setup, guarantees: chosen + need }, story, salt)
+        for weaker in weakenings(need) {
+          expect not search_passes(Setup { ..setup, guarantees: chosen + weaker }, story, salt)
+        }
+      }
+
+      continue
+    }
+  }
+}
+
+// Each way to leave one guarantee out, or to make a limit a little longer.
+fn weakenings(need: [Guarantee]) -> List<List<Guarantee>> {
+  need.map(weakened => need.filter(kept => kept != weakened) + loosened(weakened))
+}
+
+fn loosened(guarantee: Guarantee) -> List<Guarantee> {
+  match guarantee {
+    :staleness_limit(limit) => [:staleness_limit(limit + 1us)]
+    :strong => [:staleness_limit(1us)]
+    else => []
   }
 }
 
@@ -113,14 +220,17 @@ test "no need is covered by guarantees that failed in some run" (seed: Int) {
   var rng = random.new(seed), failed_under = List<Rules>()
   story = model.story(edit rng, 30)
   salt = rng.below(1_000_000)
-  _ = Setup<Int> { runs: 6, seed }.check((edit store) => {
+  setup = Setup<Int> { initial: model.initial, runs: 6, seed }
+  _ = setup.check((edit store) => {
     samples.picky(edit store, story, salt) catch broken {
       failed_under.push_unique(Rules.of(store.guarantees()))
       fail broken
     }
   }) catch Diagnosis(found) {
-    for need in found.needs {
-      expect not failed_under.any(rules => rules.implies(Rules.of(need)))
+    helpful = found.trials.filter(trial => trial.effect == :helps)
+    for guarantees in found.needs + helpful.map(trial => [trial.guarantee].list()) {
+      expect not failed_under.any(rules => rules.implies(Rules.of(guarantees)))
+      expect not replay_fails(Setup { ..setup, guarantees }, found.choices(), story, salt)
     }
 
     return

@@ -45,6 +45,43 @@ test "a late failure that takes one fresh key and many stale reads of another is
   expect outcome is :failed(_)
 }
 
+// What Bo got in each run of a search that's too short to try every combination.
+fn sampled_runs(seed: Int) -> List<List<Int?>> {
+  var runs = List<List<Int?>>()
+  _ = Setup<Int> { seed }.check((edit store) => {
+    for version in 1..=9 { store.put("ann", "bio", version) }
+    runs.push(List.filled_by(20, _ => store.get("bo", "bio")))
+  })
+
+  runs
+}
+
+test "the seed decides the random half of the runs, which differ from each other" {
+  runs = sampled_runs(1)
+  expect runs.size == 1000 and runs == sampled_runs(1)
+  other = sampled_runs(2)
+  expect runs[..501] == other[..501] and runs[501..] != other[501..]
+
+  // About half of the erratic stores never lag on this key.
+  expect Set.of(runs[501..]).size > 150
+}
+
+test "a failure that takes every read to be as old as it can be is found" {
+  outcome = search(Setup<Int> { runs: each(2, 3, 1000) }, (edit store) => {
+    for index in 0..50 { store.put("ann", "part/{index}", index) }
+    if store.list("bo", "").is_empty() { fail Broken { why: "no parts" } }
+  })
+
+  expect outcome is :failed(_)
+}
+
+test "the default patience outlasts 100 tries, and no more" {
+  // With two runs, only the oldest answers can do it.
+  setup = Setup<Int> { runs: 2 }
+  expect search(setup, (edit store) => samples.retry(edit store, 100)) is :failed(_)
+  expect search(setup, (edit store) => samples.retry(edit store, 101)) is :passed(_)
+}
+
 test "logic whose keys differ from run to run is refused, and isn't called safe" {
   var id = 0
   expect Setup<Int> {}.check((edit store) => {

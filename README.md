@@ -63,8 +63,10 @@ Keys are text, and values are any type that can be copied. A client is any name.
 | `choices()`, `stale_reads()` | Return the stale reads so far, to replay or to inspect. |
 
 A `Setup` has `guarantees`, the `initial` contents, how many `runs` a search gets (1000), a `seed`,
-and `patience` (100). After that many stale reads of a key, a client catches up with it, so that
-code which waits for a write comes to an end. Set it higher than any count of retries in your code.
+and `patience` (100). After that many stale reads of a key, a client catches up with it, and after
+that many clients have had one, new clients begin caught up with it. So code that waits for a write
+comes to an end, even as a new client on each try. Set it higher than any count of retries in your
+code. A loop that writes something new on each try, and waits to see that, needs a limit of its own.
 
 For a single run, call `setup.start()`, which always gives the oldest answer that it may,
 `setup.start(:erratic(seed))` or `setup.start(:replay(choices))`. A diagnosis has `choices()` too,

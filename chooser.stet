@@ -23,6 +23,26 @@ type Habit {
   stale_count: Size = 0,
   // The newest version when patience last ran out. Nothing older is picked again.
   caught_up_to: Version = 0,
+  has_lagged: Bool = false,
+}
+
+// How the clients that are new to one key are treated. Code that waits as a new client on each try
+// never uses up any one client's patience.
+type Crowd {
+  // The clients that had their first stale read of the key since patience last ran out.
+  lagging_count: Size = 0,
+  // The newest version when patience last ran out, which each new client begins with.
+  caught_up_to: Version = 0,
+}
+
+// The version that a new client begins with.
+fn Crowd.admit(edit self, patience: Count, newest: Version) -> Version {
+  if @lagging_count >= patience {
+    @caught_up_to = newest
+    @lagging_count = 0
+  }
+
+  @caught_up_to
 }
 
 // Makes up answers, where there's no recording to follow.
@@ -33,6 +53,7 @@ type Improviser {
   // The share of an erratic store's habits that are ever stale.
   lagging_share: F64,
   habits: Map<(Text, Text), Habit> = Map(),
+  crowds: Map<Text, Crowd> = Map(),
 }
 
 pub type Chooser = improvising(Improviser) | replaying(Map<ReadId, Count>)
@@ -61,8 +82,15 @@ fn Improviser.new(is_erratic: Bool, seed: Int, patience: Count) -> Improviser {
 }
 
 fn Improviser.choose(edit self, id: ReadId, offer: Offer) -> Version {
-  edit habit =
-    @habits.get_or_insert_by((id.client, id.key), () => new_habit(edit @rng, @lagging_share))
+  edit habit = @habits.get_or_insert_by((id.client, id.key), () => Habit {
+    stale_chance: pick_stale_chance(edit @rng, @lagging_share),
+    caught_up_to: if edit @crowds.get(id.key) is some(crowd) {
+      crowd.admit(@patience, offer.newest)
+    } else {
+      0
+    },
+  })
+
   if habit.stale_count >= @patience {
     habit.caught_up_to = offer.newest
     habit.stale_count = 0
@@ -75,15 +103,19 @@ fn Improviser.choose(edit self, id: ReadId, offer: Offer) -> Version {
     oldest
   }
 
-  if version < offer.newest { habit.stale_count += 1 }
+  if version < offer.newest {
+    habit.stale_count += 1
+    if not habit.has_lagged { @crowds.get_or_insert(id.key, Crowd {}).lagging_count += 1 }
+    habit.has_lagged = true
+  }
+
   version
 }
 
 // Many bugs need one key to be fresh while another stays stale through every retry. Tossing the
 // same coin for each read would hardly ever find those.
-fn new_habit(edit rng: random.Rng, lagging_share: F64) -> Habit {
-  if not rng.chance(lagging_share) { return Habit { stale_chance: 0.0 } }
-  Habit { stale_chance: [0.1, 0.5, 1.0, 1.0][rng.below(4)] }
+fn pick_stale_chance(edit rng: random.Rng, lagging_share: F64) -> F64 {
+  if rng.chance(lagging_share) { [0.1, 0.5, 1.0, 1.0][rng.below(4)] } else { 0.0 }
 }
 
 fn pick_at_random(

@@ -54,6 +54,33 @@ test "a client that keeps reading catches up when the store's patience ends" {
   expect List.filled_by(3, _ => store.get("bo", "tea")) == [4, 4, 5]
 }
 
+test "new clients begin caught up once as many others have lagged as the store has patience" {
+  var store = Setup<Int> { ..shop([]), patience: 3 }.start()
+  expect store.get("early", "tea") == 3
+  store.put("ann", "tea", 4)
+  store.put("ann", "jam", 6)
+  expect List.filled_by(3, _ => store.get("bo", "tea")) == [3, 3, 3]
+  expect List.filled_by(4, index => store.get("request {index}", "tea")) == [3, 3, 4, 4]
+
+  // That leaves other keys, later writes and the clients that were already reading as they were.
+  expect store.get("cy", "jam") == 5
+  expect store.get("early", "tea") == 3 and store.get("request 0", "tea") == 3
+  store.put("ann", "tea", 5)
+  expect List.filled_by(3, index => store.get("late {index}", "tea")) == [4, 4, 5]
+}
+
+test "a wait for many keys comes to an end, however often it changes client" {
+  strategy = each(Strategy.oldest, :erratic(0), :erratic(1), :erratic(2), :erratic(3))
+  var store = Setup<Int> { patience: 5 }.start(strategy), tries = 0
+  tries_per_client = each(1, 2, 5, 7)
+  for index in 0..100 { store.put("ann", "part/{index}", index) }
+  while store.list("request {tries / tries_per_client}", "").size < 100 {
+    // Each client that's given a short listing uses up some of the patience for one key or more.
+    expect tries < 100 * 5 * tries_per_client
+    tries += 1
+  }
+}
+
 test "code that writes again until it sees its write comes to an end" (seed: Int) {
   var store = shop([]).start(each(Strategy.oldest, :erratic(seed))), price = 10
   while store.get("ann", "tea") != price {

@@ -24,6 +24,19 @@ test "logic that waits for a write can't be covered in full, but its search ends
   expect coverage == Coverage { runs, is_exhaustive: false } and runs == setup.runs
 }
 
+test "logic that waits as a new client on each try is checked to the end" {
+  coverage = Setup<Int> {}.check((edit store) => {
+    store.put("ann", "job", 1)
+    var tries = 0
+    while store.get("request {tries}", "job") is none {
+      tries += 1
+      if tries > 500 { fail Broken { why: "still waiting" } }
+    }
+  })
+
+  expect coverage == Coverage { runs: 1000, is_exhaustive: false }
+}
+
 test "a search is exhaustive only if its last combination fits" {
   for (runs, is_exhaustive) in [(15, true), (14, false)] {
     coverage = Setup<Int> { runs }.check((edit store) => {

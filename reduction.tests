@@ -1,5 +1,6 @@
 import random
 import ./replica { Diagnosis }
+import ./choices { Count }
 import ./model
 import ./samples { Broken }
 
@@ -32,6 +33,22 @@ test "a read is left only as stale as the failure needs" {
   expect choices.map(choice => choice.behind) == [700]
 }
 
+test "a diagnosis has the reduced failure and its error, and not the first that was met" {
+  // With two runs, the failure is met with every read as old as it can be.
+  _ = Setup<Int> { runs: 2 }.check((edit store) => {
+    samples.chatter(edit store, 3)
+    for count in 1..=10 { store.put("ann", "count", count) }
+    count = store.get("bo", "count") else 0
+    if count <= 7 { fail Broken { why: "only {count}" } }
+  }) catch Diagnosis(found) {
+    expect found.error.why == "only 7"
+    expect found.choices() == [Choice { client: "bo", call: :get, key: "count", nth: 1, behind: 3 }]
+    return
+  }
+
+  panic("it passed")
+}
+
 test "logic that fails on a perfect store is blamed on no read" {
   expect Setup<Int> {}.check((edit store) => {
     samples.chatter(edit store, 3)
@@ -49,11 +66,18 @@ test "a failure that has nothing to do with the answers is refused" {
   }) fails Unrepeatable {}
 }
 
+// The same choices, with one of them a version newer.
+fn one_newer(choices: [Choice], changed: Choice) -> List<Choice> {
+  others = choices.filter(choice => choice != changed)
+  behind = Count.of(changed.behind - 1) else return others
+  others + [Choice { ..changed, behind }]
+}
+
 test "a reduced failure happens, and needs each of its stale reads" (seed: Int) {
   set_time_limit(120s)
   var rng = random.new(seed)
   for guarantees in model.every_mix() {
-    setup = Setup<Int> { guarantees, runs: 50 }
+    setup = Setup<Int> { guarantees, initial: model.initial, runs: 50 }
     story = model.story(edit rng, 24)
     salt = rng.below(1_000_000)
     :failed(found) =
@@ -61,11 +85,13 @@ test "a reduced failure happens, and needs each of its stale reads" (seed: Int) 
     reduced = reduce(setup, found.choices(), (edit store) => samples.picky(edit store, story, salt))
 
     var again = setup.start(:replay(reduced.choices()))
-    expect samples.picky(edit again, story, salt) fails Broken { .. }
+    expect samples.picky(edit again, story, salt) fails Broken { why } and why == reduced.error.why
     expect again.stale_reads() == reduced.stale_reads
     for dropped in reduced.choices() {
       var fresher = setup.start(:replay(reduced.choices().filter(choice => choice != dropped)))
       expect samples.picky(edit fresher, story, salt) succeeds
+      var newer = setup.start(:replay(one_newer(reduced.choices(), dropped)))
+      expect samples.picky(edit newer, story, salt) succeeds
     }
   }
 }

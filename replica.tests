@@ -127,6 +127,43 @@ test "a stale read says what it hid" {
   expect store.choices() == [choice] and store.elapsed() == 3s
 }
 
+test "later writes and time don't change what a stale read says" {
+  var store = shop([]).start()
+  store.put("ann", "tea", 4)
+  _ = store.get("bo", "tea")
+  before = store.stale_reads()
+  store.advance(1s)
+  store.put("cy", "tea", 5)
+  store.settle()
+  expect before.size == 1 and store.stale_reads() == before
+}
+
+test "a choice names its read by client, kind of call, key and count" {
+  choice = Choice { client: "bo", call: :get, key: "tea", nth: 2, behind: 1 }
+  unused = Choice { ..choice, client: "nobody" }
+  var store = Setup<Int> { ..shop([]), patience: 1 }.start(:replay([
+    unused,
+    choice,
+    Choice { ..choice, nth: 3 },
+  ]))
+
+  store.put("ann", "tea", 4)
+  store.put("ann", "jam", 6)
+  for _ in 0..2 {
+    expect store.get("cy", "tea") == 4 and store.get("bo", "jam") == 6
+    expect store.list("bo", "") == store.contents()
+  }
+
+  expect List.filled_by(4, _ => store.get("bo", "tea")) == [4, 3, 3, 4]
+  expect store.choices() == [choice, Choice { ..choice, nth: 3 }]
+}
+
+test "choices that were saved as JSON can still be read" {
+  saved = `[{"client":"bo","call":"list","key":"tea","nth":2,"behind":3}]`
+  expect json.decode<List<Choice>>(saved)
+    == [Choice { client: "bo", call: :list, key: "tea", nth: 2, behind: 3 }]
+}
+
 test "a replay never breaks a guarantee, whatever its choices say" {
   choice = Choice { client: "ann", call: :get, key: "tea", nth: 1, behind: Int.max_value() }
   var store = shop([:read_your_writes]).start(:replay([choice]))

@@ -35,6 +35,27 @@ test "a report has the error, the reads, the trials and the needs" {
     """
 }
 
+test "a report tells a failure that remains from one that's uncovered, and joins what's needed" {
+  report = report_of((edit store) => {
+    samples.save_then_show(edit store)
+    samples.retry(edit store, 3)
+  })
+
+  expect report == """
+    Failed with Broken \{ why: "the edit vanished" }
+    Stale reads that mattered:
+      ann's get 1 of "bio" gave nothing instead of "1". It missed a write by ann just before.
+    With each stronger guarantee:
+      read_your_writes         fails another way
+      monotonic_reads          still fails
+      writes_follow_reads      still fails
+      consistent_prefix        still fails
+      causal                   fails another way
+      strong                   helps
+    It appears to need read_your_writes and staleness_limit(2s).
+    """
+}
+
 test "a report says when staleness isn't to blame" {
   expect report_of((edit _store) => fail Broken { why: "always" }) == """
     Failed with Broken \{ why: "always" }

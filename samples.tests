@@ -73,5 +73,5 @@ pub fn picky(edit store: Replica<Int>, story: [Step], salt: Int) fails Broken {
     mixed = rng.below(1_000_000)
   }
 
-  if mixed % 8 == 0 { fail Broken { why: "unlucky" } }
+  if mixed % 8 == 0 { fail Broken { why: "unlucky {mixed}" } }
 }

@@ -42,6 +42,13 @@ pub data Rules {
 }
 
 pub fn Rules.of(guarantees: [Guarantee]) -> Rules {
+  claim every guarantee in guarantees { result.enforces(guarantee) }
+
+  // It adds no rule that none of them asks for.
+  claim every other: Rules {
+    if every guarantee in guarantees { other.enforces(guarantee) } { other.implies(result) }
+  }
+
   is_causal = guarantees.has(:causal)
   consistent_prefix = guarantees.has(:consistent_prefix)
   Rules {
@@ -51,6 +58,20 @@ pub fn Rules.of(guarantees: [Guarantee]) -> Rules {
     writes_follow_reads: is_causal or consistent_prefix or guarantees.has(:writes_follow_reads),
     consistent_prefix,
     staleness_limit: guarantees.filter_map(limit_of).min(),
+  }
+}
+
+// Whether these rules have the ones that a guarantee stands for.
+pub spec fn Rules.enforces(self, guarantee: Guarantee) -> Bool {
+  match guarantee {
+    :read_your_writes => @read_your_writes
+    :monotonic_reads => @monotonic_reads
+    :monotonic_writes => @monotonic_writes
+    :writes_follow_reads => @writes_follow_reads
+    :causal => @read_your_writes and @monotonic_reads and @monotonic_writes and @writes_follow_reads
+    :consistent_prefix => @consistent_prefix and @monotonic_writes and @writes_follow_reads
+    :staleness_limit(limit) => @staleness_limit is some(own) and own <= limit
+    :strong => @staleness_limit == 0s
   }
 }
 

@@ -88,6 +88,7 @@ pub shared type Replica<V: Owned + Copy> {
   claim every key: Text {
     (@values.get(key)?.size else 1) == @tracker.history.newest(key) + 1
   }
+  claim every pub method { @continues(old self) }
 
 // One key's part in a get or a listing.
 internal data Read { id: ReadId, offer: Offer, version: Version, at: Duration }
@@ -146,12 +147,23 @@ pub port Store<V: Owned + Copy> {
 }
 
 pub Replica<V> is Store<V> {
-  pub fn put(edit self, client: Str, key: Str, take value: V) { @write(client, key, value) }
+  pub fn put(edit self, client: Str, key: Str, take value: V) {
+    claim @records_write(old self, client, key, some(old value))
 
-  pub fn delete(edit self, client: Str, key: Str) { @write(client, key, none) }
+    @write(client, key, value)
+  }
+
+  pub fn delete(edit self, client: Str, key: Str) {
+    claim @records_write(old self, client, key, none)
+
+    @write(client, key, none)
+  }
 
   pub fn get(edit self, client: Str, key: Str) -> V? {
     claim (old self).may_answer(client, key, result)
+    claim @records_read(old self, client, key, result)
+    claim @tracker.history.writes == old @tracker.history.writes
+      and @elapsed() == (old self).elapsed()
     claim identical(@values, old @values)
     claim if (old @tracker).has_settled() {
       @tracker.has_settled() and identical(result, @newest_value(key))
@@ -170,6 +182,12 @@ pub Replica<V> is Store<V> {
       }
     }
 
+    claim every key: Text {
+      if key.starts_with(prefix) { @records_read(old self, client, key, result.get(key)) }
+    }
+
+    claim @tracker.history.writes == old @tracker.history.writes
+      and @elapsed() == (old self).elapsed()
     claim identical(@values, old @values)
     claim if (old @tracker).has_settled() {
       @tracker.has_settled() and every key: Text {
@@ -226,6 +244,8 @@ fn Replica.keys_under(self, prefix: Str) -> List<Text> {
 fn Replica.serve(edit self, client: Str, call: Call, keys: [Text]) -> List<Version> {
   claim result.size == keys.size
   claim every index, key in keys { (old @tracker).is_legal(client, key, result[index]) }
+  claim every index, key in keys { @tracker.has_just_shown(client, key, result[index]) }
+  claim @tracker.continues(old @tracker) and @tracker.history.writes == old @tracker.history.writes
   claim identical(@values, old @values)
   claim if (old @tracker).has_settled() {
     @tracker.has_settled()
@@ -256,6 +276,10 @@ fn Replica.serve(edit self, client: Str, call: Call, keys: [Text]) -> List<Versi
   }
 
   for index, chosen in take reads {
+    invariant @tracker.continues(old @tracker)
+    invariant @tracker.history.writes == old @tracker.history.writes
+    invariant every done in 0..index { @tracker.has_just_shown(client, keys[done], versions[done]) }
+
     // allow(slow-guard): the check is two binary searches, and an illegal answer mustn't get out.
     @tracker.record_read(client, keys[index], versions[index])
     if chosen.offer.oldest < chosen.offer.newest {
@@ -290,6 +314,50 @@ fn Replica.value_at(self, key: Str, version: Version) -> V? { (try @values.get(k
 pub spec fn Replica.may_answer(self, client: Str, key: Str, answer: V?) -> Bool {
   any version in 0..=@tracker.history.newest(key) {
     @tracker.is_legal(client, key, version) and identical(answer, @value_at(key, version))
+  }
+}
+
+// Whether a legal version held the answer, and the record now says that the client has read it.
+pub spec fn Replica.records_read(
+  self,
+  earlier: Replica<V>,
+  client: Str,
+  key: Str,
+  answer: V?,
+) -> Bool {
+  any version in 0..=earlier.tracker.history.newest(key) {
+    earlier.tracker.is_legal(client, key, version)
+      and identical(answer, earlier.value_at(key, version))
+      and @tracker.has_just_shown(client, key, version)
+  }
+}
+
+// Whether the record has one more write, by this client and at this time, which is the key's
+// newest.
+pub spec fn Replica.records_write(
+  self,
+  earlier: Replica<V>,
+  client: Str,
+  key: Str,
+  value: V?,
+) -> Bool {
+  @tracker.history.writes.size == earlier.tracker.history.writes.size + 1
+    and @tracker.history.writes.last() is some(write)
+    and write.client == client
+    and write.key == key
+    and write.at == earlier.elapsed()
+    and write.version == @tracker.history.newest(key)
+    and identical(@newest_value(key), value)
+}
+
+// Whether this store has forgotten nothing that an earlier one had recorded, and changed no
+// version.
+pub spec fn Replica.continues(self, earlier: Replica<V>) -> Bool {
+  @tracker.continues(earlier.tracker) and every key: Text {
+    @tracker.history.newest(key) >= earlier.tracker.history.newest(key)
+      and every version in 0..=earlier.tracker.history.newest(key) {
+        identical(@value_at(key, version), earlier.value_at(key, version))
+      }
   }
 }
 

@@ -22,6 +22,7 @@ pub type Tracker {
   // Every write that a client has been shown.
   pub readonly sightings: ProofOnly<List<Sighting>> = proof_only([]),
 }
+  claim @settled <= @history.writes.size
   claim every write in @history.writes { write.at <= @now }
   claim every _, view in @needs { is_sound(view, @history, @rules) }
   claim if @rules.read_your_writes {
@@ -76,6 +77,7 @@ fn Tracker.count_everywhere(self) -> Size {
 }
 
 pub fn Tracker.record_write(edit self, client: Str, key: Str) {
+  claim @continues(old self)
   claim @history.writes.size == old @history.writes.size + 1
   claim @history.writes.last() is some(write)
     and write.client == client
@@ -93,6 +95,8 @@ pub fn Tracker.record_write(edit self, client: Str, key: Str) {
 
 pub fn Tracker.record_read(edit self, client: Str, key: Str, version: Version) {
   require @allows(client, key, version)
+  claim @continues(old self) and @history.writes == old @history.writes
+  claim @has_just_shown(client, key, version)
   claim every any_key: Text { @history.newest(any_key) == (old @history).newest(any_key) }
   claim @has_settled() == (old self).has_settled()
   claim if version > 0 {
@@ -227,3 +231,26 @@ pub spec fn Tracker.must_precede(self, earlier: Int, later: Int) -> Bool {
 
 // Whether nothing has been written since the store last settled.
 pub spec fn Tracker.has_settled(self) -> Bool { @settled >= @history.writes.size }
+
+// Whether this record has all that an earlier one had, under the same rules.
+pub spec fn Tracker.continues(self, earlier: Tracker) -> Bool {
+  @rules == earlier.rules
+    and @now >= earlier.now
+    and @settled >= earlier.settled
+    and @history.writes.size >= earlier.history.writes.size
+    and (every position, write in earlier.history.writes { @history.writes[position] == write })
+    and @sightings.size >= earlier.sightings.size
+    and every index, sighting in earlier.sightings { @sightings[index] == sighting }
+}
+
+// Whether the record says that a client was shown a version, and that no write has been made since.
+// The initial version comes from no write, so it needs no record.
+pub spec fn Tracker.has_just_shown(self, client: Str, key: Str, version: Int) -> Bool {
+  version == 0 or any sighting in @sightings {
+    sighting.client == client
+      and sighting.write_count == @history.writes.size
+      and @history.writes.get(sighting.position) is some(write)
+      and write.key == key
+      and write.version == version
+  }
+}

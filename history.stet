@@ -74,7 +74,15 @@ pub fn History.causes(self, client: Str) -> [Position] {
   @causes_by_client.get(client) else []
 }
 
-pub fn History.newest(self, key: Str) -> Version { @positions_by_key.get(key)?.size else 0 }
+pub fn History.newest(self, key: Str) -> Version {
+  claim every write in @writes {
+    if write.key == key { write.version <= result }
+  }
+
+  claim result == 0 or any write in @writes { write.key == key and write.version == result }
+
+  @positions_by_key.get(key)?.size else 0
+}
 
 // The write that made a version, which can't be the initial one.
 pub fn History.position_of(self, key: Str, version: Version) -> Position {

@@ -1,6 +1,168 @@
-// This file is only here for its proofs, and the package's users can't import it.
+// This file is only here for its proofs, and the package's users can't import it. Each law makes
+// a user's calls and looks only at their answers, so it would also catch a mistake in the record,
+// or in the definitions that the other claims rest on.
 
-import ./replica { Replica }
+import ./replica { Replica, Setup, Span, Strategy }
+
+pub type Step<V: Owned + Copy> =
+  | put(Text, Text, V)
+  | delete(Text, Text)
+  | get(Text, Text)
+  | list(Text, Text)
+  | advance(Span)
+  | settle
+
+// Makes any calls by any clients, apart from writes to the keys that a law is about.
+fn meanwhile<V: Owned + Copy>(edit store: Replica<V>, steps: [Step<V>], spared: [Text]) {
+  claim store.continues(old store)
+  claim every key in spared { newest(store, key) == newest(old store, key) }
+
+  for step in steps {
+    invariant store.continues(old store)
+    invariant every key in spared { newest(store, key) == newest(old store, key) }
+
+    match step {
+      :put(client, key, value) => if not spared.has(key) { store.put(client, key, value) }
+      :delete(client, key) => if not spared.has(key) { store.delete(client, key) }
+      :get(client, key) => _ = store.get(client, key)
+      :list(client, prefix) => _ = store.list(client, prefix)
+      :advance(span) => store.advance(span)
+      :settle => store.settle()
+    }
+  }
+}
+
+spec fn newest<V: Owned + Copy>(store: Replica<V>, key: Str) -> Int {
+  store.tracker.history.newest(key)
+}
+
+// A generic function is only proved for the types that it's used with, so this makes every call for
+// both. Where the demo makes a call too, `--list-claims` names only the demo's type.
+pub fn use_every_call(
+  texts: Setup<Text>,
+  text_steps: [Step<Text>],
+  ints: Setup<Int>,
+  int_steps: [Step<Int>],
+) -> (Map<Text, Text>, Map<Text, Int>) {
+  (contents_after(texts, text_steps), contents_after(ints, int_steps))
+}
+
+fn contents_after<V: Owned + Copy>(setup: Setup<V>, steps: [Step<V>]) -> Map<Text, V> {
+  var store = setup.start()
+  meanwhile(edit store, steps, [])
+  store.contents()
+}
+
+// Any store, and any calls to make before, between and after a law's own.
+pub data Scene { setup: Setup<Int>, strategy: Strategy, gaps: [List<Step<Int>>; 5] }
+
+// Whether the write at a position is the only one to its key.
+spec fn is_only_write(store: Replica<Int>, position: Int, key: Str, value: Int?) -> Bool {
+  newest(store, key) == 1
+    and store.newest_value(key) == value
+    and store.tracker.history.writes.get(position) is some(write)
+    and write.key == key
+    and write.version == 1
+}
+
+// Whether a client was shown the write at a position, before there were more than so many writes.
+spec fn was_shown(store: Replica<Int>, client: Str, position: Int, write_count: Int) -> Bool {
+  any sighting in store.tracker.sightings {
+    sighting.client == client
+      and sighting.position == position
+      and sighting.write_count <= write_count
+  }
+}
+
+pub fn own_write_is_seen(scene: Scene, client: Text, key: Text, value: Int) -> Bool {
+  require scene.setup.guarantees.has(:read_your_writes)
+  claim result
+
+  var store = scene.setup.start(scene.strategy)
+  meanwhile(edit store, scene.gaps[0], [])
+  store.put(client, key, value)
+  meanwhile(edit store, scene.gaps[1], [key])
+  store.get(client, key) == value
+}
+
+pub fn old_enough_write_is_seen(scene: Scene, limit: Span, key: Text, value: Int) -> Bool {
+  require scene.setup.guarantees.has(:staleness_limit(limit))
+  claim result
+
+  var store = scene.setup.start(scene.strategy)
+  meanwhile(edit store, scene.gaps[0], [])
+  store.put("ann", key, value)
+  meanwhile(edit store, scene.gaps[1], [key])
+  store.advance(limit)
+  store.get("bo", key) == value
+}
+
+pub fn strong_store_is_never_stale(scene: Scene, client: Text, key: Text) -> Bool {
+  require scene.setup.guarantees.has(:strong)
+  claim result
+
+  var store = scene.setup.start(scene.strategy)
+  meanwhile(edit store, scene.gaps[0], [])
+  contents = store.contents()
+  prove if newest(store, key) > 0 {
+    store.tracker.must_see(client, store.tracker.history.position_of(key, newest(store, key)))
+  }
+
+  store.get(client, key) == contents.get(key)
+}
+
+// The key is there at first, and a listing has shown that it's gone.
+pub fn deleted_key_stays_gone(scene: Scene, key: Text) -> Bool {
+  require scene.setup.guarantees.has(:monotonic_reads) and scene.setup.initial.has(key)
+  claim result
+
+  var store = scene.setup.start(scene.strategy)
+  meanwhile(edit store, scene.gaps[0], [key])
+  spec deletion = store.tracker.history.writes.size
+  store.delete("ann", key)
+  meanwhile(edit store, scene.gaps[1], [key])
+  prove is_only_write(store, deletion, key, none) and store.held(key, 0) is not none
+  if store.list("bo", "").has(key) { return true }
+  spec seen_by = store.tracker.history.writes.size
+  prove was_shown(store, "bo", deletion, seen_by)
+  meanwhile(edit store, scene.gaps[2], [key])
+  prove is_only_write(store, deletion, key, none) and was_shown(store, "bo", deletion, seen_by)
+  prove store.tracker.must_see("bo", deletion)
+  store.get("bo", key) is none
+}
+
+// Bo replies to Ann's question. Cy, who has seen the reply, can then see the question.
+pub fn reply_never_comes_without_its_question(scene: Scene) -> Bool {
+  require scene.setup.guarantees.has(:causal)
+  require not scene.setup.initial.has("question") and not scene.setup.initial.has("reply")
+  claim result
+
+  keys: List<Text> = ["question", "reply"]
+  var store = scene.setup.start(scene.strategy)
+  meanwhile(edit store, scene.gaps[0], keys)
+  spec question = store.tracker.history.writes.size
+  store.put("ann", "question", 1)
+  meanwhile(edit store, scene.gaps[1], keys)
+  prove is_only_write(store, question, "question", 1) and store.held("question", 0) is none
+  if store.get("bo", "question") is none { return true }
+  prove was_shown(store, "bo", question, store.tracker.history.writes.size)
+  meanwhile(edit store, scene.gaps[2], keys)
+  spec reply = store.tracker.history.writes.size
+  prove was_shown(store, "bo", question, reply) and is_only_write(store, question, "question", 1)
+  prove newest(store, "reply") == 0 and store.held("reply", 0) is none
+  store.put("bo", "reply", 2)
+  meanwhile(edit store, scene.gaps[3], keys)
+  prove is_only_write(store, reply, "reply", 2) and store.held("reply", 0) is none
+  prove was_shown(store, "bo", question, reply) and is_only_write(store, question, "question", 1)
+  if store.get("cy", "reply") is none { return true }
+  spec seen_by = store.tracker.history.writes.size
+  prove was_shown(store, "cy", reply, seen_by)
+  meanwhile(edit store, scene.gaps[4], keys)
+  prove was_shown(store, "cy", reply, seen_by) and was_shown(store, "bo", question, reply)
+  prove store.tracker.must_precede(question, reply) and store.tracker.must_see("cy", reply)
+  prove store.tracker.must_see("cy", question) and is_only_write(store, question, "question", 1)
+  store.get("cy", "question") == 1
+}
 
 // After a settle, one client's get and another's listing both give what the contents were before.
 pub fn clients_agree_once_settled(

@@ -77,7 +77,7 @@ pub type Effect =
 pub fn Diagnosis.choices(self) -> List<Choice> { @stale_reads.map(stale => stale.choice) }
 
 pub shared type Replica<V: Owned + Copy> {
-  tracker: Tracker,
+  internal readonly tracker: Tracker,
   chooser: Chooser,
   // Each version of each key, in order. It's none where the key was missing or deleted.
   values: Map<Text, List<V?>>,
@@ -105,7 +105,9 @@ pub data StaleRead<V: Owned + Copy> {
 
 pub fn Setup.start(self, strategy: Strategy = :oldest) -> Replica<V> {
   claim result.tracker.rules == Rules.of(@guarantees) and result.tracker.history.writes.is_empty()
-  claim every key: Text { identical(result.value_at(key, 0), @initial.get(key)) }
+  claim every key: Text {
+    result.tracker.history.newest(key) == 0 and identical(result.held(key, 0), @initial.get(key))
+  }
 
   var values = Map<Text, List<V?>>()
   for key, value in @initial {
@@ -294,11 +296,11 @@ fn Replica.entries_at(self, keys: [Text], versions: [Version]) -> Map<Text, V> {
   require keys.size == versions.size
   claim every key, value in result {
     any index, listed in keys {
-      listed == key and identical(some(value), @value_at(key, versions[index]))
+      listed == key and identical(some(value), @held(key, versions[index]))
     }
   }
 
-  claim every index, key in keys { result.has(key) or @value_at(key, versions[index]) is none }
+  claim every index, key in keys { result.has(key) or @held(key, versions[index]) is none }
 
   var entries = Map<Text, V>()
   for at, key in keys {
@@ -308,12 +310,21 @@ fn Replica.entries_at(self, keys: [Text], versions: [Version]) -> Map<Text, V> {
   entries
 }
 
-fn Replica.value_at(self, key: Str, version: Version) -> V? { (try @values.get(key))[version] }
+fn Replica.value_at(self, key: Str, version: Version) -> V? {
+  claim identical(result, @held(key, version))
+
+  (try @values.get(key))[version]
+}
+
+// What a version of a key holds. It's none if the key was missing, or has no such version.
+pub spec fn Replica.held(self, key: Str, version: Int) -> V? {
+  try (try @values.get(key)).get(version)
+}
 
 // Whether an answer is what some legal version of the key held.
 pub spec fn Replica.may_answer(self, client: Str, key: Str, answer: V?) -> Bool {
   any version in 0..=@tracker.history.newest(key) {
-    @tracker.is_legal(client, key, version) and identical(answer, @value_at(key, version))
+    @tracker.is_legal(client, key, version) and identical(answer, @held(key, version))
   }
 }
 
@@ -327,7 +338,7 @@ pub spec fn Replica.records_read(
 ) -> Bool {
   any version in 0..=earlier.tracker.history.newest(key) {
     earlier.tracker.is_legal(client, key, version)
-      and identical(answer, earlier.value_at(key, version))
+      and identical(answer, earlier.held(key, version))
       and @tracker.has_just_shown(client, key, version)
   }
 }
@@ -356,14 +367,12 @@ pub spec fn Replica.continues(self, earlier: Replica<V>) -> Bool {
   @tracker.continues(earlier.tracker) and every key: Text {
     @tracker.history.newest(key) >= earlier.tracker.history.newest(key)
       and every version in 0..=earlier.tracker.history.newest(key) {
-        identical(@value_at(key, version), earlier.value_at(key, version))
+        identical(@held(key, version), earlier.held(key, version))
       }
   }
 }
 
-pub spec fn Replica.newest_value(self, key: Str) -> V? {
-  @value_at(key, @tracker.history.newest(key))
-}
+pub spec fn Replica.newest_value(self, key: Str) -> V? { @held(key, @tracker.history.newest(key)) }
 
 // What this store promises. In a `check`, that may be more than the setup chose.
 pub fn Replica.guarantees(self) -> List<Guarantee> { @tracker.rules.beyond(Rules.of([])) }

@@ -188,6 +188,13 @@ pub Replica<V> is Store<V> {
       if key.starts_with(prefix) { @records_read(old self, client, key, result.get(key)) }
     }
 
+    // One choice of versions explains every entry, and one replica can have them all.
+    claim any keys: List<Text> {
+      any versions: List<Version> {
+        @records_listing(old self, client, prefix, result, keys, versions)
+      }
+    }
+
     claim @tracker.history.writes == old @tracker.history.writes
       and @elapsed() == (old self).elapsed()
     claim identical(@values, old @values)
@@ -199,7 +206,9 @@ pub Replica<V> is Store<V> {
 
     keys = @keys_under(prefix)
     versions = @serve(client, :list, keys)
-    @entries_at(keys, versions)
+    entries = @entries_at(keys, versions)
+    prove @records_listing(old self, client, prefix, entries, keys, versions)
+    entries
   }
 
   pub fn advance(edit self, span: Span) {
@@ -246,6 +255,7 @@ fn Replica.keys_under(self, prefix: Str) -> List<Text> {
 fn Replica.serve(edit self, client: Str, call: Call, keys: [Text]) -> List<Version> {
   claim result.size == keys.size
   claim every index, key in keys { (old @tracker).is_legal(client, key, result[index]) }
+  claim (old @tracker).can_have_all(keys, result)
   claim every index, key in keys { @tracker.has_just_shown(client, key, result[index]) }
   claim @tracker.continues(old @tracker) and @tracker.history.writes == old @tracker.history.writes
   claim identical(@values, old @values)
@@ -341,6 +351,27 @@ pub spec fn Replica.records_read(
       and identical(answer, earlier.held(key, version))
       and @tracker.has_just_shown(client, key, version)
   }
+}
+
+// The same for a listing, which was given these versions of these keys, all by one replica.
+pub spec fn Replica.records_listing(
+  self,
+  earlier: Replica<V>,
+  client: Str,
+  prefix: Str,
+  listing: Map<Text, V>,
+  keys: [Text],
+  versions: [Version],
+) -> Bool {
+  earlier.tracker.can_have_all(keys, versions)
+    and (every key, _ in earlier.values {
+      if key.starts_with(prefix) { keys.has(key) }
+    })
+    and every index, key in keys {
+      earlier.tracker.is_legal(client, key, versions[index])
+        and identical(listing.get(key), earlier.held(key, versions[index]))
+        and @tracker.has_just_shown(client, key, versions[index])
+    }
 }
 
 // Whether the record has one more write, by this client and at this time, which is the key's

@@ -154,6 +154,12 @@ pub fn Tracker.reconcile(self, client: Str, wanted: [KeyVersion]) -> List<Versio
     }
   }
 
+  claim every index, want in wanted {
+    every other, other_want in wanted {
+      @can_have_both(want.key, result[index], other_want.key, result[other])
+    }
+  }
+
   // A write's causes are older than it is, so one key can't be in conflict with itself.
   if wanted.size == 1 { return [wanted[0].version] }
 
@@ -171,7 +177,16 @@ pub fn Tracker.reconcile(self, client: Str, wanted: [KeyVersion]) -> List<Versio
     add_to_view(edit view, @history, @rules, @history.position_of(want.key, want.version))
   }
 
-  wanted.map(want => view.version(@history, want.key))
+  versions = wanted.map(want => view.version(@history, want.key))
+  prove every index, want in wanted {
+    every other, other_want in wanted {
+      @can_have_both(want.key, versions[index], other_want.key, versions[other])
+    }
+  } by {
+    view_is_one_replica(self, view, want.key, other_want.key)
+  }
+
+  versions
 }
 
 pub fn Tracker.advance(edit self, span: Span) {
@@ -227,6 +242,45 @@ pub spec fn Tracker.must_precede(self, earlier: Int, later: Int) -> Bool {
           and sighting.client == @history.writes[later].client
           and sighting.write_count <= later
       }))
+}
+
+// Whether a replica that has the later write has to have the earlier one, however indirectly.
+pub spec fn Tracker.comes_with(self, earlier: Int, later: Int) -> Bool {
+  decreases later - earlier
+  claim if result { earlier <= later }
+
+  earlier == later or any between in earlier + 1..later + 1 {
+    @must_precede(earlier, between) and @comes_with(between, later)
+  }
+}
+
+// Whether one replica can have all of these versions at once.
+pub spec fn Tracker.can_have_all(self, keys: [Text], versions: [Version]) -> Bool {
+  keys.size == versions.size and every index, key in keys {
+    every other, other_key in keys {
+      @can_have_both(key, versions[index], other_key, versions[other])
+    }
+  }
+}
+
+// Whether the other key's version misses no write that comes with the first key's.
+pub spec fn Tracker.can_have_both(
+  self,
+  key: Str,
+  version: Int,
+  other_key: Str,
+  other_version: Int,
+) -> Bool {
+  every later, shown in @history.writes {
+    every earlier, cause in @history.writes {
+      if shown.key == key
+          and shown.version == version
+          and cause.key == other_key
+          and @comes_with(earlier, later) {
+        cause.version <= other_version
+      }
+    }
+  }
 }
 
 // Whether nothing has been written since the store last settled.

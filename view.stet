@@ -31,6 +31,13 @@ pub spec fn View.has_causes(self, history: History, pending: [Position]) -> Bool
   }
 }
 
+// Whether it has followed the causes of the newest write that it has to each key.
+pub spec fn View.has_newest(self, history: History) -> Bool {
+  every position, write in history.writes {
+    if @versions.get(write.key) == write.version { @has(history, position) }
+  }
+}
+
 // A view is built either by prefixes or by causes, and never by both.
 pub spec fn View.is_built(self, by_prefix: Bool) -> Bool {
   if by_prefix { @versions.is_empty() and @cause_counts.is_empty() } else { @prefix == 0 }
@@ -50,6 +57,12 @@ pub fn View.version(self, history: History, key: Str) -> Version {
     if write.key == key and @has(history, position) { write.version <= result }
   }
 
+  claim every position, write in history.writes {
+    if @has_newest(history) and write.key == key and write.version == result {
+      @has(history, position)
+    }
+  }
+
   max(history.version_after(@prefix, key), @versions.get(key) else 0)
 }
 
@@ -64,6 +77,7 @@ pub fn View.add_with_causes(edit self, history: History, position: Position) {
   }
 
   claim if (old self).is_within(history) { @is_within(history) }
+  claim if (old self).has_newest(history) { @has_newest(history) }
   claim if (old self).has_causes(history, []) { @has_causes(history, []) }
 
   var pending: List<Position> = [position]
@@ -74,6 +88,7 @@ pub fn View.add_with_causes(edit self, history: History, position: Position) {
     }
 
     invariant if (old self).is_within(history) { @is_within(history) }
+    invariant if (old self).has_newest(history) { @has_newest(history) }
     invariant if (old self).has_causes(history, []) { @has_causes(history, pending) }
 
     write = history.writes[next]

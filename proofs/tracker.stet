@@ -8,6 +8,7 @@ spec fn is_needed(needs: Map<Text, View>, history: History, client: Str, positio
 
 spec fn is_sound(view: View, history: History, rules: Rules) -> Bool {
   view.is_within(history)
+    and view.has_newest(history)
     and view.has_causes(history, [])
     and view.is_built(rules.consistent_prefix)
 }
@@ -47,5 +48,51 @@ proof fn enforces_all(tracker: Tracker, client: Str, position: Int) {
   } by {
     enforces_all(tracker, client, later)
     enforces_causes(tracker, client, position, later)
+  }
+}
+
+proof fn view_has_cause(tracker: Tracker, view: View, earlier: Int, later: Int) {
+  require is_sound(view, tracker.history, tracker.rules)
+  claim if tracker.must_precede(earlier, later) and view.has(tracker.history, later) {
+    view.has(tracker.history, earlier)
+  }
+}
+
+proof fn view_has_all(tracker: Tracker, view: View, earlier: Int, later: Int) {
+  require is_sound(view, tracker.history, tracker.rules)
+  decreases later - earlier
+  claim if tracker.comes_with(earlier, later) and view.has(tracker.history, later) {
+    view.has(tracker.history, earlier)
+  }
+
+  prove every between in earlier + 1..later + 1 {
+    if tracker.must_precede(earlier, between)
+        and tracker.comes_with(between, later)
+        and view.has(tracker.history, later) {
+      view.has(tracker.history, earlier)
+    }
+  } by {
+    view_has_all(tracker, view, between, later)
+    view_has_cause(tracker, view, earlier, between)
+  }
+}
+
+proof fn view_is_one_replica(tracker: Tracker, view: View, key: Str, other: Str) {
+  require is_sound(view, tracker.history, tracker.rules)
+  claim tracker.can_have_both(
+    key,
+    view.version(tracker.history, key),
+    other,
+    view.version(tracker.history, other),
+  )
+
+  prove every later in 0..tracker.history.writes.size {
+    every earlier in 0..tracker.history.writes.size {
+      if tracker.comes_with(earlier, later) and view.has(tracker.history, later) {
+        view.has(tracker.history, earlier)
+      }
+    }
+  } by {
+    view_has_all(tracker, view, earlier, later)
   }
 }

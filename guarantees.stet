@@ -85,6 +85,12 @@ fn limit_of(guarantee: Guarantee) -> Span? {
 
 // Whether a store that keeps these rules is sure to keep the other ones.
 pub fn Rules.implies(self, other: Rules) -> Bool {
+  claim if result and not @enforces(:strong) {
+    every guarantee: Guarantee {
+      if other.enforces(guarantee) { @enforces(guarantee) }
+    }
+  }
+
   if @staleness_limit == 0s { return true }
   @implies_apart_from_limit(other) and is_as_tight(@staleness_limit, other.staleness_limit)
 }

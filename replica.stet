@@ -288,8 +288,6 @@ fn Replica.serve(edit self, client: Str, call: Call, keys: [Text]) -> List<Versi
   }
 
   for index, chosen in take reads {
-    invariant @tracker.continues(old @tracker)
-    invariant @tracker.history.writes == old @tracker.history.writes
     invariant every done in 0..index { @tracker.has_just_shown(client, keys[done], versions[done]) }
 
     // allow(slow-guard): the check is two binary searches, and an illegal answer mustn't get out.

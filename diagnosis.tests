@@ -139,6 +139,17 @@ test "a retry is the whole search that the setup asks for, with only the guarant
   expect runs_with_own_writes(setup)[1..] == direct
 }
 
+test "every retry keeps the guarantees that were chosen" {
+  chosen: List<Guarantee> = [:monotonic_reads, :staleness_limit(2s)]
+  found = diagnosis_of(chosen, (edit store) => {
+    expect Rules.of(store.guarantees()).implies(Rules.of(chosen))
+    samples.save_then_show(edit store)
+    samples.retry(edit store, 5)
+  })
+
+  expect found.needs == [[:read_your_writes]]
+}
+
 test "logic that fails under a stronger guarantee with no stale read is refused" {
   expect Setup<Int> {}.check((edit store) => {
     if store.guarantees().has(:consistent_prefix) { fail Broken { why: "not about the answers" } }

@@ -33,6 +33,7 @@ test "what rules have beyond others is said in few words" {
   expect Rules.of([:causal]).beyond(none_yet) == [:causal]
   expect Rules.of([:causal]).beyond(Rules.of([:consistent_prefix, :monotonic_reads]))
     == [:read_your_writes]
+  expect Rules.of([:causal]).beyond(Rules.of([:consistent_prefix])) == [:causal]
   expect Rules.of([:consistent_prefix]).beyond(none_yet) == [:consistent_prefix]
   expect Rules.of([:causal, :staleness_limit(0s)]).beyond(none_yet) == [:strong]
 }

@@ -111,23 +111,46 @@ that follow causes, time and memory can grow with clients times writes, so thous
 slow. A diagnosis takes about 20 searches, and more if it has to find a limit on staleness.
 
 ## What's proved
-The proofs are checked for stores of Text and of Int, and cover the calls that return.
+The proofs cover the calls that return, so they don't rule out a panic or an endless loop. Those
+about the store's calls are checked for values of Text and of Int, and for no other type.
 
 - What a get or a listing says of a key is what that key began as, or what a write made it.
 - That answer never misses a write that the guarantees owe the client: one that has settled or
   reached the limit on staleness, its own, one that it has read, or a cause of those, however
-  indirect. This goes by the store's record of who wrote and read what, and of which guarantees
-  were chosen. That your calls and your setup reach that record is only tested.
-- After a settle, and until the next write, every get and listing agrees with `contents()`.
+  indirect. This goes by the store's record of who wrote and read what.
+- That record has the guarantees that you chose, and each put, delete, get and listing, even one
+  whose answer was none. No call takes anything out of it.
+- One replica could have all the entries of a listing at once.
+- After a settle, and until the next write, every get and listing agrees with `contents()`, which
+  has each key's newest value.
+
+proved.stet also proves these from your side, with no word of the record. They're for a store of
+Int, with any strategy, and any calls in between that don't write the same keys.
+
+- Under `:read_your_writes`, a client gets what it put.
+- Under a limit on staleness, another client gets it once that much time has passed.
+- Under `:strong`, a get agrees with `contents()`.
+- Under `:monotonic_reads`, a key that began with a value, and that a listing has shown to be
+  deleted, doesn't come back to that client.
+- Under `:causal`, whoever gets a reply can then get the question that its author had read.
+
+## What's checked at run time
+- The clock never goes back, or past about 36,000 years. `advance` panics instead.
+- `check` replays a failure before it reports it, and fails with `Unrepeatable` if it's gone.
 
 ## What's only tested
-The first two are compared with a model that tries every set of writes, under every mix of
-guarantees.
+Nothing is proved about how stale an answer is chosen to be, or about the search, the reduction and
+the diagnosis.
 
-- One replica could have all the entries of a listing at once.
-- The store can give every legal answer, and an exhaustive search reaches every legal run.
-- Replaying recorded choices gives the same answers.
-- A reduced failure happens, and needs each of its stale reads.
+- The store can give every legal answer, and an exhaustive search reaches every legal run. Both are
+  compared with a model that tries every set of up to seven writes, deletes included, under every
+  mix of guarantees.
+- A listing and `contents()` are in order of key.
+- Replaying recorded choices gives the same answers, in short runs and in runs of a million calls.
+- A reduced failure happens, with the error that's reported, and needs each of its stale reads.
+- Each retry under stronger guarantees keeps the rest of your setup.
 - Where searches are exhaustive, logic passes under just the guarantees that cover one of its
-  `needs`. Where they aren't, no need is covered by guarantees that failed in some run.
-- Code that waits for a write comes to an end.
+  `needs`, and each trial has its true effect. Where they aren't, no need and no trial that helps is
+  covered by guarantees that failed in some run.
+- Code that waits for a write comes to an end, as one client or as a new one on each try.
+- Tasks can share a store.

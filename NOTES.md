@@ -9,8 +9,8 @@
   keep both, aren't imitated.
 - **Should patience end every loop?** It ends a wait for writes that were already made. A loop that
   writes a new key or value on each try, and waits to see that, can still run until memory is gone.
-  To the store it looks like a long test, so ending it would take a cap on a run's stale reads, which
-  would break rule 5.
+  To the store it looks like a long test, so ending it would take a cap on a run's stale reads,
+  which would break rule 5.
 
 ## Rules that must always hold
 1. I never get an answer that the guarantees I chose forbid.

@@ -118,21 +118,23 @@ about the store's calls are checked for values of Text and of Int, and for no ot
 - That answer never misses a write that the guarantees owe the client: one that has settled or
   reached the limit on staleness, its own, one that it has read, or a cause of those, however
   indirect. This goes by the store's record of who wrote and read what.
-- That record has the guarantees that you chose, and each put, delete, get and listing, even one
-  whose answer was none. No call takes anything out of it.
+- That record has the guarantees that you chose, each put and delete, and each write that a get or
+  a listing showed, even a deletion. No call takes anything out of it.
 - One replica could have all the entries of a listing at once.
 - After a settle, and until the next write, every get and listing agrees with `contents()`, which
   has each key's newest value.
 
 proved.stet also proves these from your side, with no word of the record. They're for a store of
-Int, with any strategy, and any calls in between that don't write the same keys.
+Int, with any strategy, and any calls in between that don't write the same keys. Some of them use
+fixed names for their clients and keys.
 
 - Under `:read_your_writes`, a client gets what it put.
 - Under a limit on staleness, another client gets it once that much time has passed.
 - Under `:strong`, a get agrees with `contents()`.
 - Under `:monotonic_reads`, a key that began with a value, and that a listing has shown to be
   deleted, doesn't come back to that client.
-- Under `:causal`, whoever gets a reply can then get the question that its author had read.
+- Under `:causal`, a client that gets a reply can then get the question that its author had read,
+  where both keys began as missing.
 
 ## What's checked at run time
 - The clock never goes back, or past about 36,000 years. `advance` panics instead.

@@ -247,3 +247,15 @@ test "no need is covered by guarantees that failed in some run" (seed: Int) {
     return
   }
 }
+
+test "ordering writes doesn't help a link that's written too early, however many writes follow" {
+  found = diagnosis_of([], (edit store) => {
+    store.put("ann", "album", 1)
+    store.put("ann", "photo", 1)
+    for index in 0..40 { store.put("ann", "tag/{index}", 1) }
+    listing = store.list("bo", "")
+    if listing.has("album") and not listing.has("photo") { fail Broken { why: "the link is dead" } }
+  })
+
+  expect found.needs == [[:strong]]
+}

@@ -1,4 +1,5 @@
 import random
+import ./guarantees { Guarantee }
 import ./model { Model, Step }
 import ./samples { Broken }
 
@@ -129,16 +130,58 @@ fn legal_runs(plain: Model, story: [Step]) -> List<List<Int?>> {
   legal_runs(next, story[1..])
 }
 
-test "an exhaustive search gives exactly the runs that the model allows" (seed: Int) {
+test "an exhaustive search makes each run that the model allows, once" (seed: Int) {
   set_time_limit(120s)
   var rng = random.new(seed)
   for guarantees in model.every_mix() {
     story = model.story(edit rng, 9)
-    var seen = Set<List<Int?>>()
+    var seen = List<List<Int?>>()
     setup = Setup<Int> { guarantees, initial: model.initial, runs: 1_000_000 }
-    coverage = setup.check((edit store) => { seen.add(samples.values_seen(edit store, story)) })
+    coverage = setup.check((edit store) => { seen.push(samples.values_seen(edit store, story)) })
 
     expect coverage.is_exhaustive
-    expect seen == Set.of(legal_runs(Model.new(guarantees), story))
+    expect tally(seen) == tally(legal_runs(Model.new(guarantees), story))
   }
+}
+
+// Two runs can see the same values, since a key may be missing at more than one version.
+fn tally(runs: [List<Int?>]) -> Map<List<Int?>, Int> {
+  var counts = Map<List<Int?>, Int>()
+  for run in runs { counts.increment(run) }
+  counts
+}
+
+// The stories above are too short for many writes to depend on each other.
+test "a search makes each legal listing once, however its writes are tangled" (seed: Int) {
+  set_time_limit(120s)
+  var rng = random.new(seed)
+  for guarantees in model.every_mix().filter(_ => rng.chance(0.3)) {
+    var story = List<Step>()
+    for _ in 0..7 {
+      client = model.clients[rng.below(3)]
+      if rng.chance(0.2) { story.push(:get(client, model.all_keys[rng.below(3)])) }
+      story.push(:put(client, model.all_keys[rng.below(3)]))
+    }
+
+    story.push(:list("ann", ""))
+    var seen = List<List<Int?>>()
+    setup = Setup<Int> { guarantees, initial: model.initial, runs: 1_000_000 }
+    _ = setup.check((edit store) => seen.push(samples.values_seen(edit store, story)))
+    expect tally(seen) == tally(legal_runs(Model.new(guarantees), story))
+  }
+}
+
+test "a listing of keys that were written in order takes one run for each moment" (seed: Int) {
+  var rng = random.new(seed)
+  var keys = List.filled_by(rng.below(60), index => "part/{index}")
+  rng.shuffle(edit keys)
+  setup = Setup<Int> { guarantees: [each(Guarantee.monotonic_writes, :consistent_prefix, :causal)] }
+  var sizes = Set<Int>()
+  coverage = setup.check((edit store) => {
+    for key in keys { store.put("ann", key, 1) }
+    sizes.add(store.list("bo", "").size)
+  })
+
+  expect coverage == Coverage { runs: keys.size + 1, is_exhaustive: true }
+  expect sizes.size == keys.size + 1
 }

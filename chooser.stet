@@ -2,7 +2,9 @@
 
 import random
 import ./choices { Choice, Count, ReadId }
+import ./gap { Gap }
 import ./history { Version }
+import ./tracker { KeyVersion, Tracker }
 
 pub type Strategy =
   // Always the oldest version that's allowed.
@@ -14,6 +16,7 @@ pub type Strategy =
   | replay(List<Choice>)
 
 pub data Offer { oldest: Version, newest: Version } where oldest <= newest
+pub data Request { id: ReadId, offer: Offer }
 
 // How one client is treated when it reads one key.
 type Habit {
@@ -56,23 +59,69 @@ type Improviser {
   crowds: Map<Text, Crowd> = Map(),
 }
 
-pub type Chooser = improvising(Improviser) | replaying(Map<ReadId, Count>)
+pub type Chooser =
+  | improvising(Improviser)
+  | replaying(Map<ReadId, Count>)
+  // A replay in which the choices have the last word. Where one replica can't give a stale version
+  // of one key and the newest of another, the other is made stale too.
+  | exploring(Map<ReadId, Count>)
 
 pub fn Chooser.new(strategy: Strategy, patience: Count) -> Chooser {
   match strategy {
     :oldest => :improvising(Improviser.new(false, 0, patience))
     :erratic(seed) => :improvising(Improviser.new(true, seed, patience))
-    :replay(recorded) => :replaying(Map.of(recorded, choice => (choice.read_id(), choice.behind)))
+    :replay(recorded) => :replaying(by_read(recorded))
   }
 }
 
-pub fn Chooser.choose(edit self, id: ReadId, offer: Offer) -> Version {
-  claim offer.oldest <= result <= offer.newest
+pub fn Chooser.explorer(choices: [Choice]) -> Chooser { :exploring(by_read(choices)) }
+
+fn by_read(choices: [Choice]) -> Map<ReadId, Count> {
+  Map.of(choices, choice => (choice.read_id(), choice.behind))
+}
+
+// Picks a version for each key of one get or listing.
+pub fn Chooser.choose(edit self, tracker: Tracker, requests: [Request]) -> List<Version> {
+  claim result.size == requests.size
+  claim every index, request in requests {
+    request.offer.oldest <= result[index] <= request.offer.newest
+  }
 
   match edit self {
-    :improvising(improviser) => improviser.choose(id, offer)
-    :replaying(behind) => max(offer.oldest, offer.newest - (behind.get(id) else 0))
+    :improvising(improviser) =>
+      requests.map(request => improviser.choose(request.id, request.offer))
+    :replaying(behind) => requests.map(request => as_recorded(behind, request))
+    :exploring(behind) => freshest_with(behind, tracker, requests)
   }
+}
+
+fn as_recorded(behind: Map<ReadId, Count>, request: Request) -> Version {
+  max(request.offer.oldest, request.offer.newest - (behind.get(request.id) else 0))
+}
+
+// The newest versions that one replica can have, if none is newer than was chosen for it.
+fn freshest_with(
+  behind: Map<ReadId, Count>,
+  tracker: Tracker,
+  requests: [Request],
+) -> List<Version> {
+  if requests.count(request => request.offer.oldest < request.offer.newest) <= 1 {
+    return requests.map(request => as_recorded(behind, request))
+  }
+
+  gap = Gap.of(tracker, requests.map(request => KeyVersion {
+    key: request.id.key,
+    version: as_recorded(behind, request),
+  }))
+
+  requests.map(request => {
+    var version = request.offer.newest
+    while version > request.offer.oldest and gap.hides(tracker.history, request.id.key, version) {
+      version -= 1
+    }
+
+    version
+  })
 }
 
 fn Improviser.new(is_erratic: Bool, seed: Int, patience: Count) -> Improviser {

@@ -4,7 +4,7 @@
 pub module
 
 import ./choices { ReadCounter, ReadId }
-import ./chooser { Chooser, Offer }
+import ./chooser { Chooser, Offer, Request }
 import ./diagnosis
 import ./guarantees { Rules }
 import ./history { Version }
@@ -91,7 +91,14 @@ pub shared type Replica<V: Owned + Copy> {
   claim every pub method { @continues(old self) }
 
 // One key's part in a get or a listing.
-internal data Read { id: ReadId, offer: Offer, version: Version, at: Duration }
+internal data Read {
+  id: ReadId,
+  offer: Offer,
+  version: Version,
+  at: Duration,
+  // Where the reads of its get or listing begin, among the open reads.
+  first: Size,
+}
 
 // A read that wasn't given the newest version. A value is none if the key was missing.
 pub data StaleRead<V: Owned + Copy> {
@@ -127,6 +134,13 @@ pub fn Setup.start(self, strategy: Strategy = :oldest) -> Replica<V> {
     chooser: Chooser.new(strategy, @patience),
     values,
   }
+}
+
+// A store for a search, which gives the freshest answers that have these stale reads.
+internal fn Setup.explore(self, choices: [Choice]) -> Replica<V> {
+  var store = @start()
+  store.chooser = Chooser.explorer(choices)
+  store
 }
 
 // A Replica has each of these calls as a method. They're a port too, so that a fake of your own
@@ -264,36 +278,38 @@ fn Replica.serve(edit self, client: Str, call: Call, keys: [Text]) -> List<Versi
       and every index, key in keys { result[index] == @tracker.history.newest(key) }
   }
 
-  var reads = List<Read>(), wanted = List<KeyVersion>()
+  var requests = List<Request>()
   for index, key in keys {
-    invariant wanted.size == index and reads.size == index
-    invariant every done, want in wanted {
-      want.key == keys[done] and @tracker.is_legal(client, want.key, want.version)
+    invariant requests.size == index
+    invariant every done, request in requests {
+      @tracker.is_legal(client, keys[done], request.offer.oldest)
+        and request.offer.newest == @tracker.history.newest(keys[done])
     }
 
-    id = @counter.next(client, call, key)
     offer = Offer {
       oldest: @tracker.oldest_allowed(client, key),
       newest: @tracker.history.newest(key),
     }
 
-    version = @chooser.choose(id, offer)
-    wanted.push(KeyVersion { key, version })
-    reads.push(Read { id, offer, version, at: @tracker.now })
+    requests.push(Request { id: @counter.next(client, call, key), offer })
   }
 
+  chosen = @chooser.choose(@tracker, requests)
+  wanted = List.filled_by(keys.size, at => KeyVersion { key: keys[at], version: chosen[at] })
   versions = @tracker.reconcile(client, wanted)
   prove every index, key in keys {
     if @tracker.has_settled() { versions[index] == @tracker.history.newest(key) }
   }
 
-  for index, chosen in take reads {
+  first = @open_reads.size
+  for index, request in take requests {
     invariant every done in 0..index { @tracker.has_just_shown(client, keys[done], versions[done]) }
 
     // allow(slow-guard): the check is two binary searches, and an illegal answer mustn't get out.
     @tracker.record_read(client, keys[index], versions[index])
-    if chosen.offer.oldest < chosen.offer.newest {
-      @open_reads.push(Read { ..chosen, version: versions[index] })
+    Request { id, offer } = take request
+    if offer.oldest < offer.newest {
+      @open_reads.push(Read { id, offer, version: versions[index], at: @tracker.now, first })
     }
   }
 

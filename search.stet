@@ -2,7 +2,10 @@
 
 import random
 import ./choices { Choice }
-import ./replica { Replica, Setup, StaleRead, Strategy }
+import ./gap { Gap }
+import ./replica { Read, Replica, Setup, StaleRead, Strategy }
+import ./tracker { KeyVersion, Tracker, add_to_view }
+import ./view { View }
 
 // What was tried, when no run failed.
 pub data Coverage {
@@ -55,7 +58,8 @@ pub fn search<V: Owned + Copy, E>(
   :passed(Coverage { runs: setup.runs, is_exhaustive: false })
 }
 
-// Tries the run with no stale read, then each run with one, then each with two, and so on.
+// Tries the run with no stale read, then each run with one, then each with two, and so on. Those
+// that a guarantee makes stale along with a chosen one come free.
 fn search_in_order<V: Owned + Copy, E>(
   setup: Setup<V>,
   max_runs: Int,
@@ -64,7 +68,7 @@ fn search_in_order<V: Owned + Copy, E>(
   var queue = Deque<List<Choice>>(), runs = 0, is_exhaustive = true
   queue.push_back([])
   while queue.pop_front() is some(wanted) {
-    var store = setup.start(:replay(wanted))
+    var store = setup.explore(wanted)
     logic(edit store) catch error {
       return :failed(Failure { error, stale_reads: store.stale_reads() })
     }
@@ -89,10 +93,35 @@ fn next_choices<V: Owned + Copy>(store: Replica<V>, wanted: [Choice], most: Int)
     start = 1 + (store.open_reads.find_where(open => open.id == id) else fail Unrepeatable {})
   }
 
-  for open in store.open_reads[start..] {
-    for behind in 1..=open.offer.newest - open.offer.oldest {
-      if found.size == most { return found }
-      found.push(Choice.of(open.id, behind))
+  reads = store.open_reads
+  while start < reads.size and found.size < most {
+    first = reads[start].first
+    end = reads.partition_point(open => open.first <= first)
+    found += choices_in_call(store.tracker, reads[first..end], start - first, most - found.size)
+    start = end
+  }
+
+  found
+}
+
+// The same for one get or listing, from its read at `start` on. The reads before a choice have to
+// keep their versions, so this leaves out each version that no replica could have beside those.
+fn choices_in_call(tracker: Tracker, reads: [Read], start: Int, most: Int) -> List<Choice> {
+  history = tracker.history
+  gap = Gap.of(tracker, reads.map(open => KeyVersion { key: open.id.key, version: open.version }))
+  var kept = View.new(), found = List<Choice>()
+  for index, open in reads {
+    key = open.id.key
+    if index >= start {
+      for version in reverse max(open.offer.oldest, kept.version(history, key))..open.version {
+        if gap.hides(history, key, version) { continue }
+        found.push(Choice.of(open.id, open.offer.newest - version))
+        if found.size == most { return found }
+      }
+    }
+
+    if open.version > 0 and index + 1 < reads.size {
+      add_to_view(edit kept, history, tracker.rules, history.position_of(key, open.version))
     }
   }
 

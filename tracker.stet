@@ -135,7 +135,7 @@ fn add_need(
   add_to_view(edit needs.get_or_insert(client, View.new()), history, rules, position)
 }
 
-fn add_to_view(edit view: View, history: History, rules: Rules, position: Position) {
+pub fn add_to_view(edit view: View, history: History, rules: Rules, position: Position) {
   if rules.consistent_prefix {
     view.add_through(position)
   } else {

@@ -7,7 +7,7 @@ test "the gallery needs monotonic reads and writes, and passes with them" {
   expect code == 0
   printed = stdout.out.utf8_lossy()
   expect printed.contains("It appears to need monotonic_reads and monotonic_writes.\n")
-  expect printed.ends_with("No failure in all 4 runs.\n")
+  expect printed.ends_with("No failure in all 3 runs.\n")
 }
 
 test "a diagnosis can be replayed" {

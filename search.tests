@@ -185,3 +185,15 @@ test "a listing of keys that were written in order takes one run for each moment
   expect coverage == Coverage { runs: keys.size + 1, is_exhaustive: true }
   expect sizes.size == keys.size + 1
 }
+
+test "a listing from the middle of many writes is found, even late in a long test" {
+  outcome = search(Setup<Int> { guarantees: [:consistent_prefix] }, (edit store) => {
+    samples.chatter(edit store, 100)
+    store.put("ann", "site/album", 1)
+    store.put("ann", "site/photo", 1)
+    for index in 0..20 { store.put("ann", "site/tag/{index}", 1) }
+    if store.list("bo", "site/").size == 1 { fail Broken { why: "the link is dead" } }
+  })
+
+  expect outcome is :failed(_)
+}

@@ -113,6 +113,27 @@ test "an erratic store goes back and forth, and reaches every version" {
   expect pairs.size == 9
 }
 
+test "erratic stores list what the store held at every moment of its past" (seed: Int) {
+  set_time_limit(120s)
+  var rng = random.new(seed)
+  mixes = model.every_mix().filter(mix => mix != [:strong])
+  setup = Setup<Int> { guarantees: mixes[rng.below(mixes.size)] }
+  writes = List.filled_by(20, _ => (model.clients[rng.below(3)], "part/{rng.below(15)}"))
+
+  var moments = Set<List<Int>>(), listed = Set<List<Int>>()
+  for store_seed in 0..2000 {
+    var store = setup.start(:erratic(store_seed))
+    for index, (client, key) in writes {
+      if store_seed == 0 { moments.add(store.contents().values()) }
+      store.put(client, key, index)
+    }
+
+    listed.add(store.list("di", "").values())
+  }
+
+  expect moments.difference(listed).size == 0
+}
+
 test "a stale read says what it hid" {
   var store = shop([]).start()
   store.advance(1s)

@@ -3,7 +3,7 @@
 import random
 import ./choices { Choice, Count, ReadId }
 import ./gap { Gap }
-import ./history { Version }
+import ./history { History, Position, Version }
 import ./tracker { KeyVersion, Tracker }
 
 pub type Strategy =
@@ -48,6 +48,29 @@ fn Crowd.admit(edit self, patience: Count, newest: Version) -> Version {
   @caught_up_to
 }
 
+// Has some listings answered by a replica that stopped partway through the writes. Picking each
+// key's version by itself would hardly ever give one, and under a guarantee about the order of
+// writes, a single fresh key brings the earlier ones with it.
+type Rewinder { rng: random.Rng, chance: F64 }
+
+// The write that the replica stopped at, which is any of those that the listing may miss.
+fn Rewinder.pick_stop(edit self, history: History, requests: [Request]) -> Position? {
+  if not has_many_open(requests) or not @rng.chance(@chance) { return none }
+  var skipped = @rng.below(requests.sum(request => request.offer.newest - request.offer.oldest))
+  for request in requests {
+    Offer { oldest, newest } = request.offer
+    if skipped < newest - oldest { return history.position_of(request.id.key, newest - skipped) }
+    skipped -= newest - oldest
+  }
+
+  panic("fewer writes are skipped than were counted")
+}
+
+// Whether more than one of the keys could be stale, so that their versions could conflict.
+fn has_many_open(requests: [Request]) -> Bool {
+  requests.count(request => request.offer.oldest < request.offer.newest) > 1
+}
+
 // Makes up answers, where there's no recording to follow.
 type Improviser {
   is_erratic: Bool,
@@ -55,6 +78,7 @@ type Improviser {
   rng: random.Rng,
   // The share of an erratic store's habits that are ever stale.
   lagging_share: F64,
+  rewinder: Rewinder,
   habits: Map<(Text, Text), Habit> = Map(),
   crowds: Map<Text, Crowd> = Map(),
 }
@@ -88,8 +112,13 @@ pub fn Chooser.choose(edit self, tracker: Tracker, requests: [Request]) -> List<
   }
 
   match edit self {
-    :improvising(improviser) =>
-      requests.map(request => improviser.choose(request.id, request.offer))
+    :improvising(improviser) => {
+      stop = improviser.rewinder.pick_stop(tracker.history, requests)
+      requests.map(request => {
+        rewound = stop.map(position => tracker.history.version_after(position, request.id.key))
+        improviser.choose(request.id, request.offer, rewound)
+      })
+    }
     :replaying(behind) => requests.map(request => as_recorded(behind, request))
     :exploring(behind) => freshest_with(behind, tracker, requests)
   }
@@ -105,9 +134,7 @@ fn freshest_with(
   tracker: Tracker,
   requests: [Request],
 ) -> List<Version> {
-  if requests.count(request => request.offer.oldest < request.offer.newest) <= 1 {
-    return requests.map(request => as_recorded(behind, request))
-  }
+  if not has_many_open(requests) { return requests.map(request => as_recorded(behind, request)) }
 
   gap = Gap.of(tracker, requests.map(request => KeyVersion {
     key: request.id.key,
@@ -127,10 +154,15 @@ fn freshest_with(
 fn Improviser.new(is_erratic: Bool, seed: Int, patience: Count) -> Improviser {
   var rng = random.new(seed)
   lagging_share = [0.05, 0.3, 0.6, 1.0][rng.below(4)]
-  Improviser { is_erratic, patience, rng, lagging_share }
+  var rewinder = Rewinder { rng: random.new(~seed), chance: 0.0 }
+  if is_erratic { rewinder.chance = pick_stale_chance(edit rewinder.rng, 0.4) }
+  Improviser { is_erratic, patience, rng, lagging_share, rewinder }
 }
 
-fn Improviser.choose(edit self, id: ReadId, offer: Offer) -> Version {
+// A rewound version takes the place of the client's habit, but not of its patience.
+fn Improviser.choose(edit self, id: ReadId, offer: Offer, rewound: Version?) -> Version {
+  claim offer.oldest <= result <= offer.newest
+
   edit habit = @habits.get_or_insert_by((id.client, id.key), () => Habit {
     stale_chance: pick_stale_chance(edit @rng, @lagging_share),
     caught_up_to: if edit @crowds.get(id.key) is some(crowd) {
@@ -146,7 +178,9 @@ fn Improviser.choose(edit self, id: ReadId, offer: Offer) -> Version {
   }
 
   oldest = habit.caught_up_to.clamp(offer.oldest, offer.newest)
-  version = if @is_erratic {
+  version = if rewound is some(past) {
+    past.clamp(oldest, offer.newest)
+  } else if @is_erratic {
     pick_at_random(edit @rng, habit.stale_chance, oldest, offer.newest)
   } else {
     oldest

@@ -259,3 +259,26 @@ test "ordering writes doesn't help a link that's written too early, however many
 
   expect found.needs == [[:strong]]
 }
+
+// Bo reads rows that Ann wrote a second apart, oldest first, and can do without the last few.
+fn read_rows(edit store: Replica<Int>, rows: Int, spared: Int) fails Broken {
+  for row in 0..rows {
+    store.put("ann", "row/{row}", row)
+    store.advance(1s)
+  }
+
+  for row in 0..rows - spared {
+    if store.get("bo", "row/{row}") is none { fail Broken { why: "row {row} is missing" } }
+  }
+}
+
+test "finding a limit on staleness doesn't take a search for each write" {
+  var runs = 0
+  found = diagnosis_of([], (edit store) => {
+    runs += 1
+    read_rows(edit store, 500, 0)
+  })
+
+  expect found.needs == [[:staleness_limit(1s)]]
+  expect runs < 200
+}

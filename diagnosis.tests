@@ -1,4 +1,5 @@
 import random
+import ./guarantees { Span }
 import ./model { Step }
 import ./samples { Broken }
 import ./search { Unrepeatable }
@@ -281,4 +282,18 @@ test "finding a limit on staleness doesn't take a search for each write" {
 
   expect found.needs == [[:staleness_limit(1s)]]
   expect runs < 200
+}
+
+test "the longest limit that passes is found in a few tries, wherever it is" (seed: Int) {
+  set_time_limit(120s)
+  var rng = random.new(seed), tried = Set<Duration?>()
+  rows = 1 + rng.below(256)
+  spared = rng.below(rows)
+  expect Setup<Int> { runs: 4 }.check((edit store) => {
+    tried.add(Rules.of(store.guarantees()).staleness_limit)
+    read_rows(edit store, rows, spared)
+  }) fails Diagnosis { needs, .. } and needs == [[:staleness_limit(Span(1s * (spared + 1)))]]
+
+  // Two for each halving of 256 rows, and a few at the ends.
+  expect tried.size <= 2 * 8 + 4
 }

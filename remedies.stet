@@ -34,13 +34,36 @@ fn tighten_until_passing<V: Owned + Copy, E>(
   known: [Choice],
   logic: fn(edit Replica<V>) fails E,
 ) -> Rules {
-  var rules = start
-  while find_failure(setup_with(setup, rules), known, logic) is some(failure) {
-    age = failure.stale_reads.map(stale => stale.missed_age).max() else fail Unrepeatable {}
-    rules.staleness_limit = Span(age)
+  var limit = oldest_missed(setup, start, known, logic) else return start
+  var passed: Span = 0s
+  while oldest_missed(setup, limited(start, limit), known, logic) is some(age) {
+    limit = age
+
+    // There may be a failure for each write, so this skips half of the limits that are left.
+    if limit < passed { passed = 0s }  // That search missed this failure.
+    if limit == passed { continue }
+    middle = Span(passed + (limit - passed) / 2)
+    if oldest_missed(setup, limited(start, middle), known, logic) is some(shorter) {
+      limit = shorter
+    } else {
+      passed = middle
+    }
   }
 
-  rules
+  limited(start, limit)
+}
+
+fn limited(rules: Rules, limit: Span) -> Rules { Rules { ..rules, staleness_limit: limit } }
+
+// The age of the oldest write that a failure under these rules missed, if one is found.
+fn oldest_missed<V: Owned + Copy, E>(
+  setup: Setup<V>,
+  rules: Rules,
+  known: [Choice],
+  logic: fn(edit Replica<V>) fails E,
+) -> Span? {
+  failure = try find_failure(setup_with(setup, rules), known, logic)
+  Span(failure.stale_reads.map(stale => stale.missed_age).max() else fail Unrepeatable {})
 }
 
 fn setup_with<V: Owned + Copy>(setup: Setup<V>, rules: Rules) -> Setup<V> {

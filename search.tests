@@ -38,6 +38,17 @@ test "logic that waits as a new client on each try is checked to the end" {
   expect coverage == Coverage { runs: 1000, is_exhaustive: false }
 }
 
+test "more runs don't make a wait longer and longer" {
+  coverage = Setup<Int> { runs: 100_000, patience: 1 }.check((edit store) => {
+    store.put("ann", "job", 1)
+    var tries = 0
+    while store.get("bo", "job") is none { tries += 1 }
+    expect tries <= 500
+  })
+
+  expect coverage == Coverage { runs: 100_000, is_exhaustive: false }
+}
+
 test "a search is exhaustive only if its last combination fits" {
   for (runs, is_exhaustive) in [(15, true), (14, false)] {
     coverage = Setup<Int> { runs }.check((edit store) => {

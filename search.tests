@@ -49,6 +49,28 @@ test "more runs don't make a wait longer and longer" {
   expect coverage == Coverage { runs: 100_000, is_exhaustive: false }
 }
 
+test "however logic waits, a search keeps it waiting for the longer of its patience and 500 tries" {
+  set_time_limit(120s)
+  (patience, most) = each((3, 500), (600, 600))
+  tries_per_client = each(1, 1000)
+  is_listing = each(false, true)
+  var longest = 0
+  _ = Setup<Int> { runs: 1400, patience }.check((edit store) => {
+    store.put("ann", "job", 1)
+    var tries = 0
+    loop {
+      client = "request {tries / tries_per_client}"
+      got = if is_listing { store.list(client, "").get("job") } else { store.get(client, "job") }
+      if got is not none { break }
+      tries += 1
+    }
+
+    longest = max(longest, tries)
+  })
+
+  expect longest == most
+}
+
 test "a search is exhaustive only if its last combination fits" {
   for (runs, is_exhaustive) in [(15, true), (14, false)] {
     coverage = Setup<Int> { runs }.check((edit store) => {

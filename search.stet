@@ -7,6 +7,11 @@ import ./replica { Read, Replica, Setup, StaleRead, Strategy }
 import ./tracker { KeyVersion, Tracker, add_to_view }
 import ./view { View }
 
+// In logic that waits for a write, each ordered run waits one try longer than the last, so their
+// time would grow with the square of their count. They stop at this many stale reads of a key, or
+// at the setup's patience if that's more. The default number of runs doesn't get that far.
+const least_ordered_patience = 500
+
 // What was tried, when no run failed.
 pub data Coverage {
   runs: Size,
@@ -65,6 +70,7 @@ fn search_in_order<V: Owned + Copy, E>(
   max_runs: Int,
   logic: fn(edit Replica<V>) fails E,
 ) -> Outcome<V, E> {
+  patience = max(setup.patience, least_ordered_patience)
   var queue = Deque<List<Choice>>(), runs = 0, is_exhaustive = true
   queue.push_back([])
   while queue.pop_front() is some(wanted) {
@@ -76,7 +82,11 @@ fn search_in_order<V: Owned + Copy, E>(
     runs += 1
     room = max_runs - runs - queue.size
     for index, choice in next_choices(store, wanted, room + 1) {
-      if index < room { queue.push_back(wanted + [choice]) } else { is_exhaustive = false }
+      if index < room and wanted.count(earlier => earlier.key == choice.key) < patience {
+        queue.push_back(wanted + [choice])
+      } else {
+        is_exhaustive = false
+      }
     }
   }
 

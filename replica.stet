@@ -8,6 +8,7 @@ import ./chooser { Chooser, Offer, Request }
 import ./diagnosis
 import ./guarantees { Rules }
 import ./history { Version }
+import ./key_index { KeyIndex }
 import ./report
 import ./search
 import ./tracker { KeyVersion, Tracker }
@@ -81,6 +82,8 @@ pub shared type Replica<V: Owned + Copy> {
   chooser: Chooser,
   // Each version of each key, in order. It's none where the key was missing or deleted.
   values: Map<Text, List<V?>>,
+  // This has deleted keys too, since a listing may still show them.
+  keys: KeyIndex,
   counter: ReadCounter = ReadCounter.new(),
   // The reads that could have been stale, in order.
   internal readonly open_reads: List<Read> = [],
@@ -88,6 +91,7 @@ pub shared type Replica<V: Owned + Copy> {
   claim every key: Text {
     (@values.get(key)?.size else 1) == @tracker.history.newest(key) + 1
   }
+  claim every key: Text { @keys.has(key) == @values.has(key) }
   claim every pub method { @continues(old self) }
 
 // One key's part in a get or a listing.
@@ -116,8 +120,9 @@ pub fn Setup.start(self, strategy: Strategy = :oldest) -> Replica<V> {
     result.tracker.history.newest(key) == 0 and identical(result.held(key, 0), @initial.get(key))
   }
 
-  var values = Map<Text, List<V?>>()
+  var values = Map<Text, List<V?>>(), keys = KeyIndex.new()
   for key, value in @initial {
+    invariant every any_key: Text { keys.has(any_key) == values.has(any_key) }
     invariant every any_key: Text {
       if @initial.get(any_key) is some(first) and not _rest.has(any_key) {
         identical(values.get(any_key), some([some(first)].list()))
@@ -127,12 +132,14 @@ pub fn Setup.start(self, strategy: Strategy = :oldest) -> Replica<V> {
     }
 
     values[key] = [some(copy value)]
+    keys.add(key)
   }
 
   Replica {
     tracker: Tracker.new(Rules.of(@guarantees)),
     chooser: Chooser.new(strategy, @patience),
     values,
+    keys,
   }
 }
 
@@ -218,7 +225,7 @@ pub Replica<V> is Store<V> {
       }
     }
 
-    keys = @keys_under(prefix)
+    keys = @keys.under(prefix)
     versions = @serve(client, :list, keys)
     entries = @entries_at(keys, versions)
     prove @records_listing(old self, client, prefix, entries, keys, versions)
@@ -246,23 +253,9 @@ fn Replica.write(edit self, client: Str, key: Str, take value: V?) {
     other == key or identical(@values.get(other), (old @values).get(other))
   }
 
+  if not @values.has(key) { @keys.add(key) }
   @values.get_or_insert(key, [none]).push(value)
   @tracker.record_write(client, key)
-}
-
-// This has deleted keys too, since a listing may still show them.
-fn Replica.keys_under(self, prefix: Str) -> List<Text> {
-  claim every key: Text {
-    result.has(key) == (@values.has(key) and key.starts_with(prefix))
-  }
-
-  var keys = List<Text>()
-  for key, _ in @values {
-    if key.starts_with(prefix) { keys.push(key) }
-  }
-
-  keys.sort()
-  keys
 }
 
 // Picks a version of each key, such that one replica could have them all, and records the reads.
@@ -429,7 +422,7 @@ pub fn Replica.elapsed(self) -> Duration { @tracker.now }
 pub fn Replica.contents(self) -> Map<Text, V> {
   claim every key: Text { identical(result.get(key), @newest_value(key)) }
 
-  keys = @keys_under("")
+  keys = @keys.under("")
   @entries_at(keys, keys.map(key => @tracker.history.newest(key)))
 }
 

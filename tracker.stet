@@ -24,7 +24,7 @@ pub type Tracker {
 }
   claim @settled <= @history.writes.size
   claim every write in @history.writes { write.at <= @now }
-  claim every _, view in @needs { is_sound(view, @history, @rules) }
+  claim every _, view in @needs { is_sound(view, @history, @rules) and view.scope is none }
   claim if @rules.read_your_writes {
     every position, write in @history.writes { is_needed(@needs, @history, write.client, position) }
   }
@@ -123,8 +123,8 @@ fn add_need(
   position: Position,
 ) {
   proved require position < history.writes.size
-  proved require every _, view in needs { is_sound(view, history, rules) }
-  claim every _, view in needs { is_sound(view, history, rules) }
+  proved require every _, view in needs { is_sound(view, history, rules) and view.scope is none }
+  claim every _, view in needs { is_sound(view, history, rules) and view.scope is none }
   claim is_needed(needs, history, client, position)
   claim every anyone: Text {
     every other in 0..history.writes.size {
@@ -163,10 +163,17 @@ pub fn Tracker.reconcile(self, client: Str, wanted: [KeyVersion]) -> List<Versio
   // A write's causes are older than it is, so one key can't be in conflict with itself.
   if wanted.size == 1 { return [wanted[0].version] }
 
+  // Nor can the newest versions be.
+  if wanted.all(want => want.version == @history.newest(want.key)) {
+    return wanted.map(want => want.version)
+  }
+
   // Starting from the client's needs saves following their causes again.
-  var view = copy @needs.get(client) else View.new()
+  keys = wanted.map(want => copy want.key)
+  var view = if @needs.get(client) is some(needs) { needs.narrowed(keys) } else { View.new() }
   for index, want in wanted {
     invariant is_sound(view, @history, @rules)
+    invariant every each in wanted { view.knows(each.key) }
     invariant every done in wanted[..index] {
       done.version == 0
         or done.version <= @history.newest(done.key)

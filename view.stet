@@ -9,16 +9,39 @@ pub type View {
   versions: Map<Text, Version> = Map(),
   // How much of each client's list of causes it has, so that no cause is followed twice.
   cause_counts: Map<Text, Size> = Map(),
+  // The only keys whose versions it knows, if it has been narrowed.
+  pub readonly scope: ProofOnly<List<Text>?> = proof_only(none),
 }
 
 pub fn View.new() -> View { View {} }
+
+// The same set of writes, for questions about these keys alone. It doesn't copy the others.
+pub fn View.narrowed(self, keys: [Text]) -> View {
+  claim result.prefix == @prefix and result.cause_counts == @cause_counts
+  claim result.scope == if @versions.is_empty() { @scope } else { some(copy keys) }
+  claim every key: Text {
+    result.versions.get(key) == if keys.has(key) { @versions.get(key) } else { none }
+  }
+
+  if @versions.is_empty() { return self }
+  var versions = Map<Text, Version>()
+  for key in keys {
+    if @versions.get(key) is some(version) { versions[key] = version }
+  }
+
+  View { prefix: @prefix, versions, cause_counts: @cause_counts, scope: proof_only(copy keys) }
+}
+
+pub spec fn View.knows(self, key: Str) -> Bool {
+  if @scope is some(keys) { keys.has(key) } else { true }
+}
 
 // Whether it has a write, or a later one to the same key, and has followed that write's causes.
 pub spec fn View.has(self, history: History, position: Int) -> Bool {
   if position < 0 or position >= history.writes.size { return false }
   write = history.writes[position]
   position < @prefix
-    or (write.version <= (@versions.get(write.key) else 0)
+    or ((write.version <= (@versions.get(write.key) else 0) or not @knows(write.key))
       and write.cause_count <= @followed(write.client))
 }
 
@@ -40,7 +63,11 @@ pub spec fn View.has_newest(self, history: History) -> Bool {
 
 // A view is built either by prefixes or by causes, and never by both.
 pub spec fn View.is_built(self, by_prefix: Bool) -> Bool {
-  if by_prefix { @versions.is_empty() and @cause_counts.is_empty() } else { @prefix == 0 }
+  if by_prefix {
+    @versions.is_empty() and @cause_counts.is_empty() and @scope is none
+  } else {
+    @prefix == 0
+  }
 }
 
 fn View.followed(self, client: Str) -> Size { @cause_counts.get(client) else 0 }
@@ -54,7 +81,7 @@ pub spec fn View.is_within(self, history: History) -> Bool {
 pub fn View.version(self, history: History, key: Str) -> Version {
   claim if @is_within(history) { result <= history.newest(key) }
   claim every position, write in history.writes {
-    if write.key == key and @has(history, position) { write.version <= result }
+    if @knows(key) and write.key == key and @has(history, position) { write.version <= result }
   }
 
   claim every position, write in history.writes {

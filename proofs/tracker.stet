@@ -78,7 +78,7 @@ proof fn view_has_all(tracker: Tracker, view: View, earlier: Int, later: Int) {
 }
 
 proof fn view_is_one_replica(tracker: Tracker, view: View, key: Str, other: Str) {
-  require is_sound(view, tracker.history, tracker.rules)
+  require is_sound(view, tracker.history, tracker.rules) and view.knows(other)
   claim tracker.can_have_both(
     key,
     view.version(tracker.history, key),

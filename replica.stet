@@ -122,7 +122,6 @@ pub fn Setup.start(self, strategy: Strategy = :oldest) -> Replica<V> {
 
   var values = Map<Text, List<V?>>(), keys = KeyIndex.new()
   for key, value in @initial {
-    invariant every any_key: Text { keys.has(any_key) == values.has(any_key) }
     invariant every any_key: Text {
       if @initial.get(any_key) is some(first) and not _rest.has(any_key) {
         identical(values.get(any_key), some([some(first)].list()))

@@ -9,8 +9,13 @@
   keep both, aren't imitated.
 - **Should patience end every loop?** It ends a wait for writes that were already made. A loop that
   writes a new key or value on each try, and waits to see that, can still run until memory is gone.
-  To the store it looks like a long test, so ending it would take a cap on a run's stale reads,
-  which would break rule 5.
+  So can a wait for something that a stale read kept from happening, such as a count that has lost
+  an update. To the store, both look like a long test. A setting for the most calls in a run would
+  stop both with a message, but would also stop a test that really is that long.
+- **Do long tests with many listings matter under `:monotonic_writes` or `:writes_follow_reads`
+  alone?** Their time grows with the square of their length, and a diagnosis tries those guarantees
+  too. Remembering what each write depends on would cure that, but its memory would grow with
+  clients times writes, which would hurt tests that use a new client for each request.
 
 ## Rules that must always hold
 1. I never get an answer that the guarantees I chose forbid.
@@ -21,13 +26,18 @@
 6. A reported failure really happens, and goes away if any one of its stale reads is made fresh.
 7. I'm never told that a guarantee helps if my code was seen to fail under it, or under a stronger
    one.
-8. Code that waits for a write comes to an end, whichever clients it asks as.
+8. Code that waits for a write that was made comes to an end, whichever clients it asks as.
+9. If my code has no more legal runs than half of `runs`, a check tries them all, unless one takes
+   more stale reads of a key than both 500 and my patience.
 
 ## Other rules
 - A replay never breaks a guarantee. If the code or the guarantees have changed, a choice that's no
   longer legal gets the nearest legal version, and one whose read never happens is ignored.
 - A choice names its read by client, key, kind of call and count, and reads that aren't named are
-  fresh. Patience doesn't apply to a replay.
+  fresh. A key's listings are counted from when it first exists. Patience doesn't apply to a replay.
+- The first half of a check's runs go in order, fewest stale reads first. They may give a key up to
+  500 stale reads even if the patience is less. The rest are random, apart from one that's
+  `:oldest`.
 - A client is new to a key until it first gets or lists it. A crowd of other clients never uses up
   the patience of one that isn't new.
 - A listing reads each key under its prefix that has ever existed, so seeing that a key was deleted

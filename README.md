@@ -66,7 +66,11 @@ A `Setup` has `guarantees`, the `initial` contents, how many `runs` a search get
 and `patience` (100). After that many stale reads of a key, a client catches up with it, and after
 that many clients have had one, new clients begin caught up with it. So code that waits for a write
 comes to an end, even as a new client on each try. Set it higher than any count of retries in your
-code. A loop that writes something new on each try, and waits to see that, needs a limit of its own.
+code.
+
+Two kinds of loop need a limit of their own, or `check` can run until memory is gone. One writes
+something new on each try, and waits to see that. The other waits for something that a stale read
+kept from happening, such as a count that has lost an update.
 
 For a single run, call `setup.start()`, which always gives the oldest answer that it may,
 `setup.start(:erratic(seed))` or `setup.start(:replay(choices))`. A diagnosis has `choices()` too,
@@ -106,9 +110,18 @@ The next read may go to another replica. So a guarantee about the order of write
 listing, but only carries over to later reads together with `:monotonic_reads` or
 `:read_your_writes`.
 
-A million calls by 20 clients take from under a second to about ten seconds. Under the guarantees
-that follow causes, time and memory can grow with clients times writes, so thousands of clients are
-slow. A diagnosis takes about 20 searches, and more if it has to find a limit on staleness.
+A million calls by 20 clients take from under a second to about ten seconds, if each listing has
+just a few keys. These are slower:
+
+- A listing takes time for each key that has ever been under its prefix, even a deleted one.
+- Under the guarantees that follow causes, time and memory can grow with clients times writes, so
+  thousands of clients are slow.
+- Under `:monotonic_writes` or `:writes_follow_reads`, with neither `:monotonic_reads` nor
+  `:consistent_prefix`, a stale listing can take time for every call before it. A run of 100,000
+  calls, a tenth of them listings, can take ten seconds.
+
+A diagnosis takes about 20 searches, and more if it has to find a limit on staleness. It also takes
+a few runs for each stale read that mattered.
 
 ## What's proved
 The proofs cover the calls that return, so they don't rule out a panic or an endless loop. Those
@@ -144,9 +157,10 @@ fixed names for their clients and keys.
 Nothing is proved about how stale an answer is chosen to be, or about the search, the reduction and
 the diagnosis.
 
-- The store can give every legal answer, and an exhaustive search reaches every legal run. Both are
-  compared with a model that tries every set of up to seven writes, deletes included, under every
-  mix of guarantees.
+- The store can give every legal answer, and an exhaustive search makes each legal run once. Both
+  are compared with a model that tries every set of up to seven writes, deletes included, under
+  every mix of guarantees.
+- Erratic stores can list what the store held at any moment of its past, where that's legal.
 - A listing and `contents()` are in order of key.
 - Replaying recorded choices gives the same answers, in short runs and in runs of a million calls.
 - A reduced failure happens, with the error that's reported, and needs each of its stale reads.
@@ -154,5 +168,6 @@ the diagnosis.
 - Where searches are exhaustive, logic passes under just the guarantees that cover one of its
   `needs`, and each trial has its true effect. Where they aren't, no need and no trial that helps is
   covered by guarantees that failed in some run.
-- Code that waits for a write comes to an end, as one client or as a new one on each try.
+- Code that waits for a write that was made comes to an end, as one client or as a new one on each
+  try.
 - Tasks can share a store.

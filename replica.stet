@@ -35,6 +35,9 @@ pub data Setup<V: Owned + Copy> {
   runs: Count = 1000,
   // Decides the random runs among those.
   seed: Int = 0,
+  // The call that would take a store past this many steps panics. A listing is a step for each key
+  // that it reads, and at least one. Each put, delete, get, advance and settle is one.
+  max_steps: Count = 3_000_000,
 }
 
 // Runs the logic many times, each on a new store with other legal answers, and fails with a
@@ -87,12 +90,18 @@ pub shared type Replica<V: Owned + Copy> {
   counter: ReadCounter = ReadCounter.new(),
   // The reads that could have been stale, in order.
   internal readonly open_reads: List<Read> = [],
+  max_steps: Count,
+  steps: Size = 0,
 }
+  claim @steps <= @max_steps
+  // It keeps no write or read that it hasn't counted.
+  claim @tracker.history.writes.size + @open_reads.size <= @steps
   claim every key: Text {
     (@values.get(key)?.size else 1) == @tracker.history.newest(key) + 1
   }
   claim every key: Text { @keys.has(key) == @values.has(key) }
   claim every pub method { @continues(old self) }
+  claim every pub method { @max_steps == old @max_steps }
 
 // One key's part in a get or a listing.
 internal data Read {
@@ -116,6 +125,7 @@ pub data StaleRead<V: Owned + Copy> {
 
 pub fn Setup.start(self, strategy: Strategy = :oldest) -> Replica<V> {
   claim result.tracker.rules == Rules.of(@guarantees) and result.tracker.history.writes.is_empty()
+  claim result.steps == 0 and result.max_steps == @max_steps
   claim every key: Text {
     result.tracker.history.newest(key) == 0 and identical(result.held(key, 0), @initial.get(key))
   }
@@ -139,11 +149,14 @@ pub fn Setup.start(self, strategy: Strategy = :oldest) -> Replica<V> {
     chooser: Chooser.new(strategy, @patience),
     values,
     keys,
+    max_steps: @max_steps,
   }
 }
 
 // A store for a search, which gives the freshest answers that have these stale reads.
 internal fn Setup.explore(self, choices: [Choice]) -> Replica<V> {
+  claim result.steps == 0 and result.max_steps == @max_steps
+
   var store = @start()
   store.chooser = Chooser.explorer(choices)
   store
@@ -171,12 +184,14 @@ pub port Store<V: Owned + Copy> {
 pub Replica<V> is Store<V> {
   pub fn put(edit self, client: Str, key: Str, take value: V) {
     claim @records_write(old self, client, key, some(old value))
+    claim @steps == old @steps + 1
 
     @write(client, key, value)
   }
 
   pub fn delete(edit self, client: Str, key: Str) {
     claim @records_write(old self, client, key, none)
+    claim @steps == old @steps + 1
 
     @write(client, key, none)
   }
@@ -184,6 +199,7 @@ pub Replica<V> is Store<V> {
   pub fn get(edit self, client: Str, key: Str) -> V? {
     claim (old self).may_answer(client, key, result)
     claim @records_read(old self, client, key, result)
+    claim @steps == old @steps + 1
     claim @tracker.history.writes == old @tracker.history.writes
       and @elapsed() == (old self).elapsed()
     claim identical(@values, old @values)
@@ -215,6 +231,7 @@ pub Replica<V> is Store<V> {
       }
     }
 
+    claim @steps == old @steps + max(1, (old @keys).under(prefix).size)
     claim @tracker.history.writes == old @tracker.history.writes
       and @elapsed() == (old self).elapsed()
     claim identical(@values, old @values)
@@ -234,16 +251,22 @@ pub Replica<V> is Store<V> {
   pub fn advance(edit self, span: Span) {
     claim @tracker.now.micros() == old @tracker.now.micros() + span.micros()
     claim @tracker.has_settled() == (old @tracker).has_settled() and identical(@values, old @values)
+    claim @steps == old @steps + 1
 
+    @take_steps(1)
     @tracker.advance(span)
   }
 
   pub fn settle(edit self) {
     claim @tracker.has_settled() and identical(@values, old @values)
+    claim @steps == old @steps + 1
 
+    @take_steps(1)
     @tracker.settle()
   }
 }
+
+fn Replica.take_steps(edit self, count: Size) { @steps += count }
 
 fn Replica.write(edit self, client: Str, key: Str, take value: V?) {
   // The value becomes the key's next version, and no other version changes.
@@ -252,6 +275,7 @@ fn Replica.write(edit self, client: Str, key: Str, take value: V?) {
     other == key or identical(@values.get(other), (old @values).get(other))
   }
 
+  @take_steps(1)
   if not @values.has(key) { @keys.add(key) }
   @values.get_or_insert(key, [none]).push(value)
   @tracker.record_write(client, key)
@@ -270,6 +294,7 @@ fn Replica.serve(edit self, client: Str, call: Call, keys: [Text]) -> List<Versi
       and every index, key in keys { result[index] == @tracker.history.newest(key) }
   }
 
+  @take_steps(max(1, keys.size))
   var requests = List<Request>()
   for index, key in keys {
     invariant requests.size == index

@@ -1,6 +1,7 @@
 // A run that goes past `max_steps` panics.
 
-import replica { Diagnosis, Replica, Setup }
+import random
+import replica { Diagnosis, Replica, Setup, Strategy }
 import runtime
 import sim
 import tasks
@@ -47,3 +48,87 @@ test "if that wait gives up, the lost update is diagnosed" {
     ..,
   }
 }
+
+fn write_and_list(edit store: Replica<Int>) {
+  store.put("ann", "a", 1)
+  store.put("ann", "b", 2)
+  store.delete("ann", "b")
+  _ = store.list("bo", "")
+}
+
+test "a store that has taken its last step can still be inspected" {
+  var store = Setup<Int> { max_steps: 5 }.start()
+  write_and_list(edit store)
+  expect store.contents().keys() == ["a"] and store.elapsed() == 0s and store.choices().size == 2
+  expect runs_out_of_steps(() => {
+    var spent = copy store
+    spent.settle()
+  })
+}
+
+test "a listing takes a step for a deleted key too" {
+  expect runs_out_of_steps(() => {
+    var store = Setup<Int> { max_steps: 4 }.start()
+    write_and_list(edit store)
+  })
+}
+
+test "each run of a check has all of the steps, and no more" {
+  expect Setup<Int> { max_steps: 5 }.check(write_and_list).runs == 6
+  expect runs_out_of_steps(() => {
+    _ = Setup<Int> { max_steps: 4 }.check(write_and_list) catch _ {}
+  })
+}
+
+// Makes the calls that a seed picks. Returns their answers, and their steps as README.md counts
+// them.
+fn wander(setup: Setup<Int>, strategy: Strategy, seed: Int) -> (List<List<Int>>, Int) {
+  var store = setup.start(strategy), rng = random.new(seed)
+  var known = Set.of(setup.initial.keys()), answers = List<List<Int>>(), steps = 0
+  for call in 0..2 + rng.below(30) {
+    client = "client {rng.below(2)}"
+    key = "{rng.below(2)}/{rng.below(3)}"
+    steps += 1
+    match rng.below(6) {
+      0 => {
+        store.put(client, key, call)
+        known.add(key)
+      }
+      1 => {
+        store.delete(client, key)
+        known.add(key)
+      }
+      2 => answers.push([store.get(client, key) else -1])
+      3 => {
+        prefix = key.first_bytes(rng.below(4))
+        answers.push(store.list(client, prefix).values())
+        steps += max(1, known.count(each => each.starts_with(prefix))) - 1
+      }
+      4 => store.advance(1s * rng.below(2))
+      else => store.settle()
+    }
+
+    // None of these is a step.
+    _ = (
+      store.contents(),
+      store.elapsed(),
+      store.choices(),
+      store.stale_reads(),
+      store.guarantees(),
+    )
+  }
+
+  (answers, steps)
+}
+
+test "any calls get the same answers with just enough steps, and panic with one fewer" (seed: Int) {
+  strategy = each(Strategy.oldest, :erratic(seed), :replay([]))
+  setup = Setup<Int> { initial: Map.of_pairs([("0/0", -2)]) }
+  (answers, steps) = wander(setup, strategy, seed)
+  expect wander(Setup { ..setup, max_steps: steps }, strategy, seed).0 == answers
+  expect runs_out_of_steps(() => {
+    _ = wander(Setup { ..setup, max_steps: steps - 1 }, strategy, seed)
+  })
+}
+
+test "the limit is three million steps by default" { expect Setup<Int> {}.max_steps == 3_000_000 }

@@ -7,11 +7,6 @@
 - **Is staleness measured in time or in versions?** In time, which only the test moves.
 - **Which of two writes wins?** The one that was made later. Real stores with skewed clocks, or that
   keep both, aren't imitated.
-- **Should patience end every loop?** It ends a wait for writes that were already made. A loop that
-  writes a new key or value on each try, and waits to see that, can still run until memory is gone.
-  So can a wait for something that a stale read kept from happening, such as a count that has lost
-  an update. To the store, both look like a long test. A setting for the most calls in a run would
-  stop both with a message, but would also stop a test that really is that long.
 - **Do long tests with many listings matter under `:monotonic_writes` or `:writes_follow_reads`
   alone?** Their time grows with the square of their length, and a diagnosis tries those guarantees
   too. Remembering what each write depends on would cure that, but its memory would grow with
@@ -29,6 +24,8 @@
 8. Code that waits for a write that was made comes to an end, whichever clients it asks as.
 9. If my code has no more legal runs than half of `runs`, a check tries them all, unless one takes
    more stale reads of a key than both 500 and my patience.
+10. No store takes more than `max_steps` steps, and the limit changes no answer in a run that stays
+    within it.
 
 ## Other rules
 - A replay never breaks a guarantee. If the code or the guarantees have changed, a choice that's no
@@ -49,3 +46,5 @@
 - Logic that fails with no stale read gets a diagnosis with no stale reads and no needs.
 - Given several limits on staleness, the tightest counts. A limit of 0s is the same as `:strong`.
 - Advancing the clock by a negative span, or past about 36,000 years, panics.
+- Patience only ends a wait for writes that were made. Any other endless loop runs into `max_steps`,
+  and so does a test that really is that long. That's a panic, so `check` gives no diagnosis.

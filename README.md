@@ -68,9 +68,12 @@ that many clients have had one, new clients begin caught up with it. So code tha
 comes to an end, even as a new client on each try. Set it higher than any count of retries in your
 code.
 
-Two kinds of loop need a limit of their own, or `check` can run until memory is gone. One writes
-something new on each try, and waits to see that. The other waits for something that a stale read
-kept from happening, such as a count that has lost an update.
+Some loops never end, such as one that writes something new on each try and waits to see that, or
+one that waits for a count that has lost an update. So a `Setup` also has `max_steps` (3,000,000).
+Each put, delete, get, advance and settle is one step. A listing is one for each key that it reads,
+even a deleted one, and at least one. Each store counts its own steps, so each run of a check begins
+at none. The call that would go past the limit panics, and a test then prints the run's first ten
+stale reads. Raise the limit if your test really is that long.
 
 For a single run, call `setup.start()`, which always gives the oldest answer that it may,
 `setup.start(:erratic(seed))` or `setup.start(:replay(choices))`. A diagnosis has `choices()` too,

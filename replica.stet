@@ -266,7 +266,27 @@ pub Replica<V> is Store<V> {
   }
 }
 
-fn Replica.take_steps(edit self, count: Size) { @steps += count }
+fn Replica.take_steps(edit self, count: Size) {
+  if count > @max_steps - @steps {
+    first_stale_reads = @first_choices(10)
+    panic(
+      "this run would go past its setup's max_steps, so it's either a long test or a loop that never ends, perhaps because of {first_stale_reads}"
+    )
+  }
+
+  @steps += count
+}
+
+// A run that's out of steps may have millions.
+fn Replica.first_choices(self, most: Count) -> List<Choice> {
+  var found = List<Choice>()
+  for served in @open_reads {
+    if choice_in(served) is some(choice) { found.push(choice) }
+    if found.size == most { break }
+  }
+
+  found
+}
 
 fn Replica.write(edit self, client: Str, key: Str, take value: V?) {
   // The value becomes the key's next version, and no other version changes.

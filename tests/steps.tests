@@ -1,4 +1,4 @@
-// A run that goes past `max_steps` panics.
+// A run that goes past `max_steps` panics. test/steps_message.sh checks what a failing test prints.
 
 import random
 import replica { Diagnosis, Replica, Setup, Strategy }
@@ -132,3 +132,21 @@ test "any calls get the same answers with just enough steps, and panic with one 
 }
 
 test "the limit is three million steps by default" { expect Setup<Int> {}.max_steps == 3_000_000 }
+
+fn ping(rounds: Int) -> Replica<Int> {
+  var store = Setup<Int> { max_steps: 1000 }.start(:oldest)
+  for index in 0..rounds {
+    store.put("probe", "ping/{index}", index)
+    expect store.get("watcher", "ping/{index}") is none
+  }
+
+  store
+}
+
+test "a loop that waits for a new write on each try is stopped at its 501st put" {
+  expect ping(500).choices().size == 500
+  expect runs_out_of_steps(() => {
+    var store = ping(500)
+    store.put("probe", "ping/500", 500)
+  })
+}

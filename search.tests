@@ -1,6 +1,7 @@
 import random
 import ./guarantees { Guarantee }
 import ./model { Model, Step }
+import ./replica { Diagnosis }
 import ./samples { Broken }
 
 test "a stale read that breaks the logic is found" {
@@ -229,4 +230,23 @@ test "a listing from the middle of many writes is found, even late in a long tes
   })
 
   expect outcome is :failed(_)
+}
+
+// The loader trusts that the schema is there if all of the parts are.
+fn load_parts(edit store: Replica<Int>, parts: Int) fails Broken {
+  for index in 0..parts { store.put("job", "part/{index}", index) }
+  store.put("job", "schema", 1)
+  if store.list("loader", "part/").size < parts { return }
+  if store.get("loader", "schema") is none { fail Broken { why: "no schema" } }
+}
+
+test "a large listing doesn't hide a stale read after it" {
+  set_time_limit(120s)
+  (parts, runs) = each((600, 1000), (5000, 20))
+  setup = Setup<Int> { runs, seed: each(0..20) }
+  expect setup.check((edit store) => load_parts(edit store, parts)) fails Diagnosis {
+    stale_reads: [stale],
+    needs: [[:strong]],
+    ..,
+  } and stale.choice == Choice { client: "loader", call: :get, key: "schema", nth: 1, behind: 1 }
 }

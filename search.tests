@@ -250,3 +250,51 @@ test "a large listing doesn't hide a stale read after it" {
     ..,
   } and stale.choice == Choice { client: "loader", call: :get, key: "schema", nth: 1, behind: 1 }
 }
+
+// The values that the model gives in a story, if one get or listing is as old as it may be and the
+// rest are fresh.
+fn run_with_one_oldest(guarantees: [Guarantee], story: [Step], stale_step: Int) -> List<Int?> {
+  var plain = Model.new(guarantees), values = List<Int?>()
+  for at, step in story {
+    match step {
+      :put(client, key) => plain.put(client, key)
+      :delete(client, key) => plain.delete(client, key)
+      :advance => plain.advance(1s)
+      :settle => plain.settle()
+      :get(client, prefix) | :list(client, prefix) => {
+        keys = model.all_keys.filter(key => key.starts_with(prefix))
+        answers = plain.legal_answers(client, keys).keys().sorted_by(versions => versions.sum())
+        versions = answers[if at == stale_step { 0 } else { answers.size - 1 }]
+        for index, key in keys {
+          plain.read(client, key, versions[index])
+          values.push(plain.value_at(key, versions[index]))
+        }
+      }
+    }
+  }
+
+  values
+}
+
+test "with ten runs for each get or listing, each is tried at its oldest by itself" (seed: Int) {
+  set_time_limit(120s)
+  var rng = random.new(seed), seen = List<(Int, List<Int?>)>()
+  mixes = model.every_mix().filter(mix => mix != [:strong])
+  guarantees = mixes[rng.below(mixes.size)]
+  story = model.story(edit rng, 16)
+  runs = 10 * (1 + story.count(step => step is :get(_, _) | :list(_, _)))
+
+  // The first listing has from no keys to more than there are ordered runs.
+  parts = rng.below(runs)
+  coverage = Setup<Int> { guarantees, initial: model.initial, runs, seed }.check((edit store) => {
+    for index in 0..parts { store.put("job", "part/{index}", index) }
+    listed = store.list("loader", "part/").size
+    seen.push((listed, samples.values_seen(edit store, story)))
+  })
+
+  expect coverage.runs == seen.size and seen.size <= runs
+  expect seen.has((0, run_with_one_oldest(guarantees, story, -1)))
+  for at in 0..story.size {
+    expect seen.has((parts, run_with_one_oldest(guarantees, story, at)))
+  }
+}

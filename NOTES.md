@@ -26,6 +26,9 @@
    more stale reads of a key than both 500 and my patience.
 10. No store takes more than `max_steps` steps, and the limit changes no answer in a run that stays
     within it.
+11. If my logic fails when one get or listing is as old as it may be, and every other read is fresh,
+    a check finds a failure, so long as the all-fresh run has no more gets and listings than a tenth
+    of `runs`. That holds with any seed and any number of keys, and within `runs` runs.
 
 ## Other rules
 - A replay never breaks a guarantee. If the code or the guarantees have changed, a choice that's no
@@ -33,8 +36,9 @@
 - A choice names its read by client, key, kind of call and count, and reads that aren't named are
   fresh. A key's listings are counted from when it first exists. Patience doesn't apply to a replay.
 - The first half of a check's runs go in order, fewest stale reads first. They may give a key up to
-  500 stale reads even if the patience is less. The rest are random, apart from one that's
-  `:oldest`.
+  500 stale reads even if the patience is less. Next come the runs that rule 11 still needs, and
+  one that's `:oldest`. The rest are random.
+- If more gets and listings could be stale than a tenth of `runs`, no runs are set aside for rule 11.
 - A client is new to a key until it first gets or lists it. A crowd of other clients never uses up
   the patience of one that isn't new.
 - A listing reads each key under its prefix that has ever existed, so seeing that a key was deleted

@@ -48,6 +48,10 @@ code reaches its storage through a port of its own.
   nothing from one run to the next. If `check` notices a difference, it fails with `Unrepeatable`.
 - **A pass is only evidence,** unless the `Coverage` that's returned says `is_exhaustive`. The same
   goes for "helps", which means that no failure was found.
+- **Allow ten `runs` for each get and listing.** If your logic fails when one of them is as old as it
+  may be, and every other read is fresh, `check` finds a failure, with any seed and however many keys
+  are listed. That holds so long as the all-fresh run has no more gets and listings than a tenth of
+  `runs`, which is 100 by default.
 
 ## The store
 Keys are text, and values are any type that can be copied. A client is any name.
@@ -163,6 +167,8 @@ the diagnosis.
 - The store can give every legal answer, and an exhaustive search makes each legal run once. Both
   are compared with a model that tries every set of up to seven writes, deletes included, under
   every mix of guarantees.
+- Within a tenth of `runs`, a search tries each get and listing at its oldest, with the rest fresh.
+  That's compared with the same model.
 - Erratic stores can list what the store held at any moment of its past, where that's legal.
 - A listing and `contents()` are in order of key.
 - Replaying recorded choices gives the same answers, in short runs and in runs of a million calls.

@@ -46,21 +46,40 @@ pub fn attempt<V: Owned + Copy, E>(
 }
 
 // Half of the runs try combinations in order, which covers all of a small test. The rest are for
-// failures that take many stale reads, or come late in a long test.
+// failures that take many stale reads, or come late in a long test or after a large listing.
 pub fn search<V: Owned + Copy, E>(
   setup: Setup<V>,
   logic: fn(edit Replica<V>) fails E,
 ) -> Outcome<V, E> {
-  outcome = search_in_order(setup, setup.runs.ceil_div(2), logic)
+  var survey = Survey {}
+  outcome = search_in_order(setup, setup.runs.ceil_div(2), edit survey, logic)
   :passed(Coverage { runs: done, is_exhaustive: false }) = outcome else return outcome
 
+  planned = survey.untried.map(choices => Strategy.replay(choices)) + [:oldest]
   var rng = random.new(setup.seed)
-  for run in done..setup.runs {
-    strategy: Strategy = if run == done { :oldest } else { :erratic(rng.below(Int.max_value())) }
+  for run in 0..setup.runs - done {
+    strategy = planned.get(run) else Strategy.erratic(rng.below(Int.max_value()))
     if attempt(setup, strategy, logic) is some(failure) { return :failed(failure) }
   }
 
   :passed(Coverage { runs: setup.runs, is_exhaustive: false })
+}
+
+// What the ordered runs find out for the later ones.
+type Survey {
+  // The runs with one get or listing at its oldest that haven't been made yet.
+  untried: Set<List<Choice>> = Set(),
+}
+
+// Takes the store of the run with no stale read. If that has too many gets and listings to try each
+// of them, the random runs keep their whole share.
+fn Survey.of<V: Owned + Copy>(fresh: Replica<V>, runs: Int) -> Survey {
+  calls = fresh.open_reads.chunks_by(open => open.first)
+  Survey { untried: if calls.size <= runs / 10 { Set.of(calls.map(at_oldest)) } else { Set() } }
+}
+
+fn at_oldest(reads: [Read]) -> List<Choice> {
+  reads.map(open => Choice.of(open.id, open.offer.newest - open.offer.oldest))
 }
 
 // Tries the run with no stale read, then each run with one, then each with two, and so on. Those
@@ -68,6 +87,7 @@ pub fn search<V: Owned + Copy, E>(
 fn search_in_order<V: Owned + Copy, E>(
   setup: Setup<V>,
   max_runs: Int,
+  edit survey: Survey,
   logic: fn(edit Replica<V>) fails E,
 ) -> Outcome<V, E> {
   patience = max(setup.patience, least_ordered_patience)
@@ -78,6 +98,9 @@ fn search_in_order<V: Owned + Copy, E>(
     logic(edit store) catch error {
       return :failed(Failure { error, stale_reads: store.stale_reads() })
     }
+
+    if wanted.is_empty() { survey = Survey.of(store, setup.runs) }
+    survey.untried.swap_remove(store.choices())
 
     runs += 1
     room = max_runs - runs - queue.size

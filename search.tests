@@ -298,3 +298,16 @@ test "with ten runs for each get or listing, each is tried at its oldest by itse
     expect seen.has((parts, run_with_one_oldest(guarantees, story, at)))
   }
 }
+
+test "trying reads at their oldest costs no random run if it was done in order, or can't be done" {
+  // Thirty runs have 15 in order, and room to try three reads.
+  (reads, writes, planned) = each((3, 4, 0), (3, 5, 1), (3, 20, 3), (4, 20, 0))
+  var seen = List<List<Int?>>()
+  _ = Setup<Int> { runs: 30 }.check((edit store) => {
+    for version in 1..=writes { store.put("ann", "bio", version) }
+    seen.push(List.filled_by(reads, _ => store.get("bo", "bio")))
+  })
+
+  // The random runs come after the one in which every read is at its oldest.
+  expect seen.find_where(run => run.all(value => value is none)) == 15 + planned
+}

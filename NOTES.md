@@ -11,6 +11,10 @@
   alone?** Their time grows with the square of their length, and a diagnosis tries those guarantees
   too. Remembering what each write depends on would cure that, but its memory would grow with
   clients times writes, which would hurt tests that use a new client for each request.
+- **Should a check see past a crowd that only a stale read brings?** It tells a crowd from a wait by
+  the all-fresh run. If more clients than the patience read a key only after a stale read, or each
+  wait for it, they look like a wait. A later client's read of that key is then fresh in most runs,
+  unless the all-fresh run makes it too. A higher patience gives that reach, and lengthens each wait.
 
 ## Rules that must always hold
 1. I never get an answer that the guarantees I chose forbid.
@@ -41,6 +45,8 @@
 - If more gets and listings could be stale than a tenth of `runs`, no runs are set aside for rule 11.
 - A client is new to a key until it first gets or lists it. A crowd of other clients never uses up
   the patience of one that isn't new.
+- In a check, no crowd keeps a read that the all-fresh run makes from being stale. The clients that
+  begin with such a read count as one toward a crowd, apart from those that use up their own patience.
 - A listing reads each key under its prefix that has ever existed, so seeing that a key was deleted
   counts as reading that deletion.
 - While a failure is being reduced, any failure of the logic counts, so the error that's reported

@@ -72,6 +72,10 @@ that many clients have had one, new clients begin caught up with it. So code tha
 comes to an end, even as a new client on each try. Set it higher than any count of retries in your
 code.
 
+`check` first makes a run in which every read is fresh. Clients that read a key in that run don't use
+up the patience for others, however many they are, unless they really wait for it. So only count
+those that wait, or that come because of a stale read.
+
 Some loops never end, such as one that writes something new on each try and waits to see that, or
 one that waits for a count that has lost an update. So a `Setup` also has `max_steps` (3,000,000).
 Each put, delete, get, advance and settle is one step. A listing is one for each key that it reads,
@@ -179,4 +183,5 @@ the diagnosis.
   covered by guarantees that failed in some run.
 - Code that waits for a write that was made comes to an end, as one client or as a new one on each
   try.
+- In a check, clients that read in the all-fresh run and don't wait hide no stale read after them.
 - Tasks can share a store.

@@ -31,3 +31,7 @@ pub fn ReadCounter.next(edit self, client: Str, call: Call, key: Str) -> ReadId 
   count += 1
   ReadId { client, call, key, nth: count }
 }
+
+pub fn ReadCounter.has(self, id: ReadId) -> Bool {
+  id.nth <= (@counts.get((id.client[..], id.call, id.key[..])) else 0)
+}

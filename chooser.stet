@@ -1,7 +1,7 @@
 // Picks among the versions that a read may legally be given.
 
 import random
-import ./choices { Choice, Count, ReadId }
+import ./choices { Choice, Count, ReadCounter, ReadId }
 import ./gap { Gap }
 import ./history { History, Position, Version }
 import ./tracker { KeyVersion, Tracker }
@@ -18,6 +18,10 @@ pub type Strategy =
 pub data Offer { oldest: Version, newest: Version } where oldest <= newest
 pub data Request { id: ReadId, offer: Offer }
 
+// In a search, the reads that the logic makes when none is stale. There are only so many of those,
+// however long it waits, so they needn't be fresh for a wait to end.
+pub type UsualReads = Frozen<ReadCounter>
+
 // How one client is treated when it reads one key.
 type Habit {
   stale_chance: F64,
@@ -26,13 +30,17 @@ type Habit {
   stale_count: Size = 0,
   // The newest version when patience last ran out. Nothing older is picked again.
   caught_up_to: Version = 0,
-  has_lagged: Bool = false,
+  // What the crowd had caught up to when this client was new. It holds for all but usual reads.
+  began_at: Version,
+  // Whether its first read was a usual one, and so not a wait's next try.
+  is_regular: Bool,
+  is_in_crowd: Bool = false,
 }
 
 // How the clients that are new to one key are treated. Code that waits as a new client on each try
 // never uses up any one client's patience.
 type Crowd {
-  // The clients that had their first stale read of the key since patience last ran out.
+  // The clients that have joined it since patience last ran out.
   lagging_count: Size = 0,
   // The newest version when patience last ran out, which each new client begins with.
   caught_up_to: Version = 0,
@@ -46,6 +54,15 @@ fn Crowd.admit(edit self, patience: Count, newest: Version) -> Version {
   }
 
   @caught_up_to
+}
+
+// Counts a client that has just had a stale read, if it may be part of a wait. Regular clients
+// count as one, since any of them may be a wait's first try, apart from those that wait by
+// themselves.
+fn Crowd.count(edit self, patience: Count, edit habit: Habit) {
+  if habit.is_regular and @lagging_count > 0 and habit.stale_count < patience { return }
+  @lagging_count += 1
+  habit.is_in_crowd = true
 }
 
 // Has some listings answered by a replica that stopped partway through the writes. Picking each
@@ -75,6 +92,7 @@ fn has_many_open(requests: [Request]) -> Bool {
 type Improviser {
   is_erratic: Bool,
   patience: Count,
+  usual: UsualReads?,
   rng: random.Rng,
   // The share of an erratic store's habits that are ever stale.
   lagging_share: F64,
@@ -90,10 +108,10 @@ pub type Chooser =
   // of one key and the newest of another, the other is made stale too.
   | exploring(Map<ReadId, Count>)
 
-pub fn Chooser.new(strategy: Strategy, patience: Count) -> Chooser {
+pub fn Chooser.new(strategy: Strategy, patience: Count, usual: UsualReads?) -> Chooser {
   match strategy {
-    :oldest => :improvising(Improviser.new(false, 0, patience))
-    :erratic(seed) => :improvising(Improviser.new(true, seed, patience))
+    :oldest => :improvising(Improviser.new(false, 0, patience, usual))
+    :erratic(seed) => :improvising(Improviser.new(true, seed, patience, usual))
     :replay(recorded) => :replaying(by_read(recorded))
   }
 }
@@ -151,25 +169,27 @@ fn freshest_with(
   })
 }
 
-fn Improviser.new(is_erratic: Bool, seed: Int, patience: Count) -> Improviser {
+fn Improviser.new(is_erratic: Bool, seed: Int, patience: Count, usual: UsualReads?) -> Improviser {
   var rng = random.new(seed)
   lagging_share = [0.05, 0.3, 0.6, 1.0][rng.below(4)]
   var rewinder = Rewinder { rng: random.new(~seed), chance: 0.0 }
   if is_erratic { rewinder.chance = pick_stale_chance(edit rewinder.rng, 0.4) }
-  Improviser { is_erratic, patience, rng, lagging_share, rewinder }
+  Improviser { is_erratic, patience, usual, rng, lagging_share, rewinder }
 }
 
 // A rewound version takes the place of the client's habit, but not of its patience.
 fn Improviser.choose(edit self, id: ReadId, offer: Offer, rewound: Version?) -> Version {
   claim offer.oldest <= result <= offer.newest
 
+  is_usual = @usual is some(reads) and reads.has(id)
   edit habit = @habits.get_or_insert_by((id.client, id.key), () => Habit {
     stale_chance: pick_stale_chance(edit @rng, @lagging_share),
-    caught_up_to: if edit @crowds.get(id.key) is some(crowd) {
+    began_at: if edit @crowds.get(id.key) is some(crowd) {
       crowd.admit(@patience, offer.newest)
     } else {
       0
     },
+    is_regular: is_usual,
   })
 
   if habit.stale_count >= @patience {
@@ -177,7 +197,8 @@ fn Improviser.choose(edit self, id: ReadId, offer: Offer, rewound: Version?) -> 
     habit.stale_count = 0
   }
 
-  oldest = habit.caught_up_to.clamp(offer.oldest, offer.newest)
+  caught_up_to = if is_usual { habit.caught_up_to } else { max(habit.caught_up_to, habit.began_at) }
+  oldest = caught_up_to.clamp(offer.oldest, offer.newest)
   version = if rewound is some(past) {
     past.clamp(oldest, offer.newest)
   } else if @is_erratic {
@@ -188,8 +209,9 @@ fn Improviser.choose(edit self, id: ReadId, offer: Offer, rewound: Version?) -> 
 
   if version < offer.newest {
     habit.stale_count += 1
-    if not habit.has_lagged { @crowds.get_or_insert(id.key, Crowd {}).lagging_count += 1 }
-    habit.has_lagged = true
+    if not habit.is_in_crowd {
+      @crowds.get_or_insert(id.key, Crowd {}).count(@patience, edit habit)
+    }
   }
 
   version

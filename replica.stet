@@ -4,7 +4,7 @@
 pub module
 
 import ./choices { ReadCounter, ReadId }
-import ./chooser { Chooser, Offer, Request }
+import ./chooser { Chooser, Offer, Request, UsualReads }
 import ./diagnosis
 import ./guarantees { Rules }
 import ./history { Version }
@@ -87,7 +87,7 @@ pub shared type Replica<V: Owned + Copy> {
   values: Map<Text, List<V?>>,
   // This has deleted keys too, since a listing may still show them.
   keys: KeyIndex,
-  counter: ReadCounter = ReadCounter.new(),
+  internal readonly counter: ReadCounter = ReadCounter.new(),
   // The reads that could have been stale, in order.
   internal readonly open_reads: List<Read> = [],
   max_steps: Count,
@@ -146,7 +146,7 @@ pub fn Setup.start(self, strategy: Strategy = :oldest) -> Replica<V> {
 
   Replica {
     tracker: Tracker.new(Rules.of(@guarantees)),
-    chooser: Chooser.new(strategy, @patience),
+    chooser: Chooser.new(strategy, @patience, none),
     values,
     keys,
     max_steps: @max_steps,
@@ -159,6 +159,15 @@ internal fn Setup.explore(self, choices: [Choice]) -> Replica<V> {
 
   var store = @start()
   store.chooser = Chooser.explorer(choices)
+  store
+}
+
+// A store for a search that has already made the run with no stale read.
+internal fn Setup.start_knowing(self, strategy: Strategy, usual: UsualReads) -> Replica<V> {
+  claim result.steps == 0 and result.max_steps == @max_steps
+
+  var store = @start()
+  store.chooser = Chooser.new(strategy, @patience, usual)
   store
 }
 

@@ -1,7 +1,8 @@
 // Looks for legal answers that make the caller's logic fail.
 
 import random
-import ./choices { Choice }
+import ./choices { Choice, ReadCounter }
+import ./chooser { UsualReads }
 import ./gap { Gap }
 import ./replica { Read, Replica, Setup, StaleRead, Strategy }
 import ./tracker { KeyVersion, Tracker, add_to_view }
@@ -40,7 +41,13 @@ pub fn attempt<V: Owned + Copy, E>(
   strategy: Strategy,
   logic: fn(edit Replica<V>) fails E,
 ) -> Failure<V, E>? {
-  var store = setup.start(strategy)
+  run_on(setup.start(strategy), logic)
+}
+
+fn run_on<V: Owned + Copy, E>(
+  take store: Replica<V>,
+  logic: fn(edit Replica<V>) fails E,
+) -> Failure<V, E>? {
   logic(edit store) catch error { return Failure { error, stale_reads: store.stale_reads() } }
   none
 }
@@ -59,7 +66,8 @@ pub fn search<V: Owned + Copy, E>(
   var rng = random.new(setup.seed)
   for run in 0..setup.runs - done {
     strategy = planned.get(run) else Strategy.erratic(rng.below(Int.max_value()))
-    if attempt(setup, strategy, logic) is some(failure) { return :failed(failure) }
+    store = setup.start_knowing(strategy, survey.usual)
+    if run_on(store, logic) is some(failure) { return :failed(failure) }
   }
 
   :passed(Coverage { runs: setup.runs, is_exhaustive: false })
@@ -67,6 +75,7 @@ pub fn search<V: Owned + Copy, E>(
 
 // What the ordered runs find out for the later ones.
 type Survey {
+  usual: UsualReads = Frozen.of(ReadCounter.new()),
   // The runs with one get or listing at its oldest that haven't been made yet.
   untried: Set<List<Choice>> = Set(),
 }
@@ -75,7 +84,10 @@ type Survey {
 // of them, the random runs keep their whole share.
 fn Survey.of<V: Owned + Copy>(fresh: Replica<V>, runs: Int) -> Survey {
   calls = fresh.open_reads.chunks_by(open => open.first)
-  Survey { untried: if calls.size <= runs / 10 { Set.of(calls.map(at_oldest)) } else { Set() } }
+  Survey {
+    usual: Frozen.of(fresh.counter),
+    untried: if calls.size <= runs / 10 { Set.of(calls.map(at_oldest)) } else { Set() },
+  }
 }
 
 fn at_oldest(reads: [Read]) -> List<Choice> {

@@ -416,3 +416,27 @@ test "only the first clients of a crowd that waits are kept waiting" {
 
   expect coverage.runs == 2
 }
+
+// Lists the parts until all are there, and returns how many tries were short.
+fn wait_for_parts(edit store: Replica<Int>, parts: Int, tries_per_client: Int) -> Int {
+  for index in 0..parts { store.put("job", "part/{index}", index) }
+  var tries = 0
+  while store.list("request {tries / tries_per_client}", "part/").size < parts { tries += 1 }
+  tries
+}
+
+test "a wait for 100 keys, as a new client on each try, passes a check" {
+  set_time_limit(120s)
+  coverage = Setup<Int> {}.check((edit store) => { _ = wait_for_parts(edit store, 100, 1) })
+  expect coverage == Coverage { runs: 1000, is_exhaustive: false }
+}
+
+test "a wait for a large listing doesn't run out of steps" {
+  set_time_limit(120s)
+  (parts, tries_per_client) = each((1500, 1), (5000, 1_000_000))
+  coverage = Setup<Int> { runs: 20 }.check((edit store) => {
+    _ = wait_for_parts(edit store, parts, tries_per_client)
+  })
+
+  expect coverage.runs == 20
+}

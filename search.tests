@@ -440,3 +440,22 @@ test "a wait for a large listing doesn't run out of steps" {
 
   expect coverage.runs == 20
 }
+
+test "a wait for a listing takes no more tries for having more keys" (seed: Int) {
+  set_time_limit(120s)
+  var rng = random.new(seed), longest = 0
+  patience = 1 + rng.below(8)
+  tries_per_client = [1, 2, 5, 1000][rng.below(4)]
+
+  // With so many parts, no ordered run has a second stale listing.
+  parts = 20 + rng.below(60)
+  mixes = model.every_mix()
+  setup = Setup<Int> { guarantees: mixes[rng.below(mixes.size)], patience, runs: 20, seed }
+  _ = setup.check((edit store) => {
+    longest = max(longest, wait_for_parts(edit store, parts, tries_per_client))
+  })
+
+  // One client's patience, or a crowd's, and the first try.
+  expect longest
+    <= if tries_per_client > patience { patience + 1 } else { patience * tries_per_client + 1 }
+}

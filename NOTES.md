@@ -47,6 +47,8 @@
   the patience of one that isn't new.
 - In a check, no crowd keeps a read that the all-fresh run makes from being stale. The clients that
   begin with such a read count as one toward a crowd, apart from those that use up their own patience.
+- In a check, a stale listing that the all-fresh run doesn't make uses up patience for each of its
+  keys that could have been stale, so a wait for a listing doesn't take more tries for more keys.
 - A listing reads each key under its prefix that has ever existed, so seeing that a key was deleted
   counts as reading that deletion.
 - While a failure is being reduced, any failure of the logic counts, so the error that's reported

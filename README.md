@@ -81,7 +81,8 @@ one that waits for a count that has lost an update. So a `Setup` also has `max_s
 Each put, delete, get, advance and settle is one step. A listing is one for each key that it reads,
 even a deleted one, and at least one. Each store counts its own steps, so each run of a check begins
 at none. The call that would go past the limit panics, and a test then prints the run's first ten
-stale reads. Raise the limit if your test really is that long.
+stale reads. Raise the limit if your test really is that long. Patience is for each key, so a wait
+that reads thousands of keys on each try can be, and so can one that gets hundreds of them one by one.
 
 For a single run, call `setup.start()`, which always gives the oldest answer that it may,
 `setup.start(:erratic(seed))` or `setup.start(:replay(choices))`. A diagnosis has `choices()` too,
@@ -182,6 +183,6 @@ the diagnosis.
   `needs`, and each trial has its true effect. Where they aren't, no need and no trial that helps is
   covered by guarantees that failed in some run.
 - Code that waits for a write that was made comes to an end, as one client or as a new one on each
-  try.
+  try. In a check, a wait for a listing doesn't take more tries for having more keys.
 - In a check, clients that read in the all-fresh run and don't wait hide no stale read after them.
 - Tasks can share a store.

@@ -37,6 +37,12 @@ type Habit {
   is_in_crowd: Bool = false,
 }
 
+// The oldest version that patience still allows.
+fn Habit.oldest(self, offer: Offer, is_usual: Bool) -> Version {
+  caught_up_to = if is_usual { @caught_up_to } else { max(@caught_up_to, @began_at) }
+  caught_up_to.clamp(offer.oldest, offer.newest)
+}
+
 // How the clients that are new to one key are treated. Code that waits as a new client on each try
 // never uses up any one client's patience.
 type Crowd {
@@ -54,15 +60,6 @@ fn Crowd.admit(edit self, patience: Count, newest: Version) -> Version {
   }
 
   @caught_up_to
-}
-
-// Counts a client that has just had a stale read, if it may be part of a wait. Regular clients
-// count as one, since any of them may be a wait's first try, apart from those that wait by
-// themselves.
-fn Crowd.count(edit self, patience: Count, edit habit: Habit) {
-  if habit.is_regular and @lagging_count > 0 and habit.stale_count < patience { return }
-  @lagging_count += 1
-  habit.is_in_crowd = true
 }
 
 // Has some listings answered by a replica that stopped partway through the writes. Picking each
@@ -132,10 +129,13 @@ pub fn Chooser.choose(edit self, tracker: Tracker, requests: [Request]) -> List<
   match edit self {
     :improvising(improviser) => {
       stop = improviser.rewinder.pick_stop(tracker.history, requests)
-      requests.map(request => {
+      versions = requests.map(request => {
         rewound = stop.map(position => tracker.history.version_after(position, request.id.key))
         improviser.choose(request.id, request.offer, rewound)
       })
+
+      improviser.count_retry(requests, versions)
+      versions
     }
     :replaying(behind) => requests.map(request => as_recorded(behind, request))
     :exploring(behind) => freshest_with(behind, tracker, requests)
@@ -197,8 +197,7 @@ fn Improviser.choose(edit self, id: ReadId, offer: Offer, rewound: Version?) -> 
     habit.stale_count = 0
   }
 
-  caught_up_to = if is_usual { habit.caught_up_to } else { max(habit.caught_up_to, habit.began_at) }
-  oldest = caught_up_to.clamp(offer.oldest, offer.newest)
+  oldest = habit.oldest(offer, is_usual)
   version = if rewound is some(past) {
     past.clamp(oldest, offer.newest)
   } else if @is_erratic {
@@ -207,14 +206,35 @@ fn Improviser.choose(edit self, id: ReadId, offer: Offer, rewound: Version?) -> 
     oldest
   }
 
-  if version < offer.newest {
-    habit.stale_count += 1
-    if not habit.is_in_crowd {
-      @crowds.get_or_insert(id.key, Crowd {}).count(@patience, edit habit)
+  if version < offer.newest { use_patience(edit habit, edit @crowds, id.key, @patience) }
+  version
+}
+
+// A wait for a listing goes on while any key is stale, and a key that's seldom stale would take
+// many tries to use up its patience. So in a search, a stale listing that may be a retry also
+// counts against each key that just happened to be fresh.
+fn Improviser.count_retry(edit self, requests: [Request], versions: [Version]) {
+  usual = @usual else return
+  if every index, request in requests { versions[index] == request.offer.newest } { return }
+  for index, request in requests {
+    Request { id, offer } = request
+    if versions[index] < offer.newest or usual.has(id) { continue }
+    edit habit = @habits[(id.client[..], id.key[..])]
+    if habit.oldest(offer, is_usual: false) < offer.newest {
+      use_patience(edit habit, edit @crowds, id.key, @patience)
     }
   }
+}
 
-  version
+// Regular clients count as one toward a crowd, since any of them may be a wait's first try, apart
+// from those that wait by themselves.
+fn use_patience(edit habit: Habit, edit crowds: Map<Text, Crowd>, key: Str, patience: Count) {
+  habit.stale_count += 1
+  if habit.is_in_crowd { return }
+  edit crowd = crowds.get_or_insert(key, Crowd {})
+  if habit.is_regular and crowd.lagging_count > 0 and habit.stale_count < patience { return }
+  crowd.lagging_count += 1
+  habit.is_in_crowd = true
 }
 
 // Many bugs need one key to be fresh while another stays stale through every retry. Tossing the

@@ -455,7 +455,8 @@ test "a wait for a listing takes no more tries for having more keys" (seed: Int)
     longest = max(longest, wait_for_parts(edit store, parts, tries_per_client))
   })
 
-  // One client's patience, or a crowd's, and the first try.
-  expect longest
-    <= if tries_per_client > patience { patience + 1 } else { patience * tries_per_client + 1 }
+  // The first try doesn't count for the keys that it showed. Under monotonic_reads, nor do that
+  // client's other tries.
+  counted_tries = if tries_per_client > patience { 1 } else { tries_per_client }
+  expect longest <= (patience + 1) * counted_tries
 }

@@ -460,3 +460,26 @@ test "a wait for a listing takes no more tries for having more keys" (seed: Int)
   counted_tries = if tries_per_client > patience { 1 } else { tries_per_client }
   expect longest <= (patience + 1) * counted_tries
 }
+
+test "ordered runs go as far as a patience that's over 500" {
+  coverage = Setup<Int> { runs: 2000, patience: 600 }.check((edit store) => {
+    store.put("ann", "job", 1)
+    for _ in 0..550 {
+      if store.get("bo", "job") is not none { break }
+    }
+  })
+
+  expect coverage == Coverage { runs: 551, is_exhaustive: true }
+}
+
+test "the ordered runs' bound on stale reads is for each key" {
+  set_time_limit(120s)
+  coverage = Setup<Int> { runs: 2000 }.check((edit store) => {
+    for index in 0..600 { store.put("ann", "key/{index}", index) }
+    for index in 0..600 {
+      if store.get("bo", "key/{index}") is not none { break }
+    }
+  })
+
+  expect coverage == Coverage { runs: 601, is_exhaustive: true }
+}

@@ -1,16 +1,6 @@
 # Notes
 
 ## Open questions
-- **Which guarantees?** SPEC.md names two as examples. The package has the four session guarantees,
-  causal consistency, consistent prefix, a limit on staleness and strong consistency. Each has its
-  weakest usual meaning, since a fake that's kinder than the real store hides bugs.
-- **Is staleness measured in time or in versions?** In time, which only the test moves.
-- **Which of two writes wins?** The one that was made later. Real stores with skewed clocks, or that
-  keep both, aren't imitated.
-- **Do long tests with many listings matter under `:monotonic_writes` or `:writes_follow_reads`
-  alone?** Their time grows with the square of their length, and a diagnosis tries those guarantees
-  too. Remembering what each write depends on would cure that, but its memory would grow with
-  clients times writes, which would hurt tests that use a new client for each request.
 - **Should a check see past a crowd that only a stale read brings?** It tells a crowd from a wait by
   the all-fresh run. If more clients than the patience read a key only after a stale read, or each
   wait for it, they look like a wait. A later client's read of that key is then fresh in most runs,
@@ -35,6 +25,13 @@
     of `runs`. That holds with any seed and any number of keys, and within `runs` runs.
 
 ## Other rules
+- Each of the eight guarantees has its weakest usual meaning, since a fake that's kinder than the
+  real store hides bugs.
+- Staleness is measured in time, and not in versions.
+- Real stores with skewed clocks, or that keep both of two writes, aren't imitated. The later write
+  wins.
+- Stale listings under `:monotonic_writes` or `:writes_follow_reads` alone may be as slow as README.md
+  says. The cure would take memory for clients times writes.
 - A replay never breaks a guarantee. If the code or the guarantees have changed, a choice that's no
   longer legal gets the nearest legal version, and one whose read never happens is ignored.
 - A choice names its read by client, key, kind of call and count, and reads that aren't named are

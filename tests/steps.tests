@@ -150,3 +150,13 @@ test "a loop that waits for a new write on each try is stopped at its 501st put"
     store.put("probe", "ping/500", 500)
   })
 }
+
+test "a retry under stronger guarantees has the same limit" {
+  expect runs_out_of_steps(() => {
+    _ = Setup<Int> { max_steps: 2 }.check((edit store) => {
+      store.put("ann", "job", 1)
+      if store.get("bo", "job") is none { fail GaveUp {} }
+      if not store.guarantees().is_empty() { store.settle() }
+    }) catch _ {}
+  })
+}

@@ -148,6 +148,8 @@ about the store's calls are checked for values of Text and of Int, and for no ot
 - One replica could have all the entries of a listing at once.
 - After a settle, and until the next write, every get and listing agrees with `contents()`, which
   has each key's newest value.
+- No store takes more than its setup's `max_steps`. It begins at none, each call takes the steps that
+  are given above, and it keeps no write or read that it hasn't counted.
 
 proved.stet also proves these from your side, with no word of the record. They're for a store of
 Int, with any strategy, and any calls in between that don't write the same keys. Some of them use
@@ -185,4 +187,6 @@ the diagnosis.
 - Code that waits for a write that was made comes to an end, as one client or as a new one on each
   try. In a check, a wait for a listing doesn't take more tries for having more keys.
 - In a check, clients that read in the all-fresh run and don't wait hide no stale read after them.
+- A run that stays within `max_steps` doesn't panic for it, and gets the same answers as with a higher
+  limit. A test that goes past it prints the setting's name and the first ten stale reads.
 - Tasks can share a store.

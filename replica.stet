@@ -251,8 +251,32 @@ pub Replica<V> is Store<V> {
     }
 
     keys = @keys.under(prefix)
+    prove every key, _ in @values {
+      if key.starts_with(prefix) { keys.has(key) }
+    }
+
     versions = @serve(client, :list, keys)
+
+    // The keys aren't known to differ, but one replica has only one version of each.
+    prove every index, key in keys {
+      every other, other_key in keys {
+        if key == other_key { versions[index] <= versions[other] }
+      }
+    } by {
+      prove if versions[index] > 0 {
+        (old @tracker).comes_with(
+          (old @tracker).history.position_of(key, versions[index]),
+          (old @tracker).history.position_of(key, versions[index]),
+        )
+      }
+    }
+
     entries = @entries_at(keys, versions)
+    prove every index, key in keys { identical(entries.get(key), @held(key, versions[index])) }
+    prove every index, key in keys {
+      identical(entries.get(key), (old self).held(key, versions[index]))
+    }
+
     prove @records_listing(old self, client, prefix, entries, keys, versions)
     entries
   }
@@ -279,7 +303,7 @@ fn Replica.take_steps(edit self, count: Size) {
   if count > @max_steps - @steps {
     first_stale_reads = @first_choices(10)
     panic(
-      "this run would go past its setup's max_steps, so it's either a long test or a loop that never ends, perhaps because of {first_stale_reads}"
+      "this run would go past its setup's max_steps, so it's either a long test or a loop that never ends. Its first stale reads were {first_stale_reads}"
     )
   }
 
@@ -318,6 +342,7 @@ fn Replica.serve(edit self, client: Str, call: Call, keys: [Text]) -> List<Versi
   claim every index, key in keys { @tracker.has_just_shown(client, key, result[index]) }
   claim @tracker.continues(old @tracker) and @tracker.history.writes == old @tracker.history.writes
   claim identical(@values, old @values)
+  claim @steps == old @steps + max(1, keys.size)
   claim if (old @tracker).has_settled() {
     @tracker.has_settled()
       and every index, key in keys { result[index] == @tracker.history.newest(key) }

@@ -4,7 +4,8 @@
 - **Should a check see past a crowd that only a stale read brings?** It tells a crowd from a wait by
   the all-fresh run. If more clients than the patience read a key only after a stale read, or each
   wait for it, they look like a wait. A later client's read of that key is then fresh in most runs,
-  unless the all-fresh run makes it too. A higher patience gives that reach, and lengthens each wait.
+  unless the all-fresh run makes it too. A higher patience gives that reach, and lengthens each
+  wait.
 
 ## Rules that must always hold
 1. I never get an answer that the guarantees I chose forbid.
@@ -30,8 +31,8 @@
 - Staleness is measured in time, and not in versions.
 - Real stores with skewed clocks, or that keep both of two writes, aren't imitated. The later write
   wins.
-- Stale listings under `:monotonic_writes` or `:writes_follow_reads` alone may be as slow as README.md
-  says. The cure would take memory for clients times writes.
+- Stale listings under `:monotonic_writes` or `:writes_follow_reads` alone may be as slow as
+  README.md says. The cure would take memory for clients times writes.
 - A replay never breaks a guarantee. If the code or the guarantees have changed, a choice that's no
   longer legal gets the nearest legal version, and one whose read never happens is ignored.
 - A choice names its read by client, key, kind of call and count, and reads that aren't named are
@@ -39,11 +40,13 @@
 - The first half of a check's runs go in order, fewest stale reads first. They may give a key up to
   500 stale reads even if the patience is less. Next come the runs that rule 11 still needs, and
   one that's `:oldest`. The rest are random.
-- If more gets and listings could be stale than a tenth of `runs`, no runs are set aside for rule 11.
+- If more gets and listings could be stale than a tenth of `runs`, no runs are set aside for rule
+  11.
 - A client is new to a key until it first gets or lists it. A crowd of other clients never uses up
   the patience of one that isn't new.
 - In a check, no crowd keeps a read that the all-fresh run makes from being stale. The clients that
-  begin with such a read count as one toward a crowd, apart from those that use up their own patience.
+  begin with such a read count as one toward a crowd, apart from those that use up their own
+  patience.
 - In a check, a stale listing that the all-fresh run doesn't make uses up patience for each of its
   keys that could have been stale, so a wait for a listing doesn't take more tries for more keys.
 - A listing reads each key under its prefix that has ever existed, so seeing that a key was deleted

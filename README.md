@@ -48,10 +48,10 @@ code reaches its storage through a port of its own.
   nothing from one run to the next. If `check` notices a difference, it fails with `Unrepeatable`.
 - **A pass is only evidence,** unless the `Coverage` that's returned says `is_exhaustive`. The same
   goes for "helps", which means that no failure was found.
-- **Allow ten `runs` for each get and listing.** If your logic fails when one of them is as old as it
-  may be, and every other read is fresh, `check` finds a failure, with any seed and however many keys
-  are listed. That holds so long as the all-fresh run has no more gets and listings than a tenth of
-  `runs`, which is 100 by default.
+- **Allow ten `runs` for each get and listing.** If your logic fails when one of them is as old as
+  it may be, and every other read is fresh, `check` finds a failure, with any seed and however many
+  keys are listed. That holds so long as the all-fresh run has no more gets and listings than a
+  tenth of `runs`, so 100 by default.
 
 ## The store
 Keys are text, and values are any type that can be copied. A client is any name.
@@ -72,17 +72,20 @@ that many clients have had one, new clients begin caught up with it. So code tha
 comes to an end, even as a new client on each try. Set it higher than any count of retries in your
 code.
 
-`check` first makes a run in which every read is fresh. Clients that read a key in that run don't use
-up the patience for others, however many they are, unless they really wait for it. So only count
-those that wait, or that come because of a stale read.
+`check` first makes a run in which every read is fresh. Clients that read a key in that run don't
+use up the patience for others, however many they are, unless they really wait for it. Clients that
+only come because of a stale read do use it up, since they look just like a wait.
 
 Some loops never end, such as one that writes something new on each try and waits to see that, or
 one that waits for a count that has lost an update. So a `Setup` also has `max_steps` (3,000,000).
 Each put, delete, get, advance and settle is one step. A listing is one for each key that it reads,
 even a deleted one, and at least one. Each store counts its own steps, so each run of a check begins
 at none. The call that would go past the limit panics, and a test then prints the run's first ten
-stale reads. Raise the limit if your test really is that long. Patience is for each key, so a wait
-that reads thousands of keys on each try can be, and so can one that gets hundreds of them one by one.
+stale reads.
+
+Raise the limit if your test really is that long. Patience is for each key, so even a wait that
+would end can reach the default: one that gets hundreds of keys on each try, or that lists tens of
+thousands. On an `:erratic` store that you start, listing a thousand can be enough.
 
 For a single run, call `setup.start()`, which always gives the oldest answer that it may,
 `setup.start(:erratic(seed))` or `setup.start(:replay(choices))`. A diagnosis has `choices()` too,
@@ -148,8 +151,8 @@ about the store's calls are checked for values of Text and of Int, and for no ot
 - One replica could have all the entries of a listing at once.
 - After a settle, and until the next write, every get and listing agrees with `contents()`, which
   has each key's newest value.
-- No store takes more than its setup's `max_steps`. It begins at none, each call takes the steps that
-  are given above, and it keeps no write or read that it hasn't counted.
+- No store takes more than its setup's `max_steps`. It begins at none, each call takes the steps
+  that are given above, and it never holds more writes and stale reads than it has taken steps.
 
 proved.stet also proves these from your side, with no word of the record. They're for a store of
 Int, with any strategy, and any calls in between that don't write the same keys. Some of them use
@@ -187,6 +190,6 @@ the diagnosis.
 - Code that waits for a write that was made comes to an end, as one client or as a new one on each
   try. In a check, a wait for a listing doesn't take more tries for having more keys.
 - In a check, clients that read in the all-fresh run and don't wait hide no stale read after them.
-- A run that stays within `max_steps` doesn't panic for it, and gets the same answers as with a higher
-  limit. A test that goes past it prints the setting's name and the first ten stale reads.
+- A run that stays within `max_steps` doesn't panic for it, and gets the same answers as with a
+  higher limit. A test that goes past it prints the setting's name and the first ten stale reads.
 - Tasks can share a store.

@@ -1,11 +1,7 @@
 # Notes
 
 ## Open questions
-- **Should a check see past a crowd that only a stale read brings?** It tells a crowd from a wait by
-  the all-fresh run. If more clients than the patience read a key only after a stale read, or each
-  wait for it, they look like a wait. A later client's read of that key is then fresh in most runs,
-  unless the all-fresh run makes it too. A higher patience gives that reach, and lengthens each
-  wait.
+None.
 
 ## Rules that must always hold
 1. I never get an answer that the guarantees I chose forbid.
@@ -23,7 +19,13 @@
     within it.
 11. If my logic fails when one get or listing is as old as it may be, and every other read is fresh,
     a check finds a failure, so long as the all-fresh run has no more gets and listings than a tenth
-    of `runs`. That holds with any seed and any number of keys, and within `runs` runs.
+    of `runs`. That holds with any seed and any number of keys, and within `runs` runs. Strong reads
+    don't count toward that tenth.
+12. A conditional write goes through exactly when its condition is true of the key's newest version,
+    so two with the same key and tag never both do.
+13. A strong read always agrees with `contents()`.
+14. With all of a diagnosis's `strong_reads` made strong, and only the guarantees that I chose, a
+    search finds no failure. With any one left out, some run really fails.
 
 ## Other rules
 - Each of the eight guarantees has its weakest usual meaning, since a fake that's kinder than the
@@ -47,15 +49,28 @@
 - In a check, no crowd keeps a read that the all-fresh run makes from being stale. The clients that
   begin with such a read count as one toward a crowd, apart from those that use up their own
   patience.
+- A crowd that only a stale read brings, or whose clients each wait, may look like a wait. A later
+  client's read of that key is then fresh in most runs, unless the all-fresh run makes it too.
 - In a check, a stale listing that the all-fresh run doesn't make uses up patience for each of its
   keys that could have been stale, so a wait for a listing doesn't take more tries for more keys.
 - A listing reads each key under its prefix that has ever existed, so seeing that a key was deleted
   counts as reading that deletion.
+- A version's tag is the count of writes to its key up to it, deletes included. A key begins at tag
+  0, there or missing. `get_tagged` is a get in every other way.
+- A conditional write that goes through is an ordinary write, and one that's refused writes nothing.
+  Each is one step, and neither is a read. A loop that gets and tries again is a wait.
+- A client has read what a strong read showed it, deletions too. Such a read settles nothing, is
+  never a choice, moves no choice's count and plays no part in patience, so its client stays new to
+  the key. It takes the steps of its plain call.
 - While a failure is being reduced, any failure of the logic counts, so the error that's reported
   may not be the first that was met.
 - `needs` has only the weakest additions, and has `:strong` only if nothing else will do. A limit on
   staleness in it is the longest that passed.
-- Logic that fails with no stale read gets a diagnosis with no stale reads and no needs.
+- Each entry of `strong_reads` is all gets of one key, or all listings with one exact prefix, by any
+  client. They're in order of key or prefix, with gets first in a tie. Where several lists would do,
+  the same one is always given. Once more than ten entries are gathered, the list is left empty.
+- Logic that fails with no stale read gets a diagnosis with no stale reads, no needs and no strong
+  reads.
 - Given several limits on staleness, the tightest counts. A limit of 0s is the same as `:strong`.
 - Advancing the clock by a negative span, or past about 36,000 years, panics.
 - Patience only ends a wait for writes that were made. Any other endless loop runs into `max_steps`,

@@ -171,12 +171,22 @@ internal fn Setup.start_knowing(self, strategy: Strategy, usual: UsualReads) -> 
   store
 }
 
+// One version of a key. Its value is none if the key was missing or deleted.
+pub data Tagged<V: Owned + Copy> {
+  value: V?,
+  // The count of writes to the key up to this version, deletes included.
+  tag: Int,
+}
+
 // A Replica has each of these calls as a method. They're a port too, so that a fake of your own
 // port can pass its calls on. A client is any name, and each has its own session.
 pub port Store<V: Owned + Copy> {
   put(client: Str, key: Str, take value: V)
   delete(client: Str, key: Str)
   get(client: Str, key: Str) -> V?
+
+  // A get that also says which version it was given.
+  get_tagged(client: Str, key: Str) -> Tagged<V>
 
   // The entries whose keys begin with the prefix, in order of key. One replica answers for them
   // all.
@@ -216,8 +226,23 @@ pub Replica<V> is Store<V> {
       @tracker.has_settled() and identical(result, @newest_value(key))
     }
 
+    @get_tagged(client, key).value
+  }
+
+  pub fn get_tagged(edit self, client: Str, key: Str) -> Tagged<V> {
+    claim (old @tracker).is_legal(client, key, result.tag)
+    claim identical(result.value, (old self).held(key, result.tag))
+    claim @tracker.has_just_shown(client, key, result.tag)
+    claim @steps == old @steps + 1
+    claim @tracker.history.writes == old @tracker.history.writes
+      and @elapsed() == (old self).elapsed()
+    claim identical(@values, old @values)
+    claim if (old @tracker).has_settled() {
+      @tracker.has_settled() and result.tag == @tracker.history.newest(key)
+    }
+
     versions = @serve(client, :get, [key])
-    @value_at(key, versions[0])
+    Tagged { value: @value_at(key, versions[0]), tag: versions[0] }
   }
 
   pub fn list(edit self, client: Str, prefix: Str) -> Map<Text, V> {

@@ -36,7 +36,7 @@ pub data Setup<V: Owned + Copy> {
   // Decides the random runs among those.
   seed: Int = 0,
   // The call that would take a store past this many steps panics. A listing is a step for each key
-  // that it reads, and at least one. Each put, delete, get, advance and settle is one.
+  // that it reads, and at least one. Each other call of the Store port is one.
   max_steps: Count = 3_000_000,
 }
 
@@ -188,6 +188,14 @@ pub port Store<V: Owned + Copy> {
   // A get that also says which version it was given.
   get_tagged(client: Str, key: Str) -> Tagged<V>
 
+  // These write only if that's the key's newest tag. They return the new tag, or none if they're
+  // refused. That isn't a read, so a client that's refused may go on seeing the old value.
+  put_if(client: Str, key: Str, tag: Int, take value: V) -> Int?
+  delete_if(client: Str, key: Str, tag: Int) -> Int?
+
+  // The same, but it writes only if the key's newest version is missing or deleted.
+  put_if_missing(client: Str, key: Str, take value: V) -> Int?
+
   // The entries whose keys begin with the prefix, in order of key. One replica answers for them
   // all.
   list(client: Str, prefix: Str) -> Map<Text, V>
@@ -243,6 +251,30 @@ pub Replica<V> is Store<V> {
 
     versions = @serve(client, :get, [key])
     Tagged { value: @value_at(key, versions[0]), tag: versions[0] }
+  }
+
+  pub fn put_if(edit self, client: Str, key: Str, tag: Int, take value: V) -> Int? {
+    claim (result is not none) == (tag == (old @tracker).history.newest(key))
+    claim @records_attempt(old self, client, key, some(old value), result)
+    claim @steps == old @steps + 1
+
+    @write_if(tag == @tracker.history.newest(key), client, key, value)
+  }
+
+  pub fn delete_if(edit self, client: Str, key: Str, tag: Int) -> Int? {
+    claim (result is not none) == (tag == (old @tracker).history.newest(key))
+    claim @records_attempt(old self, client, key, none, result)
+    claim @steps == old @steps + 1
+
+    @write_if(tag == @tracker.history.newest(key), client, key, none)
+  }
+
+  pub fn put_if_missing(edit self, client: Str, key: Str, take value: V) -> Int? {
+    claim (result is not none) == ((old self).newest_value(key) is none)
+    claim @records_attempt(old self, client, key, some(old value), result)
+    claim @steps == old @steps + 1
+
+    @write_if(@value_at(key, @tracker.history.newest(key)) is none, client, key, value)
   }
 
   pub fn list(edit self, client: Str, prefix: Str) -> Map<Text, V> {
@@ -357,6 +389,17 @@ fn Replica.write(edit self, client: Str, key: Str, take value: V?) {
   if not @values.has(key) { @keys.add(key) }
   @values.get_or_insert(key, [none]).push(value)
   @tracker.record_write(client, key)
+}
+
+// Returns the new tag, if it writes. It's one step either way.
+fn Replica.write_if(edit self, is_met: Bool, client: Str, key: Str, take value: V?) -> Int? {
+  if not is_met {
+    @take_steps(1)
+    return none
+  }
+
+  @write(client, key, value)
+  @tracker.history.newest(key)
 }
 
 // Picks a version of each key, such that one replica could have them all, and records the reads.
@@ -500,6 +543,26 @@ pub spec fn Replica.records_write(
     and write.at == earlier.elapsed()
     and write.version == @tracker.history.newest(key)
     and identical(@newest_value(key), value)
+}
+
+// Whether a conditional write read nothing, and either made the key's next version and returned its
+// tag, or changed nothing and returned none.
+pub spec fn Replica.records_attempt(
+  self,
+  earlier: Replica<V>,
+  client: Str,
+  key: Str,
+  value: V?,
+  returned: Int?,
+) -> Bool {
+  if returned is some(tag) {
+    @records_write(earlier, client, key, value)
+      and tag == @tracker.history.newest(key)
+      and tag == earlier.tracker.history.newest(key) + 1
+      and @tracker.sightings == earlier.tracker.sightings
+  } else {
+    identical(@tracker, earlier.tracker) and identical(@values, earlier.values)
+  }
 }
 
 // Whether this store has forgotten nothing that an earlier one had recorded, and changed no

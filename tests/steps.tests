@@ -73,6 +73,22 @@ test "a listing takes a step for a deleted key too" {
   })
 }
 
+fn pass_lock_on() -> Replica<Int> {
+  var store = Setup<Int> { guarantees: [:causal], max_steps: 5 }.start(:oldest)
+  expect store.put_if_missing("ann", "lock", 1) == 1
+  expect store.put_if_missing("bo", "lock", 2) is none and store.get("bo", "lock") is none
+  expect store.delete_if("ann", "lock", 1) == 2 and store.put_if_missing("bo", "lock", 2) == 3
+  store
+}
+
+test "a conditional write is a step, even if it's refused" {
+  expect pass_lock_on().contents().get("lock") == 2
+  expect runs_out_of_steps(() => {
+    var store = pass_lock_on()
+    _ = store.delete_if("ann", "lock", 1)
+  })
+}
+
 test "each run of a check has all of the steps, and no more" {
   expect Setup<Int> { max_steps: 5 }.check(write_and_list).runs == 6
   expect runs_out_of_steps(() => {

@@ -200,6 +200,12 @@ pub port Store<V: Owned + Copy> {
   // all.
   list(client: Str, prefix: Str) -> Map<Text, V>
 
+  // These always answer with the newest. The client has then read what they showed, but they settle
+  // nothing, and play no part in choices or patience.
+  get_strong(client: Str, key: Str) -> V?
+  get_tagged_strong(client: Str, key: Str) -> Tagged<V>
+  list_strong(client: Str, prefix: Str) -> Map<Text, V>
+
   // Lets time pass, which only matters to a limit on staleness. Nothing else moves the store's
   // clock.
   advance(span: Span)
@@ -338,6 +344,36 @@ pub Replica<V> is Store<V> {
     entries
   }
 
+  pub fn get_strong(edit self, client: Str, key: Str) -> V? {
+    claim identical(result, @newest_value(key))
+    claim @records_strong_read(old self, client, [key])
+    claim @steps == old @steps + 1
+
+    @get_tagged_strong(client, key).value
+  }
+
+  pub fn get_tagged_strong(edit self, client: Str, key: Str) -> Tagged<V> {
+    claim identical(result.value, @newest_value(key)) and result.tag == @tracker.history.newest(key)
+    claim @records_strong_read(old self, client, [key])
+    claim @steps == old @steps + 1
+
+    versions = @serve_newest(client, [key])
+    Tagged { value: @value_at(key, versions[0]), tag: versions[0] }
+  }
+
+  pub fn list_strong(edit self, client: Str, prefix: Str) -> Map<Text, V> {
+    claim every key: Text {
+      identical(result.get(key), if key.starts_with(prefix) { @newest_value(key) } else { none })
+    }
+
+    claim @records_strong_read(old self, client, (old @keys).under(prefix))
+    claim @steps == old @steps + max(1, (old @keys).under(prefix).size)
+
+    keys = @keys.under(prefix)
+    versions = @serve_newest(client, keys)
+    @entries_at(keys, versions)
+  }
+
   pub fn advance(edit self, span: Span) {
     claim @tracker.now.micros() == old @tracker.now.micros() + span.micros()
     claim @tracker.has_settled() == (old @tracker).has_settled() and identical(@values, old @values)
@@ -455,6 +491,24 @@ fn Replica.serve(edit self, client: Str, call: Call, keys: [Text]) -> List<Versi
   versions
 }
 
+// The same for a strong read, which the counter and the chooser never hear of.
+fn Replica.serve_newest(edit self, client: Str, keys: [Text]) -> List<Version> {
+  claim result.size == keys.size
+  claim every index, key in keys { result[index] == @tracker.history.newest(key) }
+  claim @records_strong_read(old self, client, keys)
+  claim @steps == old @steps + max(1, keys.size)
+
+  @take_steps(max(1, keys.size))
+  versions = keys.map(key => @tracker.history.newest(key))
+  for index, key in keys {
+    invariant every done in 0..index { @tracker.has_just_shown(client, keys[done], versions[done]) }
+
+    @tracker.record_read(client, key, versions[index])
+  }
+
+  versions
+}
+
 fn Replica.entries_at(self, keys: [Text], versions: [Version]) -> Map<Text, V> {
   require keys.size == versions.size
   claim every key, value in result {
@@ -525,6 +579,26 @@ pub spec fn Replica.records_listing(
         and identical(listing.get(key), earlier.held(key, versions[index]))
         and @tracker.has_just_shown(client, key, versions[index])
     }
+}
+
+// Whether the record now says that the client has read each key's newest version, and nothing has
+// been written, settled, counted or chosen.
+pub spec fn Replica.records_strong_read(
+  self,
+  earlier: Replica<V>,
+  client: Str,
+  keys: [Text],
+) -> Bool {
+  (every key in keys {
+    @tracker.has_just_shown(client, key, @tracker.history.newest(key))
+  })
+    and @tracker.history.writes == earlier.tracker.history.writes
+    and @elapsed() == earlier.elapsed()
+    and @tracker.has_settled() == earlier.tracker.has_settled()
+    and identical(@values, earlier.values)
+    and identical(@counter, earlier.counter)
+    and identical(@chooser, earlier.chooser)
+    and @open_reads == earlier.open_reads
 }
 
 // Whether the record has one more write, by this client and at this time, which is the key's

@@ -89,6 +89,21 @@ test "a conditional write is a step, even if it's refused" {
   })
 }
 
+// Takes three steps to write, two for the gets, one for the empty listing and two for the other.
+fn write_and_read_strongly(max_steps: Int) {
+  var store = Setup<Int> { max_steps }.start()
+  store.put("ann", "a", 1)
+  store.put("ann", "b", 2)
+  store.delete("ann", "b")
+  expect store.get_strong("bo", "a") == 1 and store.get_tagged_strong("bo", "b").tag == 2
+  expect store.list_strong("bo", "c").is_empty() and store.list_strong("bo", "").keys() == ["a"]
+}
+
+test "a strong read takes the steps of its plain call" {
+  write_and_read_strongly(8)
+  expect runs_out_of_steps(() => write_and_read_strongly(7))
+}
+
 test "each run of a check has all of the steps, and no more" {
   expect Setup<Int> { max_steps: 5 }.check(write_and_list).runs == 6
   expect runs_out_of_steps(() => {

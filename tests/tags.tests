@@ -41,6 +41,7 @@ test "a put_if goes through with the newest tag alone, even if the value is back
 
   store.put("ann", "stock", 3)
   expect store.put_if("bo", "stock", 0, 9) is none
+  expect store.get_tagged_strong("bo", "stock") == Tagged { value: 3, tag: 2 }
 }
 
 test "a lock can be taken again once it's deleted, and a refusal isn't a read" {

@@ -24,6 +24,24 @@ pub fn Model.put(edit self, client: Str, key: Str) { @write(client, key, is_dele
 
 pub fn Model.delete(edit self, client: Str, key: Str) { @write(client, key, is_delete: true) }
 
+// These return the new tag, or none if the write is refused.
+pub fn Model.put_if(edit self, client: Str, key: Str, tag: Int) -> Int? {
+  if tag != @writes_to(key).size { return none }
+  @put(client, key)
+  tag + 1
+}
+
+pub fn Model.delete_if(edit self, client: Str, key: Str, tag: Int) -> Int? {
+  if tag != @writes_to(key).size { return none }
+  @delete(client, key)
+  tag + 1
+}
+
+pub fn Model.put_if_missing(edit self, client: Str, key: Str) -> Int? {
+  tag = @writes_to(key).size
+  if @value_at(key, tag) is none { @put_if(client, key, tag) } else { none }
+}
+
 fn Model.write(edit self, client: Str, key: Str, is_delete: Bool) {
   author_had_read = @read_by.get(client) else 0
   @writes.push(ModelWrite { client, key, is_delete, at: @now, author_had_read })
@@ -38,6 +56,13 @@ pub fn Model.value_at(self, key: Str, version: Int) -> Int? {
 pub fn Model.read(edit self, client: Str, key: Str, version: Int) {
   if version == 0 { return }
   @read_by[client] = (@read_by.get(client) else 0) | (1 << @writes_to(key)[version - 1])
+}
+
+// Returns the newest value of each key under the prefix. No key is a prefix of another.
+pub fn Model.read_strong(edit self, client: Str, prefix: Str) -> List<Int?> {
+  keys = all_keys.filter(key => key.starts_with(prefix))
+  for key in keys { @read(client, key, @writes_to(key).size) }
+  keys.map(key => @value_at(key, @writes_to(key).size))
 }
 
 pub fn Model.advance(edit self, span: Duration) { @now += span }
@@ -108,6 +133,13 @@ pub type Step =
   | delete(Text, Text)
   | get(Text, Text)
   | list(Text, Text)
+  | get_tagged(Text, Text)
+  | put_if(Text, Text, Int)
+  | delete_if(Text, Text, Int)
+  | put_if_missing(Text, Text)
+  | get_strong(Text, Text)
+  | get_tagged_strong(Text, Text)
+  | list_strong(Text, Text)
   | advance
   | settle
 
@@ -139,7 +171,34 @@ pub fn story(edit rng: random.Rng, size: Int) -> List<Step> {
     })
   }
 
-  steps
+  List.filled_by(size, at => if rng.chance(0.3) {
+    vary(edit rng, steps[at], steps[..at])
+  } else {
+    steps[at]
+  })
+}
+
+// The tagged, conditional or strong form of a step. A tag is often right, and otherwise close.
+fn vary(edit rng: random.Rng, step: Step, earlier: [Step]) -> Step {
+  error = [-1, 0, 0, 0, 1][rng.below(5)]
+  match step {
+    :put(client, key) => match rng.below(3) {
+      0 => :put_if_missing(client, key)
+      else => :put_if(client, key, count_writes(earlier, key) + error)
+    }
+    :delete(client, key) => :delete_if(client, key, count_writes(earlier, key) + error)
+    :get(client, key) => match rng.below(4) {
+      0 => :get_strong(client, key)
+      1 => :get_tagged_strong(client, key)
+      else => :get_tagged(client, key)
+    }
+    :list(client, prefix) => :list_strong(client, prefix)
+    else => step
+  }
+}
+
+fn count_writes(steps: [Step], key: Str) -> Int {
+  steps.count(step => step is :put(_, written) | :delete(_, written) and written == key)
 }
 
 // Every mix of the separate guarantees, with and without a limit of two advances of a second.

@@ -206,6 +206,12 @@ fn story_setup(guarantees: [Guarantee]) -> Setup<Stamp> {
 // A get or a listing, with the choices that the store recorded for it.
 data Answer { keys: List<Text>, values: List<Stamp?>, choices: List<Choice> }
 
+fn Answer.of_listing(listing: Map<Text, Stamp>, prefix: Str, choices: [Choice]) -> Answer {
+  keys = model.all_keys.filter(key => key.starts_with(prefix))
+  expect listing.keys() == keys.filter(key => listing.has(key))
+  Answer { keys, values: keys.map(key => listing.get(key)), choices }
+}
+
 // An answer of none could come from any deletion, so the choices say which versions were served.
 // Those have to have the values that were given, and the model has to allow them.
 fn judge(edit plain: Model, client: Str, answer: Answer) -> List<Int> {
@@ -244,11 +250,39 @@ fn tell(edit store: Replica<Stamp>, guarantees: [Guarantee], story: [Step]) -> L
         answers.push(judge(edit plain, client, answer))
       }
       :list(client, prefix) => {
-        keys = model.all_keys.filter(key => key.starts_with(prefix))
         listing = store.list(client, prefix)
-        expect listing.keys() == keys.filter(key => listing.has(key))
-        values = keys.map(key => listing.get(key))
-        answer = Answer { keys, values, choices: store.choices()[earlier..] }
+        answer = Answer.of_listing(listing, prefix, store.choices()[earlier..])
+        answers.push(judge(edit plain, client, answer))
+      }
+      :get_tagged(client, key) => {
+        got = store.get_tagged(client, key)
+        answer = Answer { keys: [key], values: [got.value], choices: store.choices()[earlier..] }
+        expect judge(edit plain, client, answer) == [got.tag]
+        answers.push([got.tag])
+      }
+      :put_if(client, key, tag) => {
+        expect store.put_if(client, key, tag, (key, tag + 1)) == plain.put_if(client, key, tag)
+      }
+      :delete_if(client, key, tag) => {
+        expect store.delete_if(client, key, tag) == plain.delete_if(client, key, tag)
+      }
+      :put_if_missing(client, key) => {
+        stamp: Stamp = (key, plain.writes_to(key).size + 1)
+        expect store.put_if_missing(client, key, stamp) == plain.put_if_missing(client, key)
+      }
+      // With no choices, the model expects the newest versions.
+      :get_strong(client, key) => {
+        answer = Answer { keys: [key], values: [store.get_strong(client, key)], choices: [] }
+        answers.push(judge(edit plain, client, answer))
+      }
+      :get_tagged_strong(client, key) => {
+        got = store.get_tagged_strong(client, key)
+        answer = Answer { keys: [key], values: [got.value], choices: [] }
+        expect judge(edit plain, client, answer) == [got.tag]
+        answers.push([got.tag])
+      }
+      :list_strong(client, prefix) => {
+        answer = Answer.of_listing(store.list_strong(client, prefix), prefix, [])
         answers.push(judge(edit plain, client, answer))
       }
       :advance => {

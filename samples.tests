@@ -51,18 +51,33 @@ pub fn values_seen(edit store: Replica<Int>, story: [Step]) -> List<Int?> {
         written.increment(key)
         store.delete(client, key)
       }
+      :put_if(client, key, tag) => if store.put_if(client, key, tag, tag + 1) is not none {
+        written.increment(key)
+      }
+      :delete_if(client, key, tag) => if store.delete_if(client, key, tag) is not none {
+        written.increment(key)
+      }
+      :put_if_missing(client, key) => {
+        version = 1 + (written.get(key) else 0)
+        if store.put_if_missing(client, key, version) is not none { written.increment(key) }
+      }
       :advance => store.advance(1s)
       :settle => store.settle()
       :get(client, key) => seen.push(store.get(client, key))
-      :list(client, prefix) => {
-        listing = store.list(client, prefix)
-        keys = model.all_keys.filter(key => key.starts_with(prefix))
-        seen += keys.map(key => listing.get(key))
-      }
+      :get_tagged(client, key) => seen.push(store.get_tagged(client, key).value)
+      :get_strong(client, key) => seen.push(store.get_strong(client, key))
+      :get_tagged_strong(client, key) => seen.push(store.get_tagged_strong(client, key).value)
+      :list(client, prefix) => seen += values_in(store.list(client, prefix), prefix)
+      :list_strong(client, prefix) => seen += values_in(store.list_strong(client, prefix), prefix)
     }
   }
 
   seen
+}
+
+// What a listing says of each of the model's keys under its prefix.
+fn values_in(listing: Map<Text, Int>, prefix: Str) -> List<Int?> {
+  model.all_keys.filter(key => key.starts_with(prefix)).map(key => listing.get(key))
 }
 
 // Fails on about one in eight of a story's runs, which the salt picks with no pattern.

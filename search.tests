@@ -146,9 +146,18 @@ fn legal_runs(plain: Model, story: [Step]) -> List<List<Int?>> {
   match step {
     :put(client, key) => next.put(client, key)
     :delete(client, key) => next.delete(client, key)
+    :put_if(client, key, tag) => _ = next.put_if(client, key, tag)
+    :delete_if(client, key, tag) => _ = next.delete_if(client, key, tag)
+    :put_if_missing(client, key) => _ = next.put_if_missing(client, key)
     :advance => next.advance(1s)
     :settle => next.settle()
-    :get(client, prefix) | :list(client, prefix) => {
+    :get_strong(client, prefix)
+        | :get_tagged_strong(client, prefix)
+        | :list_strong(client, prefix) => {
+      values = next.read_strong(client, prefix)
+      return legal_runs(next, story[1..]).map(rest => values + rest)
+    }
+    :get(client, prefix) | :get_tagged(client, prefix) | :list(client, prefix) => {
       keys = model.all_keys.filter(key => key.starts_with(prefix))
       for versions in plain.legal_answers(client, keys) {
         next = plain
@@ -259,9 +268,17 @@ fn run_with_one_oldest(guarantees: [Guarantee], story: [Step], stale_step: Int) 
     match step {
       :put(client, key) => plain.put(client, key)
       :delete(client, key) => plain.delete(client, key)
+      :put_if(client, key, tag) => _ = plain.put_if(client, key, tag)
+      :delete_if(client, key, tag) => _ = plain.delete_if(client, key, tag)
+      :put_if_missing(client, key) => _ = plain.put_if_missing(client, key)
       :advance => plain.advance(1s)
       :settle => plain.settle()
-      :get(client, prefix) | :list(client, prefix) => {
+      :get_strong(client, prefix)
+          | :get_tagged_strong(client, prefix)
+          | :list_strong(client, prefix) => {
+        values += plain.read_strong(client, prefix)
+      }
+      :get(client, prefix) | :get_tagged(client, prefix) | :list(client, prefix) => {
         keys = model.all_keys.filter(key => key.starts_with(prefix))
         answers = plain.legal_answers(client, keys).keys().sorted_by(versions => versions.sum())
         versions = answers[if at == stale_step { 0 } else { answers.size - 1 }]
@@ -282,7 +299,7 @@ test "with ten runs for each get or listing, each is tried at its oldest by itse
   mixes = model.every_mix().filter(mix => mix != [:strong])
   guarantees = mixes[rng.below(mixes.size)]
   story = model.story(edit rng, 16)
-  runs = 10 * (1 + story.count(step => step is :get(_, _) | :list(_, _)))
+  runs = 10 * (1 + story.count(step => step is :get(_, _) | :get_tagged(_, _) | :list(_, _)))
 
   // The first listing has from no keys to more than there are ordered runs.
   parts = rng.below(runs)

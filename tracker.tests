@@ -114,10 +114,25 @@ test "it allows exactly the answers that the model does" (seed: Int) {
           tracker.record_write(client, key)
           plain.delete(client, key)
         }
-        :get(client, key) => read_both(edit tracker, edit plain, client, [key], rng.below(1000))
-        :list(client, prefix) => {
+        // A tracker doesn't know which kind of call a read came from.
+        :get(client, key)
+            | :get_tagged(client, key)
+            | :get_strong(client, key)
+            | :get_tagged_strong(client, key) => {
+          read_both(edit tracker, edit plain, client, [key], rng.below(1000))
+        }
+        :list(client, prefix) | :list_strong(client, prefix) => {
           keys = model.all_keys.filter(key => key.starts_with(prefix))
           read_both(edit tracker, edit plain, client, keys, rng.below(1000))
+        }
+        :put_if(client, key, tag) => if plain.put_if(client, key, tag) is not none {
+          tracker.record_write(client, key)
+        }
+        :delete_if(client, key, tag) => if plain.delete_if(client, key, tag) is not none {
+          tracker.record_write(client, key)
+        }
+        :put_if_missing(client, key) => if plain.put_if_missing(client, key) is not none {
+          tracker.record_write(client, key)
         }
         :advance => {
           tracker.advance(1s)

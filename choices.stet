@@ -22,6 +22,9 @@ internal fn Choice.read_id(self) -> ReadId {
   ReadId { client: @client, call: @call, key: @key, nth: @nth }
 }
 
+// All gets of one key, or all listings with exactly one prefix, by any client.
+pub type ReadGroup = gets(Text) | listings(Text)
+
 pub type ReadCounter { counts: Map<(Text, Call, Text), Size> = Map() }
 
 pub fn ReadCounter.new() -> ReadCounter { ReadCounter {} }

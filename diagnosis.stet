@@ -1,11 +1,12 @@
 // Explains a failure of the caller's logic.
 
-import ./choices { Choice }
+import ./choices { Choice, ReadGroup }
 import ./guarantees { Guarantee, Rules }
 import ./reduction
 import ./remedies
 import ./replica { Diagnosis, Effect, Replica, Setup, Trial }
 import ./search { Failure }
+import ./strong_reads
 
 pub fn diagnose<V: Owned + Copy, E>(
   setup: Setup<V>,
@@ -26,8 +27,14 @@ pub fn diagnose<V: Owned + Copy, E>(
     Trial { guarantee, effect: effect_of(guarantee, setup, known, passing, logic) }
   })
 
+  groups: List<ReadGroup> = if known.is_empty() {
+    []
+  } else {
+    strong_reads.find(setup, known, logic)
+  }
+
   Failure { error, stale_reads } = take failure
-  Diagnosis { error, needs, stale_reads, trials }
+  Diagnosis { error, needs, strong_reads: groups, stale_reads, trials }
 }
 
 // Of all the limits on staleness, this has the longest that's enough by itself, if one is.

@@ -98,6 +98,7 @@ test "a counter that two clients add to needs a strong store" {
 
 test "nothing helps logic that fails on a perfect store" {
   found = diagnosis_of([], (edit _store) => fail Broken { why: "always" })
+  expect found.strong_reads == []
   expect found.needs == [] and found.trials.all(trial => trial.effect == :still_fails)
 }
 

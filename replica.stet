@@ -19,6 +19,7 @@ pub type Guarantee = guarantees.Guarantee
 pub type Strategy = chooser.Strategy
 pub type Choice = choices.Choice
 pub type Call = choices.Call
+pub type ReadGroup = choices.ReadGroup
 pub type Coverage = search.Coverage
 pub type Unrepeatable = search.Unrepeatable
 
@@ -57,6 +58,9 @@ pub data Diagnosis<V: Owned + Copy, E> {
   // The weakest additions to the chosen guarantees under which no failure was found, shortest
   // first. Any one of the lists will do, and all that's in it is needed.
   needs: List<List<Guarantee>>,
+  // Or else, with all of these made strong, no failure was found under the chosen guarantees, and
+  // each is needed. It's empty if no set of up to ten was found, or no stale read is to blame.
+  strong_reads: List<ReadGroup>,
   // The stale reads that mattered, in order. With none, the logic fails on a perfect store too.
   stale_reads: List<StaleRead<V>>,
   // What adding each stronger guarantee does by itself.
@@ -90,6 +94,10 @@ pub shared type Replica<V: Owned + Copy> {
   internal readonly counter: ReadCounter = ReadCounter.new(),
   // The reads that could have been stale, in order.
   internal readonly open_reads: List<Read> = [],
+  // The prefix of each listing among those, by where its reads begin.
+  prefixes: Map<Size, Text> = Map(),
+  // The plain reads that a diagnosis is trying as strong ones.
+  made_strong: List<ReadGroup> = [],
   max_steps: Count,
   steps: Size = 0,
 }
@@ -170,6 +178,9 @@ internal fn Setup.start_knowing(self, strategy: Strategy, usual: UsualReads) -> 
   store.chooser = Chooser.new(strategy, @patience, usual)
   store
 }
+
+// From now on, these reads act just as if the logic had made their strong calls.
+internal fn Replica.make_strong(edit self, groups: [ReadGroup]) { @made_strong = groups }
 
 // One version of a key. Its value is none if the key was missing or deleted.
 pub data Tagged<V: Owned + Copy> {
@@ -255,7 +266,8 @@ pub Replica<V> is Store<V> {
       @tracker.has_settled() and result.tag == @tracker.history.newest(key)
     }
 
-    versions = @serve(client, :get, [key])
+    is_strong = @made_strong.any(group => group is :gets(strong) and strong == key)
+    versions = if is_strong { @serve_newest(client, [key]) } else { @serve(client, :get, [key]) }
     Tagged { value: @value_at(key, versions[0]), tag: versions[0] }
   }
 
@@ -318,7 +330,10 @@ pub Replica<V> is Store<V> {
       if key.starts_with(prefix) { keys.has(key) }
     }
 
-    versions = @serve(client, :list, keys)
+    is_strong = @made_strong.any(group => group is :listings(strong) and strong == prefix)
+    first = @open_reads.size
+    versions = if is_strong { @serve_newest(client, keys) } else { @serve(client, :list, keys) }
+    if @open_reads.size > first { @prefixes[first] = prefix }
 
     // The keys aren't known to differ, but one replica has only one version of each.
     prove every index, key in keys {
@@ -495,7 +510,9 @@ fn Replica.serve(edit self, client: Str, call: Call, keys: [Text]) -> List<Versi
 fn Replica.serve_newest(edit self, client: Str, keys: [Text]) -> List<Version> {
   claim result.size == keys.size
   claim every index, key in keys { result[index] == @tracker.history.newest(key) }
-  claim @records_strong_read(old self, client, keys)
+  claim every index, key in keys { (old @tracker).is_legal(client, key, result[index]) }
+  claim (old @tracker).can_have_all(keys, result)
+  claim @records_strong_read(old self, client, keys) and @tracker.continues(old @tracker)
   claim @steps == old @steps + max(1, keys.size)
 
   @take_steps(max(1, keys.size))
@@ -687,4 +704,18 @@ pub fn Replica.stale_reads(self) -> List<StaleRead<V>> {
       choice,
     }
   })
+}
+
+// The groups that have had a stale read, in order of their first.
+internal fn Replica.stale_groups(self) -> Set<ReadGroup> {
+  var groups = Set<ReadGroup>()
+  for served in @open_reads {
+    if served.version == served.offer.newest { continue }
+    groups.add(match served.id.call {
+      :get => :gets(served.id.key)
+      :list => :listings(@prefixes[served.first])
+    })
+  }
+
+  groups
 }

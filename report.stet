@@ -1,7 +1,7 @@
 // Puts a diagnosis into words.
 
 import ./guarantees { Guarantee }
-import ./replica { Diagnosis, Effect, StaleRead }
+import ./replica { Diagnosis, Effect, ReadGroup, StaleRead }
 
 pub fn describe<V: Owned + Copy + Shown, E: Shown>(found: Diagnosis<V, E>) -> Text {
   var lines: List<Text> = ["Failed with {found.error}"]
@@ -20,7 +20,18 @@ pub fn describe<V: Owned + Copy + Shown, E: Shown>(found: Diagnosis<V, E>) -> Te
 
   needs = found.needs.map(added => added.map(name_of).join(" and "))
   lines.push("It appears to need {needs.join(", or else ")}.")
+  lines.push(describe_strong_reads(found.strong_reads))
   lines.join("\n")
+}
+
+fn describe_strong_reads(groups: [ReadGroup]) -> Text {
+  if groups.is_empty() { return "No set of up to ten strong reads was found to help." }
+  names = groups.map(group => match group {
+    :gets(key) => "gets of \"{key}\""
+    :listings(prefix) => "listings of \"{prefix}\""
+  })
+
+  "Or else make these reads strong: {names.join(", ")}."
 }
 
 fn describe_read<V: Owned + Copy + Shown>(stale: StaleRead<V>) -> Text {

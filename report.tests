@@ -32,6 +32,7 @@ test "a report has the error, the reads, the trials and the needs" {
       staleness_limit(1.5s)    helps
       strong                   helps
     It appears to need read_your_writes, or else staleness_limit(1.5s).
+    Or else make these reads strong: listings of "".
     """
 }
 
@@ -53,6 +54,7 @@ test "a report tells a failure that remains from one that's uncovered, and joins
       causal                   fails another way
       strong                   helps
     It appears to need read_your_writes and staleness_limit(2s).
+    Or else make these reads strong: gets of "bio", gets of "job".
     """
 }
 

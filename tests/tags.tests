@@ -96,7 +96,7 @@ test "such a loop ends with the store's patience" {
 test "a counter that gives up at its third refusal is blamed on three stale reads" {
   expect Setup<Int> {}.check(
     (edit store) => count_to_three(edit store, 1_000_000, 3)
-  ) fails Diagnosis { stale_reads: [_, _, _], .. }
+  ) fails Diagnosis { stale_reads: [_, _, _], strong_reads: [:gets("n")], .. }
 }
 
 test "tasks that race to add to a counter each get a tag of their own" (seed: Int) {

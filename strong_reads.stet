@@ -1,0 +1,101 @@
+// Finds which reads to make strong, so that the caller's logic stops failing under the guarantees
+// that it has.
+
+import ./choices { Choice, ReadGroup }
+import ./reduction
+import ./replica { Replica, Setup }
+import ./search { Unrepeatable }
+
+const max_groups = 10
+
+// A strong read is the same as a plain one that happens to be fresh. So this run can still happen
+// until one of its stale groups is made strong, even if a search would miss it.
+data FailingRun { stale_groups: Set<ReadGroup> }
+
+// A search passes with all of the result made strong, and some run fails with any one left out.
+// It's empty if that took too many groups. `known` is a failure that has at least one stale read.
+pub fn find<V: Owned + Copy, E>(
+  setup: Setup<V>,
+  known: [Choice],
+  logic: fn(edit Replica<V>) fails E,
+) -> List<ReadGroup> {
+  var seen = List<FailingRun>(), gathered = List<ReadGroup>()
+  _ = search.attempt(setup, :replay(known), (edit store) => watch(edit store, [], edit seen, logic))
+  loop {
+    while not helps(setup, gathered, edit seen, logic) {
+      if gathered.size == max_groups { return [] }
+      gathered.push(next_group(seen, gathered))
+    }
+
+    var kept = copy gathered
+    for group in gathered {
+      fewer = kept.filter(other => other != group)
+      if helps(setup, fewer, edit seen, logic) { kept = fewer }
+    }
+
+    // A later search may have met a failure that the one which passed had missed.
+    if seen.all(run => run.is_stopped_by(kept)) { return kept.sorted_by(sort_key) }
+  }
+}
+
+fn FailingRun.is_stopped_by(self, strong: [ReadGroup]) -> Bool {
+  strong.any(group => @stale_groups.has(group))
+}
+
+// If they don't help, `seen` ends up with a run that they don't stop.
+fn helps<V: Owned + Copy, E>(
+  setup: Setup<V>,
+  strong: [ReadGroup],
+  edit seen: List<FailingRun>,
+  logic: fn(edit Replica<V>) fails E,
+) -> Bool {
+  if not seen.all(run => run.is_stopped_by(strong)) { return false }
+  outcome = search.search(setup, (edit store) => watch(edit store, strong, edit seen, logic))
+  :failed(failure) = outcome else return true
+
+  // This is for the runs that it makes, which clear the reads that just happened to be stale.
+  _ = reduction.reduce(
+    setup,
+    failure.choices(),
+    (edit store) => watch(edit store, strong, edit seen, logic),
+  )
+  false
+}
+
+// Runs the logic with some reads made strong, and remembers the run if it fails. Of two runs, one
+// that has all of the other's stale groups isn't kept, since whatever stops the other stops it too.
+fn watch<V: Owned + Copy, E>(
+  edit store: Replica<V>,
+  strong: [ReadGroup],
+  edit seen: List<FailingRun>,
+  logic: fn(edit Replica<V>) fails E,
+) fails E {
+  store.make_strong(strong)
+  logic(edit store) catch error {
+    stale_groups = store.stale_groups()
+    if not seen.any(run => stale_groups.has_all(run.stale_groups)) {
+      seen.retain(run => not run.stale_groups.has_all(stale_groups))
+      seen.push(FailingRun { stale_groups })
+    }
+
+    fail error
+  }
+}
+
+// One group is enough to stop a run, so this takes the one that stops the most others too.
+fn next_group(seen: [FailingRun], gathered: [ReadGroup]) -> ReadGroup {
+  unstopped = seen.first_where(run => not run.is_stopped_by(gathered))
+    else panic("groups only fail to help if a run was seen that they don't stop")
+  best =
+    unstopped.stale_groups.keys().max_by(group => seen.count(run => run.stale_groups.has(group)))
+
+  // The run with no stale read has passed before.
+  best else fail Unrepeatable {}
+}
+
+fn sort_key(group: ReadGroup) -> (Text, Int) {
+  match group {
+    :gets(key) => (key, 0)
+    :listings(prefix) => (prefix, 1)
+  }
+}

@@ -1,0 +1,145 @@
+import random
+import ./model { Step }
+import ./replica { Coverage, Diagnosis }
+import ./samples { Broken }
+
+fn diagnosis_of(logic: fn(edit Replica<Int>) fails Broken) -> Diagnosis<Int, Broken> {
+  _ = Setup<Int> {}.check(logic) catch Diagnosis(found) { return found }
+  panic("it passed")
+}
+
+fn count_to_fifty(edit store: Replica<Int>, is_strong: Bool) fails Broken {
+  for index in 0..50 {
+    worker = "worker {index}"
+    count = if is_strong { store.get_strong(worker, "n") } else { store.get(worker, "n") }
+    store.put(worker, "n", 1 + (count else 0))
+    store.put(worker, "log", index)
+  }
+
+  _ = store.get("audit", "log")
+  if store.contents()["n"] != 50 { fail Broken { why: "an update was lost" } }
+}
+
+test "one entry stands for every client's gets, and a harmless read isn't named" {
+  found = diagnosis_of((edit store) => count_to_fifty(edit store, false))
+  expect found.needs == [[:strong]]
+  expect "{found}".ends_with("\nOr else make these reads strong: gets of \"n\".")
+  expect Setup<Int> {}.check((edit store) => count_to_fifty(edit store, true))
+    == Coverage { runs: 51, is_exhaustive: true }
+}
+
+// Returns whether the listing lacked anything, and whether the get did.
+fn load(edit store: Replica<Int>) -> (Bool, Bool) {
+  for key in ["out/1", "out/2", "schema"] { store.put("job", key, 1) }
+  (store.list("loader", "out/").size < 2, store.get("loader", "schema") is none)
+}
+
+test "the list covers a failure that isn't the one reported" {
+  found = diagnosis_of((edit store) => {
+    if load(edit store) != (false, false) { fail Broken { why: "something is missing" } }
+  })
+
+  expect found.stale_reads.size == 1
+  expect "{found}".ends_with(
+    `Or else make these reads strong: listings of "out/", gets of "schema".`
+  )
+}
+
+test "a failure that takes two stale reads needs only one made strong" {
+  found = diagnosis_of((edit store) => {
+    if load(edit store) == (true, true) { fail Broken { why: "both are missing" } }
+  })
+
+  expect found.strong_reads == [:listings("out/")]
+}
+
+// Ann puts so many keys, in reverse order, and Bo gets each.
+fn count_missing(edit store: Replica<Int>, keys: Int) -> Int {
+  var missing = 0
+  for index in reverse 0..keys { store.put("ann", "key/{index}", 1) }
+  for index in reverse 0..keys {
+    if store.get("bo", "key/{index}") is none { missing += 1 }
+  }
+
+  missing
+}
+
+fn expect_every_key(edit store: Replica<Int>, keys: Int) fails Broken {
+  if count_missing(edit store, keys) > 0 { fail Broken { why: "a key is missing" } }
+}
+
+test "the list may have ten entries, in order of key, but not eleven" {
+  expect diagnosis_of((edit store) => expect_every_key(edit store, 10)).strong_reads
+    == List.filled_by(10, index => ReadGroup.gets("key/{index}"))
+  found = diagnosis_of((edit store) => expect_every_key(edit store, 11))
+  expect found.strong_reads == []
+  expect "{found}".ends_with("\nNo set of up to ten strong reads was found to help.")
+}
+
+test "a failure with more than ten stale keys may need just one of them" {
+  found = diagnosis_of((edit store) => {
+    if count_missing(edit store, 12) == 12 { fail Broken { why: "every key is missing" } }
+  })
+
+  expect found.stale_reads.size == 12 and found.strong_reads.size == 1
+}
+
+test "a read that many failures share takes the place of their other reads" {
+  found = diagnosis_of((edit store) => {
+    store.put("ann", "spare", 1)
+    if count_missing(edit store, 15) > 0 and store.get("bo", "spare") is none {
+      fail Broken { why: "nothing to fall back on" }
+    }
+  })
+
+  expect found.strong_reads == [:gets("spare")]
+}
+
+test "each exact prefix has an entry of its own, and gets come first in a tie" {
+  found = diagnosis_of((edit store) => {
+    store.put("ann", "job", 1)
+    _ = store.list("bo", "jo")
+    for prefix in ["job", "", "j"] {
+      if store.list("bo", prefix).is_empty() { fail Broken { why: "not listed" } }
+    }
+
+    if store.get_tagged("bo", "job").tag == 0 { fail Broken { why: "not got" } }
+  })
+
+  expect found.strong_reads == [:listings(""), :listings("j"), :gets("job"), :listings("job")]
+}
+
+// The story as its author would rewrite it, with the strong calls themselves.
+fn mended(story: [Step], strong: [ReadGroup]) -> List<Step> {
+  story.map(step => match step {
+    :get(client, key) if strong.has(:gets(key)) => Step.get_strong(client, key)
+    :get_tagged(client, key) if strong.has(:gets(key)) => :get_tagged_strong(client, key)
+    :list(client, prefix) if strong.has(:listings(prefix)) => :list_strong(client, prefix)
+    else => step
+  })
+}
+
+fn passes(setup: Setup<Int>, story: [Step], salt: Int) -> Bool {
+  search.search(setup, (edit store) => samples.picky(edit store, story, salt)) is :passed(_)
+}
+
+// These stories are short enough for every search to be exhaustive, and have only five groups.
+test "logic that's mended as the list says passes, and fails with any entry left out" (seed: Int) {
+  set_time_limit(120s)
+  var rng = random.new(seed)
+  for guarantees in model.every_mix().filter(_ => rng.chance(0.2)) {
+    story = model.story(edit rng, 10)
+    salt = rng.below(1_000_000)
+    setup = Setup<Int> { guarantees, initial: model.initial, runs: 1_000_000 }
+    _ = setup.check((edit store) => samples.picky(edit store, story, salt)) catch Diagnosis(found) {
+      strong = found.strong_reads
+      expect strong.is_empty() == found.stale_reads.is_empty()
+      expect passes(setup, mended(story, strong), salt) == not strong.is_empty()
+      for group in strong {
+        expect not passes(setup, mended(story, strong.filter(other => other != group)), salt)
+      }
+
+      continue
+    }
+  }
+}

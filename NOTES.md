@@ -11,7 +11,7 @@ None.
 5. The store is no kinder than I asked: it can give every answer that my guarantees allow.
 6. A reported failure really happens, and goes away if any one of its stale reads is made fresh.
 7. I'm never told that a guarantee helps if my code was seen to fail under it, or under a stronger
-   one.
+   one. Nor am I told that strong reads help if it was seen to fail with all of those fresh.
 8. Code that waits for a write that was made comes to an end, whichever clients it asks as.
 9. If my code has no more legal runs than half of `runs`, a check tries them all, unless one takes
    more stale reads of a key than both 500 and my patience.

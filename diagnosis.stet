@@ -1,14 +1,30 @@
 // Explains a failure of the caller's logic.
 
-import ./choices { Choice, ReadGroup }
+import ./choices { Choice }
 import ./guarantees { Guarantee, Rules }
 import ./reduction
 import ./remedies
 import ./replica { Diagnosis, Effect, Replica, Setup, Trial }
 import ./search { Failure }
-import ./strong_reads
+import ./strong_reads { FailingRun }
 
 pub fn diagnose<V: Owned + Copy, E>(
+  setup: Setup<V>,
+  found: [Choice],
+  logic: fn(edit Replica<V>) fails E,
+) -> Diagnosis<V, E> {
+  var seen = List<FailingRun>()
+  diagnosis = try_guarantees(
+    setup,
+    found,
+    (edit store) => strong_reads.watch(edit store, [], edit seen, logic),
+  )
+  if diagnosis.stale_reads.is_empty() { return diagnosis }
+  Diagnosis { ..diagnosis, strong_reads: strong_reads.find(setup, seen, logic) }
+}
+
+// All of a diagnosis but its strong reads.
+fn try_guarantees<V: Owned + Copy, E>(
   setup: Setup<V>,
   found: [Choice],
   logic: fn(edit Replica<V>) fails E,
@@ -27,14 +43,8 @@ pub fn diagnose<V: Owned + Copy, E>(
     Trial { guarantee, effect: effect_of(guarantee, setup, known, passing, logic) }
   })
 
-  groups: List<ReadGroup> = if known.is_empty() {
-    []
-  } else {
-    strong_reads.find(setup, known, logic)
-  }
-
   Failure { error, stale_reads } = take failure
-  Diagnosis { error, needs, strong_reads: groups, stale_reads, trials }
+  Diagnosis { error, needs, strong_reads: [], stale_reads, trials }
 }
 
 // Of all the limits on staleness, this has the longest that's enough by itself, if one is.

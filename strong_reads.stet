@@ -10,17 +10,23 @@ const max_groups = 10
 
 // A strong read is the same as a plain one that happens to be fresh. So this run can still happen
 // until one of its stale groups is made strong, even if a search would miss it.
-data FailingRun { stale_groups: Set<ReadGroup> }
+pub type FailingRun { stale_groups: Set<ReadGroup>, choices: List<Choice> }
 
 // A search passes with all of the result made strong, and some run fails with any one left out.
-// It's empty if that took too many groups. `known` is a failure that has at least one stale read.
+// It's empty if that took too many groups. `earlier` is from watching the rest of the diagnosis.
 pub fn find<V: Owned + Copy, E>(
   setup: Setup<V>,
-  known: [Choice],
+  earlier: [FailingRun],
   logic: fn(edit Replica<V>) fails E,
 ) -> List<ReadGroup> {
-  var seen = List<FailingRun>(), gathered = List<ReadGroup>()
-  _ = search.attempt(setup, :replay(known), (edit store) => watch(edit store, [], edit seen, logic))
+  // Some of those had stronger guarantees, so each is repeated and reduced under the chosen ones.
+  var seen = List<FailingRun>()
+  for run in earlier {
+    if search.attempt(setup, :replay(run.choices), logic) is none { continue }
+    watch_reduction(setup, run.choices, [], edit seen, logic)
+  }
+
+  var gathered = List<ReadGroup>()
   loop {
     while not helps(setup, gathered, edit seen, logic) {
       if gathered.size == max_groups { return [] }
@@ -52,19 +58,24 @@ fn helps<V: Owned + Copy, E>(
   if not seen.all(run => run.is_stopped_by(strong)) { return false }
   outcome = search.search(setup, (edit store) => watch(edit store, strong, edit seen, logic))
   :failed(failure) = outcome else return true
-
-  // This is for the runs that it makes, which clear the reads that just happened to be stale.
-  _ = reduction.reduce(
-    setup,
-    failure.choices(),
-    (edit store) => watch(edit store, strong, edit seen, logic),
-  )
+  watch_reduction(setup, failure.choices(), strong, edit seen, logic)
   false
+}
+
+// Remembers a failure without the groups that just happened to be stale.
+fn watch_reduction<V: Owned + Copy, E>(
+  setup: Setup<V>,
+  choices: [Choice],
+  strong: [ReadGroup],
+  edit seen: List<FailingRun>,
+  logic: fn(edit Replica<V>) fails E,
+) {
+  _ = reduction.reduce(setup, choices, (edit store) => watch(edit store, strong, edit seen, logic))
 }
 
 // Runs the logic with some reads made strong, and remembers the run if it fails. Of two runs, one
 // that has all of the other's stale groups isn't kept, since whatever stops the other stops it too.
-fn watch<V: Owned + Copy, E>(
+pub fn watch<V: Owned + Copy, E>(
   edit store: Replica<V>,
   strong: [ReadGroup],
   edit seen: List<FailingRun>,
@@ -75,7 +86,7 @@ fn watch<V: Owned + Copy, E>(
     stale_groups = store.stale_groups()
     if not seen.any(run => stale_groups.has_all(run.stale_groups)) {
       seen.retain(run => not run.stale_groups.has_all(stale_groups))
-      seen.push(FailingRun { stale_groups })
+      seen.push(FailingRun { stale_groups, choices: store.choices() })
     }
 
     fail error

@@ -143,3 +143,86 @@ test "logic that's mended as the list says passes, and fails with any entry left
     }
   }
 }
+
+test "the list stops a failure that was only met under a stronger guarantee" {
+  expect Setup<Int> { runs: 20 }.check((edit store) => {
+    samples.save_then_show(edit store)
+
+    // Without read_your_writes, these use up the ordered runs.
+    store.put("ann", "draft", 1)
+    for _ in 0..50 { _ = store.get("ann", "draft") }
+
+    for count in 1..=1000 { store.put("ann", "count", count) }
+    if store.get("bo", "count") == 998 { fail Broken { why: "two behind" } }
+  }) fails Diagnosis { strong_reads: [:gets("bio"), :gets("count")], .. }
+}
+
+test "but not one that can't happen under the guarantees that were chosen" {
+  found = diagnosis_of((edit store) => {
+    samples.save_then_show(edit store)
+    if not store.guarantees().is_empty() { samples.retry(edit store, 1) }
+  })
+
+  expect found.strong_reads == [:gets("bio")]
+}
+
+test "a read that only matters under a stronger guarantee doesn't use up one of the ten" {
+  found = diagnosis_of((edit store) => {
+    samples.save_then_show(edit store)
+    for index in 0..9 { store.put("ann", "key/{index}", 1) }
+
+    // Under monotonic_reads, this has to be stale for a get to be.
+    _ = store.list("bo", "")
+    for index in 0..9 {
+      if store.get("bo", "key/{index}") is none { fail Broken { why: "a key is missing" } }
+    }
+  })
+
+  expect found.strong_reads.size == 10
+}
+
+// Each answer decides the next read, and whether the run fails. Returns the groups that were stale,
+// if it does.
+fn roam(edit store: Replica<Int>, salt: Int, strong: [ReadGroup]) -> Set<ReadGroup>? {
+  var rng = random.new(salt), stale = Set<ReadGroup>()
+  for round in 1..=10 {
+    store.put(model.clients[rng.below(3)], model.all_keys[rng.below(3)], round)
+    client = model.clients[rng.below(3)]
+    name = ["", "a", "a/1", "a/2", "b"][rng.below(5)]
+    group: ReadGroup = if rng.chance(0.5) { :gets(name) } else { :listings(name) }
+    earlier = store.choices().size
+    answer = match (group, strong.has(group)) {
+      (:gets(_), false) => store.get(client, name) else 0
+      (:gets(_), true) => store.get_strong(client, name) else 0
+      (:listings(_), false) => store.list(client, name).values().sum()
+      (:listings(_), true) => store.list_strong(client, name).values().sum()
+    }
+
+    if store.choices().size > earlier { stale.add(group) }
+    rng = random.new(rng.below(1_000_000) + answer)
+  }
+
+  if not stale.is_empty() and rng.chance(0.15) { stale } else { none }
+}
+
+// With so few runs, some searches miss failures that others find.
+test "the list stops every run that was seen to fail, and each entry alone stops one" (seed: Int) {
+  set_time_limit(120s)
+  setup = Setup<Int> { runs: 8, seed }
+  var failures = List<Set<ReadGroup>>()
+  _ = setup.check((edit store) => {
+    if roam(edit store, seed, []) is some(stale) {
+      failures.push(stale)
+      fail Broken { why: "unlucky" }
+    }
+  }) catch Diagnosis(found) {
+    strong = Set.of(found.strong_reads)
+    expect failures.all(stale => stale.has_any(strong))
+    for group in strong {
+      expect failures.any(stale => stale.intersection(strong).keys() == [group])
+    }
+
+    _ = setup.check((edit store) => { expect roam(edit store, seed, found.strong_reads) is none })
+    return
+  }
+}

@@ -25,6 +25,13 @@ internal fn Choice.read_id(self) -> ReadId {
 // All gets of one key, or all listings with exactly one prefix, by any client.
 pub type ReadGroup = gets(Text) | listings(Text)
 
+internal fn ReadGroup.has(self, call: Call, asked: Str) -> Bool {
+  match self {
+    :gets(key) => call == :get and asked == key
+    :listings(prefix) => call == :list and asked == prefix
+  }
+}
+
 pub type ReadCounter { counts: Map<(Text, Call, Text), Size> = Map() }
 
 pub fn ReadCounter.new() -> ReadCounter { ReadCounter {} }

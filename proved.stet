@@ -9,6 +9,13 @@ pub type Step<V: Owned + Copy> =
   | delete(Text, Text)
   | get(Text, Text)
   | list(Text, Text)
+  | get_tagged(Text, Text)
+  | put_if(Text, Text, Int, V)
+  | delete_if(Text, Text, Int)
+  | put_if_missing(Text, Text, V)
+  | get_strong(Text, Text)
+  | get_tagged_strong(Text, Text)
+  | list_strong(Text, Text)
   | advance(Span)
   | settle
 
@@ -26,6 +33,19 @@ fn meanwhile<V: Owned + Copy>(edit store: Replica<V>, steps: [Step<V>], spared: 
       :delete(client, key) => if not spared.has(key) { store.delete(client, key) }
       :get(client, key) => _ = store.get(client, key)
       :list(client, prefix) => _ = store.list(client, prefix)
+      :get_tagged(client, key) => _ = store.get_tagged(client, key)
+      :put_if(client, key, tag, value) => if not spared.has(key) {
+        _ = store.put_if(client, key, tag, value)
+      }
+      :delete_if(client, key, tag) => if not spared.has(key) {
+        _ = store.delete_if(client, key, tag)
+      }
+      :put_if_missing(client, key, value) => if not spared.has(key) {
+        _ = store.put_if_missing(client, key, value)
+      }
+      :get_strong(client, key) => _ = store.get_strong(client, key)
+      :get_tagged_strong(client, key) => _ = store.get_tagged_strong(client, key)
+      :list_strong(client, prefix) => _ = store.list_strong(client, prefix)
       :advance(span) => store.advance(span)
       :settle => store.settle()
     }
@@ -178,4 +198,79 @@ pub fn clients_agree_once_settled(
   got = store.get(getter, key)
   listing = store.list(lister, "")
   got == contents.get(key) and listing.get(key) == contents.get(key)
+}
+
+// A put_if of the value, or a delete_if if it's none. Returns whether it went through.
+fn change_if(edit store: Replica<Int>, client: Str, key: Str, tag: Int, value: Int?) -> Bool {
+  present = value else return store.delete_if(client, key, tag) is not none
+  store.put_if(client, key, tag, present) is not none
+}
+
+// Here the calls in between may write the key too.
+pub fn tag_is_never_used_twice(
+  scene: Scene,
+  clients: [Text; 2],
+  key: Text,
+  tag: Int,
+  values: [Int?; 2],
+) -> Bool {
+  claim result
+
+  var store = scene.setup.start(scene.strategy)
+  meanwhile(edit store, scene.gaps[0], [])
+  if not change_if(edit store, clients[0], key, tag, values[0]) { return true }
+  meanwhile(edit store, scene.gaps[1], [])
+  not change_if(edit store, clients[1], key, tag, values[1])
+}
+
+// However stale a get was, and whatever is written after it, a write with its tag either replaces
+// just the value that it showed, or is refused and leaves the key as it was.
+pub fn conditional_write_loses_no_update(
+  scene: Scene,
+  client: Text,
+  key: Text,
+  value: Int?,
+) -> Bool {
+  claim result
+
+  var store = scene.setup.start(scene.strategy)
+  meanwhile(edit store, scene.gaps[0], [])
+  got = store.get_tagged(client, key)
+  meanwhile(edit store, scene.gaps[1], [])
+  before = store.contents().get(key)
+  if change_if(edit store, client, key, got.tag, value) {
+    before == got.value and store.contents().get(key) == value
+  } else {
+    store.contents().get(key) == before
+  }
+}
+
+pub fn strong_tag_works_until_the_next_write(
+  scene: Scene,
+  client: Text,
+  key: Text,
+  value: Int?,
+) -> Bool {
+  claim result
+
+  var store = scene.setup.start(scene.strategy)
+  meanwhile(edit store, scene.gaps[0], [])
+  got = store.get_tagged_strong(client, key)
+  meanwhile(edit store, scene.gaps[1], [key])
+  change_if(edit store, client, key, got.tag, value)
+}
+
+pub fn strong_reads_agree_with_contents(
+  edit store: Replica<Int>,
+  client: Str,
+  key: Str,
+  prefix: Str,
+) -> Bool {
+  require key.starts_with(prefix)
+  claim result
+
+  expected = store.contents().get(key)
+  store.get_strong(client, key) == expected
+    and store.get_tagged_strong(client, key).value == expected
+    and store.list_strong(client, prefix).get(key) == expected
 }

@@ -266,8 +266,7 @@ pub Replica<V> is Store<V> {
       @tracker.has_settled() and result.tag == @tracker.history.newest(key)
     }
 
-    is_strong = @made_strong.any(group => group is :gets(strong) and strong == key)
-    versions = if is_strong { @serve_newest(client, [key]) } else { @serve(client, :get, [key]) }
+    versions = @serve(client, :get, key, [key])
     Tagged { value: @value_at(key, versions[0]), tag: versions[0] }
   }
 
@@ -330,10 +329,7 @@ pub Replica<V> is Store<V> {
       if key.starts_with(prefix) { keys.has(key) }
     }
 
-    is_strong = @made_strong.any(group => group is :listings(strong) and strong == prefix)
-    first = @open_reads.size
-    versions = if is_strong { @serve_newest(client, keys) } else { @serve(client, :list, keys) }
-    if @open_reads.size > first { @prefixes[first] = prefix }
+    versions = @serve(client, :list, prefix, keys)
 
     // The keys aren't known to differ, but one replica has only one version of each.
     prove every index, key in keys {
@@ -361,7 +357,7 @@ pub Replica<V> is Store<V> {
 
   pub fn get_strong(edit self, client: Str, key: Str) -> V? {
     claim identical(result, @newest_value(key))
-    claim @records_strong_read(old self, client, [key])
+    claim @has_shown_newest(client, key) and @is_undisturbed(old self)
     claim @steps == old @steps + 1
 
     @get_tagged_strong(client, key).value
@@ -369,7 +365,7 @@ pub Replica<V> is Store<V> {
 
   pub fn get_tagged_strong(edit self, client: Str, key: Str) -> Tagged<V> {
     claim identical(result.value, @newest_value(key)) and result.tag == @tracker.history.newest(key)
-    claim @records_strong_read(old self, client, [key])
+    claim @has_shown_newest(client, key) and @is_undisturbed(old self)
     claim @steps == old @steps + 1
 
     versions = @serve_newest(client, [key])
@@ -381,7 +377,11 @@ pub Replica<V> is Store<V> {
       identical(result.get(key), if key.starts_with(prefix) { @newest_value(key) } else { none })
     }
 
-    claim @records_strong_read(old self, client, (old @keys).under(prefix))
+    claim every key: Text {
+      if key.starts_with(prefix) { @has_shown_newest(client, key) }
+    }
+
+    claim @is_undisturbed(old self)
     claim @steps == old @steps + max(1, (old @keys).under(prefix).size)
 
     keys = @keys.under(prefix)
@@ -454,7 +454,8 @@ fn Replica.write_if(edit self, is_met: Bool, client: Str, key: Str, take value: 
 }
 
 // Picks a version of each key, such that one replica could have them all, and records the reads.
-fn Replica.serve(edit self, client: Str, call: Call, keys: [Text]) -> List<Version> {
+// `asked` is the get's key or the listing's prefix.
+fn Replica.serve(edit self, client: Str, call: Call, asked: Str, keys: [Text]) -> List<Version> {
   claim result.size == keys.size
   claim every index, key in keys { (old @tracker).is_legal(client, key, result[index]) }
   claim (old @tracker).can_have_all(keys, result)
@@ -466,6 +467,8 @@ fn Replica.serve(edit self, client: Str, call: Call, keys: [Text]) -> List<Versi
     @tracker.has_settled()
       and every index, key in keys { result[index] == @tracker.history.newest(key) }
   }
+
+  if @made_strong.any(group => group.has(call, asked)) { return @serve_newest(client, keys) }
 
   @take_steps(max(1, keys.size))
   var requests = List<Request>()
@@ -503,6 +506,7 @@ fn Replica.serve(edit self, client: Str, call: Call, keys: [Text]) -> List<Versi
     }
   }
 
+  if call == :list and @open_reads.size > first { @prefixes[first] = asked }
   versions
 }
 
@@ -512,7 +516,8 @@ fn Replica.serve_newest(edit self, client: Str, keys: [Text]) -> List<Version> {
   claim every index, key in keys { result[index] == @tracker.history.newest(key) }
   claim every index, key in keys { (old @tracker).is_legal(client, key, result[index]) }
   claim (old @tracker).can_have_all(keys, result)
-  claim @records_strong_read(old self, client, keys) and @tracker.continues(old @tracker)
+  claim every index, key in keys { @tracker.has_just_shown(client, key, result[index]) }
+  claim @is_undisturbed(old self) and @tracker.continues(old @tracker)
   claim @steps == old @steps + max(1, keys.size)
 
   @take_steps(max(1, keys.size))
@@ -520,6 +525,7 @@ fn Replica.serve_newest(edit self, client: Str, keys: [Text]) -> List<Version> {
   for index, key in keys {
     invariant every done in 0..index { @tracker.has_just_shown(client, keys[done], versions[done]) }
 
+    // allow(slow-guard): the check is two binary searches, as for a plain read.
     @tracker.record_read(client, key, versions[index])
   }
 
@@ -598,18 +604,14 @@ pub spec fn Replica.records_listing(
     }
 }
 
-// Whether the record now says that the client has read each key's newest version, and nothing has
-// been written, settled, counted or chosen.
-pub spec fn Replica.records_strong_read(
-  self,
-  earlier: Replica<V>,
-  client: Str,
-  keys: [Text],
-) -> Bool {
-  (every key in keys {
-    @tracker.has_just_shown(client, key, @tracker.history.newest(key))
-  })
-    and @tracker.history.writes == earlier.tracker.history.writes
+// Whether the record says that the client has read the key's newest version.
+pub spec fn Replica.has_shown_newest(self, client: Str, key: Str) -> Bool {
+  @tracker.has_just_shown(client, key, @tracker.history.newest(key))
+}
+
+// Whether nothing has been written, settled, counted or chosen.
+pub spec fn Replica.is_undisturbed(self, earlier: Replica<V>) -> Bool {
+  @tracker.history.writes == earlier.tracker.history.writes
     and @elapsed() == earlier.elapsed()
     and @tracker.has_settled() == earlier.tracker.has_settled()
     and identical(@values, earlier.values)

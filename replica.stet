@@ -94,8 +94,8 @@ pub shared type Replica<V: Owned + Copy> {
   internal readonly counter: ReadCounter = ReadCounter.new(),
   // The reads that could have been stale, in order.
   internal readonly open_reads: List<Read> = [],
-  // The prefix of each listing among those, by where its reads begin.
-  prefixes: Map<Size, Text> = Map(),
+  // The prefix of each listing among those, in order.
+  prefixes: List<Text> = [],
   // The plain reads that a diagnosis is trying as strong ones.
   made_strong: List<ReadGroup> = [],
   max_steps: Count,
@@ -506,7 +506,7 @@ fn Replica.serve(edit self, client: Str, call: Call, asked: Str, keys: [Text]) -
     }
   }
 
-  if call == :list and @open_reads.size > first { @prefixes[first] = asked }
+  if call == :list and @open_reads.size > first { @prefixes.push(asked) }
   versions
 }
 
@@ -710,12 +710,13 @@ pub fn Replica.stale_reads(self) -> List<StaleRead<V>> {
 
 // The groups that have had a stale read, in order of their first.
 internal fn Replica.stale_groups(self) -> Set<ReadGroup> {
-  var groups = Set<ReadGroup>()
-  for served in @open_reads {
+  var groups = Set<ReadGroup>(), listings = 0
+  for index, served in @open_reads {
+    if served.id.call == :list and index == served.first { listings += 1 }
     if served.version == served.offer.newest { continue }
     groups.add(match served.id.call {
       :get => :gets(served.id.key)
-      :list => :listings(@prefixes[served.first])
+      :list => :listings(@prefixes[listings - 1])
     })
   }
 

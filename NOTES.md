@@ -1,7 +1,10 @@
 # Notes
 
 ## Open questions
-None.
+- **Should a diagnosis be able to skip `strong_reads`?** Looking for them runs the logic past the
+  failure that's reported. If an endless loop or a panic lies there, `check` now panics, where it
+  used to give a diagnosis. The package can't catch a panic in the logic, and the list has to cover
+  unreported failures, so that stands. A setting could turn the list off.
 
 ## Rules that must always hold
 1. I never get an answer that the guarantees I chose forbid.
@@ -69,6 +72,8 @@ None.
 - Each entry of `strong_reads` is all gets of one key, or all listings with one exact prefix, by any
   client. They're in order of key or prefix, with gets first in a tie. Where several lists would do,
   the same one is always given. Once more than ten entries are gathered, the list is left empty.
+- `strong_reads` also stops each failure that the diagnosis only met under stronger guarantees, if
+  it replays under the chosen ones. So a search that isn't exhaustive may pass without some entry.
 - Logic that fails with no stale read gets a diagnosis with no stale reads, no needs and no strong
   reads.
 - Given several limits on staleness, the tightest counts. A limit of 0s is the same as `:strong`.

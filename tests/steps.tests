@@ -191,3 +191,13 @@ test "a retry under stronger guarantees has the same limit" {
     }) catch _ {}
   })
 }
+
+test "so has a search for strong reads, which can reach a loop that the first failure hid" {
+  expect runs_out_of_steps(() => {
+    _ = Setup<Int> { max_steps: 1000 }.check((edit store) => {
+      store.put("ann", "job", 1)
+      if store.get("bo", "job") is none { fail GaveUp {} }
+      count_to_three(edit store, none)
+    }) catch _ {}
+  })
+}

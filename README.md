@@ -26,7 +26,8 @@ test "it wouldn't be on a weaker one" {
 
 `check` runs your logic many times, each on a new store with other legal answers. If a run fails, it
 cuts that run down to the stale reads that mattered, searches again under each mix of stronger
-guarantees, and fails with a `Diagnosis`. In a string, one reads like this:
+guarantees and with some reads made strong, and fails with a `Diagnosis`. In a string, one reads
+like this:
 
     Failed with a dead link from posts/heron to photos/heron
     Stale reads that mattered:
@@ -39,6 +40,7 @@ guarantees, and fails with a `Diagnosis`. In a string, one reads like this:
       causal                   helps
       strong                   helps
     It appears to need monotonic_reads and monotonic_writes.
+    Or else make these reads strong: gets of "photos/heron", gets of "photos/otter".
 
 That's from demo/main.stet, which `stet run demo/main.stet` builds and runs. Start from it if your
 code reaches its storage through a port of its own.
@@ -51,7 +53,7 @@ code reaches its storage through a port of its own.
 - **Allow ten `runs` for each get and listing.** If your logic fails when one of them is as old as
   it may be, and every other read is fresh, `check` finds a failure, with any seed and however many
   keys are listed. That holds so long as the all-fresh run has no more gets and listings than a
-  tenth of `runs`, so 100 by default.
+  tenth of `runs`, so 100 by default. Strong reads don't count.
 
 ## The store
 Keys are text, and values are any type that can be copied. A client is any name.
@@ -61,6 +63,10 @@ Keys are text, and values are any type that can be copied. A client is any name.
 | `put(client, key, value)`, `delete(client, key)` | Writes. Of two writes to a key, the later wins. |
 | `get(client, key)` | Returns a value that may be old, or none. |
 | `list(client, prefix)` | Returns a Map in order of key, which may be outdated. |
+| `get_tagged(client, key)` | A get that returns a `Tagged`, with the `value` or none, and that version's `tag`. |
+| `put_if(client, key, tag, value)`, `delete_if(client, key, tag)` | Write if that's the key's newest tag. Return the new tag, or none if refused. |
+| `put_if_missing(client, key, value)` | The same, if the key's newest version is missing or deleted. |
+| `get_strong`, `get_tagged_strong`, `list_strong` | Answer as their plain calls do, but always with the newest. |
 | `advance(5s)`, `elapsed()` | Moves or reads the store's clock. Nothing else moves it. |
 | `settle()` | Brings every write so far to every replica. |
 | `contents()` | Returns what the store will hold once it settles, for your assertions. |
@@ -78,10 +84,10 @@ only come because of a stale read do use it up, since they look just like a wait
 
 Some loops never end, such as one that writes something new on each try and waits to see that, or
 one that waits for a count that has lost an update. So a `Setup` also has `max_steps` (3,000,000).
-Each put, delete, get, advance and settle is one step. A listing is one for each key that it reads,
-even a deleted one, and at least one. Each store counts its own steps, so each run of a check begins
-at none. The call that would go past the limit panics, and a test then prints the run's first ten
-stale reads.
+Each put, delete or get of any kind is one step, even if it's refused, and so is each advance and
+settle. A listing, strong or not, is one for each key that it reads, even a deleted one, and at least
+one. Each store counts its own steps, so each run of a check begins at none. The call that would go
+past the limit panics, and a test then prints the run's first ten stale reads.
 
 Raise the limit if your test really is that long. Patience is for each key, so even a wait that
 would end can reach the default: one that gets hundreds of keys on each try, or that lists tens of
@@ -105,6 +111,58 @@ test "one run, and its replay" {
   expect again.get("bo", "stock") == 3
 }
 ```
+
+## Conditional writes and strong reads
+A version's tag is the count of writes to its key up to it, deletes included. A key begins at tag 0,
+there or missing.
+
+```stet
+data LostUpdate {}
+
+fn add_one(edit store: Replica<Int>, client: Str) {
+  store.put(client, "n", 1 + (store.get(client, "n") else 0))
+}
+
+fn add_one_safely(edit store: Replica<Int>, client: Str) {
+  loop {
+    got = store.get_tagged(client, "n")
+    if store.put_if(client, "n", got.tag, 1 + (got.value else 0)) is not none { return }
+  }
+}
+
+fn count_to_two(edit store: Replica<Int>, add: fn(edit Replica<Int>, Str)) {
+  for client in ["ann", "bo"] { add(edit store, client) }
+  if store.contents().get("n") != 2 { fail LostUpdate {} }
+}
+
+test "a counter loses an update, until its write is conditional" {
+  expect Setup<Int> {}.check((edit store) => count_to_two(edit store, add_one)) fails Diagnosis {
+    needs: [[:strong]],
+    strong_reads: [:gets("n")],
+    ..,
+  }
+
+  _ = Setup<Int> {}.check((edit store) => count_to_two(edit store, add_one_safely))
+}
+```
+
+A conditional write that goes through can lag like any other write. It isn't a read, so a client
+that's refused may go on seeing the old value, even under `:causal`. A loop like that one is a wait,
+which `patience` ends.
+
+A client has read what a strong read showed it, with all that your guarantees make of that. But the
+read settles nothing, so without `:monotonic_reads` that client's next plain get may be stale again.
+Strong reads play no part in choices or patience.
+
+Each entry in a diagnosis's `strong_reads` is `:gets(key)` or `:listings(prefix)`. It stands for all
+gets of that key, tagged or not, or all listings with exactly that prefix, by any client. With all
+of those strong, and only the guarantees that you chose, a search finds no failure. With any one
+left out, some run fails, though maybe not the one that's reported. The list is empty if the logic
+fails with no stale read, or if the diagnosis gave up because ten entries weren't enough. A short
+list may exist even then.
+
+Finding the list runs your logic past the reported failure. So a panic or an endless loop that lies
+behind that failure ends the test too, with no diagnosis.
 
 ## The guarantees
 Each get or listing is answered by some replica, which has some of the writes. With no guarantee,
@@ -136,7 +194,8 @@ just a few keys. These are slower:
   calls, a tenth of them listings, can take ten seconds.
 
 A diagnosis takes about 20 searches, and more if it has to find a limit on staleness. It also takes
-a few runs for each stale read that mattered.
+a few runs for each stale read that mattered, and a search or two for each strong read that it
+tries.
 
 ## What's proved
 The proofs cover the calls that return, so they don't rule out a panic or an endless loop. Those
@@ -151,6 +210,12 @@ about the store's calls are checked for values of Text and of Int, and for no ot
 - One replica could have all the entries of a listing at once.
 - After a settle, and until the next write, every get and listing agrees with `contents()`, which
   has each key's newest value.
+- A tagged get's value is what the version with that tag held.
+- A conditional write goes through exactly when its condition is true of the newest version. It then
+  makes the key's next version and returns its tag, and otherwise changes no version. It's never
+  recorded as a read.
+- A strong read agrees with `contents()`, and the record has what it showed. It writes nothing, and
+  changes no choice, count of reads or patience.
 - No store takes more than its setup's `max_steps`. It begins at none, each call takes the steps
   that are given above, and it never holds more writes and stale reads than it has taken steps.
 
@@ -165,6 +230,13 @@ fixed names for their clients and keys.
   deleted, doesn't come back to that client.
 - Under `:causal`, a client that gets a reply can then get the question that its author had read,
   where both keys began as missing.
+- A `put_if` or `delete_if` with the tag from a strong get goes through.
+
+These two hold even if the calls in between do write the key.
+
+- Of two conditional writes with the same key and tag, at most one goes through.
+- A conditional write with the tag from a get either replaces just the value that the get showed, or
+  leaves the key as it was.
 
 ## What's checked at run time
 - The clock never goes back, or past about 36,000 years. `advance` panics instead.
@@ -187,9 +259,13 @@ the diagnosis.
 - Where searches are exhaustive, logic passes under just the guarantees that cover one of its
   `needs`, and each trial has its true effect. Where they aren't, no need and no trial that helps is
   covered by guarantees that failed in some run.
+- Logic that's rewritten with the `strong_reads` passes a check, and some run fails with any one
+  left out. No run that the diagnosis saw fail, and that your guarantees allow, had them all fresh.
+- A strong read settles nothing, and doesn't count toward the tenth of `runs`.
 - Code that waits for a write that was made comes to an end, as one client or as a new one on each
-  try. In a check, a wait for a listing doesn't take more tries for having more keys.
+  try. So does a loop that gets a tag and tries its write again. In a check, a wait for a listing
+  doesn't take more tries for having more keys.
 - In a check, clients that read in the all-fresh run and don't wait hide no stale read after them.
 - A run that stays within `max_steps` doesn't panic for it, and gets the same answers as with a
   higher limit. A test that goes past it prints the setting's name and the first ten stale reads.
-- Tasks can share a store.
+- Tasks can share a store, and race to write with one tag.

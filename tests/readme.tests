@@ -29,3 +29,31 @@ test "one run, and its replay" {
   again.put("ann", "stock", 2)
   expect again.get("bo", "stock") == 3
 }
+
+data LostUpdate {}
+
+fn add_one(edit store: Replica<Int>, client: Str) {
+  store.put(client, "n", 1 + (store.get(client, "n") else 0))
+}
+
+fn add_one_safely(edit store: Replica<Int>, client: Str) {
+  loop {
+    got = store.get_tagged(client, "n")
+    if store.put_if(client, "n", got.tag, 1 + (got.value else 0)) is not none { return }
+  }
+}
+
+fn count_to_two(edit store: Replica<Int>, add: fn(edit Replica<Int>, Str)) {
+  for client in ["ann", "bo"] { add(edit store, client) }
+  if store.contents().get("n") != 2 { fail LostUpdate {} }
+}
+
+test "a counter loses an update, until its write is conditional" {
+  expect Setup<Int> {}.check((edit store) => count_to_two(edit store, add_one)) fails Diagnosis {
+    needs: [[:strong]],
+    strong_reads: [:gets("n")],
+    ..,
+  }
+
+  _ = Setup<Int> {}.check((edit store) => count_to_two(edit store, add_one_safely))
+}

@@ -1,10 +1,7 @@
 # Notes
 
 ## Open questions
-- **Should a diagnosis be able to skip `strong_reads`?** Looking for them runs the logic past the
-  failure that's reported. If an endless loop or a panic lies there, `check` now panics, where it
-  used to give a diagnosis. The package can't catch a panic in the logic, and the list has to cover
-  unreported failures, so that stands. A setting could turn the list off.
+None.
 
 ## Rules that must always hold
 1. I never get an answer that the guarantees I chose forbid.
@@ -29,6 +26,8 @@
 13. A strong read always agrees with `contents()`.
 14. With all of a diagnosis's `strong_reads` made strong, and only the guarantees that I chose, a
     search finds no failure. With any one left out, some run really fails.
+15. After `settle_under`, every client's gets and listings of a key under that prefix agree with
+    `contents()`, until that key's next write.
 
 ## Other rules
 - Each of the eight guarantees has its weakest usual meaning, since a fake that's kinder than the
@@ -65,6 +64,11 @@
 - A client has read what a strong read showed it, deletions too. Such a read settles nothing, is
   never a choice, moves no choice's count and plays no part in patience, so its client stays new to
   the key. It takes the steps of its plain call.
+- `settle_under` settles each write so far under its prefix, even an overwritten one. By rule 1, it
+  also settles whatever the guarantees say a replica has with those writes, under any prefix. By
+  rule 5, it settles nothing else.
+- `settle_under` is no client's read or write, is never a choice, moves no choice's count and plays
+  no part in patience. It takes the steps of a listing of its prefix, even the empty one.
 - While a failure is being reduced, any failure of the logic counts, so the error that's reported
   may not be the first that was met.
 - `needs` has only the weakest additions, and has `:strong` only if nothing else will do. A limit on
@@ -74,6 +78,8 @@
   the same one is always given. Once more than ten entries are gathered, the list is left empty.
 - `strong_reads` also stops each failure that the diagnosis only met under stronger guarantees, if
   it replays under the chosen ones. So a search that isn't exhaustive may pass without some entry.
+- A diagnosis always looks for `strong_reads`, and no setting turns that off. That runs the logic
+  past the reported failure, so `check` panics if an endless loop or a panic lies there.
 - Logic that fails with no stale read gets a diagnosis with no stale reads, no needs and no strong
   reads.
 - Given several limits on staleness, the tightest counts. A limit of 0s is the same as `:strong`.

@@ -36,8 +36,8 @@ pub data Setup<V: Owned + Copy> {
   runs: Count = 1000,
   // Decides the random runs among those.
   seed: Int = 0,
-  // The call that would take a store past this many steps panics. A listing is a step for each key
-  // that it reads, and at least one. Each other call of the Store port is one.
+  // The call that would take a store past this many steps panics. A listing or `settle_under` is a
+  // step for each key under its prefix, and at least one. Each other call of the port is one.
   max_steps: Count = 3_000_000,
 }
 
@@ -223,6 +223,10 @@ pub port Store<V: Owned + Copy> {
 
   // Brings every write so far to every replica. Later writes can lag again.
   settle()
+
+  // The same for each write so far to a key that begins with the prefix. Other writes come along
+  // only where a guarantee says that a replica has them with one of those.
+  settle_under(prefix: Str)
 }
 
 pub Replica<V> is Store<V> {
@@ -404,6 +408,12 @@ pub Replica<V> is Store<V> {
 
     @take_steps(1)
     @tracker.settle()
+  }
+
+  pub fn settle_under(edit self, prefix: Str) {
+    keys = @keys.under(prefix)
+    @take_steps(max(1, keys.size))
+    for key in keys { @tracker.settle_key(key) }
   }
 }
 

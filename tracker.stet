@@ -17,6 +17,10 @@ pub type Tracker {
   pub readonly now: Duration = 0s,
   // How many writes had been made when the store last settled.
   settled: Size = 0,
+  // The version that each key had when it last settled by itself.
+  settled_versions: Map<Text, Version> = Map(),
+  // The writes up to those versions, and all that a replica has to have with them.
+  settled_view: View = View.new(),
   // The writes that a replica needs before it may answer each client.
   needs: Map<Text, View> = Map(),
   // Every write that a client has been shown.
@@ -65,7 +69,9 @@ pub fn Tracker.oldest_allowed(self, client: Str, key: Str) -> Version {
     enforces_all(self, client, position)
   }
 
-  everywhere = @history.version_after(@count_everywhere(), key)
+  everywhere =
+    max(@history.version_after(@count_everywhere(), key), @settled_view.version(@history, key))
+
   needs = @needs.get(client) else return everywhere
   max(everywhere, needs.version(@history, key))
 }
@@ -207,6 +213,19 @@ pub fn Tracker.settle(edit self) {
 
   @settled = @history.writes.size
 }
+
+// Brings each write to one key to every replica. The newest isn't enough, since one that it
+// overwrote may have other causes.
+pub fn Tracker.settle_key(edit self, key: Str) {
+  newest = @history.newest(key)
+  for done in @settled_version(key)..newest {
+    add_to_view(edit @settled_view, @history, @rules, @history.position_of(key, done + 1))
+  }
+
+  @settled_versions[key] = newest
+}
+
+pub fn Tracker.settled_version(self, key: Str) -> Version { @settled_versions.get(key) else 0 }
 
 // The claims above rest on these definitions, which say what the guarantees mean.
 

@@ -104,6 +104,25 @@ test "a strong read takes the steps of its plain call" {
   expect runs_out_of_steps(() => write_and_read_strongly(7))
 }
 
+fn write_and_settle_under(max_steps: Int, prefixes: [Text]) -> Replica<Int> {
+  var store = Setup<Int> { max_steps }.start(:oldest)
+  store.put("ann", "a/1", 1)
+  store.put("ann", "a/2", 2)
+  store.delete("ann", "a/2")
+  for prefix in prefixes { store.settle_under(prefix) }
+  store
+}
+
+test "settle_under takes a step for each key, even a deleted one, and at least one" {
+  _ = write_and_settle_under(6, ["a/", "b"])
+  expect runs_out_of_steps(() => {
+    var store = write_and_settle_under(6, ["a/", "b"])
+    _ = store.get("bo", "a/1")
+  })
+
+  expect runs_out_of_steps(() => { _ = write_and_settle_under(4, ["a/"]) })
+}
+
 test "each run of a check has all of the steps, and no more" {
   expect Setup<Int> { max_steps: 5 }.check(write_and_list).runs == 6
   expect runs_out_of_steps(() => {
@@ -120,7 +139,7 @@ fn wander(setup: Setup<Int>, strategy: Strategy, seed: Int) -> (List<List<Int>>,
     client = "client {rng.below(2)}"
     key = "{rng.below(2)}/{rng.below(3)}"
     steps += 1
-    match rng.below(6) {
+    match rng.below(7) {
       0 => {
         store.put(client, key, call)
         known.add(key)
@@ -136,6 +155,11 @@ fn wander(setup: Setup<Int>, strategy: Strategy, seed: Int) -> (List<List<Int>>,
         steps += max(1, known.count(each => each.starts_with(prefix))) - 1
       }
       4 => store.advance(1s * rng.below(2))
+      5 => {
+        prefix = key.first_bytes(rng.below(4))
+        store.settle_under(prefix)
+        steps += max(1, known.count(each => each.starts_with(prefix))) - 1
+      }
       else => store.settle()
     }
 

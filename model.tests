@@ -69,6 +69,12 @@ pub fn Model.advance(edit self, span: Duration) { @now += span }
 
 pub fn Model.settle(edit self) { @settled = (1 << @writes.size) - 1 }
 
+pub fn Model.settle_under(edit self, prefix: Str) {
+  for index, write in @writes {
+    if write.key.starts_with(prefix) { @settled |= 1 << index }
+  }
+}
+
 // Each answer has a version for each of the keys.
 pub fn Model.legal_answers(self, client: Str, keys: [Text]) -> Set<List<Int>> {
   var answers = Set<List<Int>>()
@@ -142,10 +148,12 @@ pub type Step =
   | list_strong(Text, Text)
   | advance
   | settle
+  | settle_under(Text)
 
 // In order, as a listing has them.
 pub const all_keys: List<Text> = ["a/1", "a/2", "b"]
 pub const clients: List<Text> = ["ann", "bo", "cy"]
+pub const prefixes: List<Text> = ["", "a/", "a/1", "a/2", "b", "c"]
 
 // Key a/1 is missing at first.
 pub const initial: Map<Text, Int> = Map.of_pairs([("a/2", 0), ("b", 0)])
@@ -160,13 +168,14 @@ pub fn story(edit rng: random.Rng, size: Int) -> List<Step> {
     client = clients[rng.below(clients.size)]
     key = all_keys[rng.below(all_keys.size)]
     may_write = steps.count(step => step is :put(_, _) | :delete(_, _)) < max_writes
-    steps.push(match rng.below(30) {
+    steps.push(match rng.below(32) {
       0 => :settle
       1..=3 => :advance
       4..=10 if may_write => :put(client, key)
       11..=13 if may_write => :delete(client, key)
       14..=16 => :list(client, "")
       17..=18 => :list(client, "a/")
+      19..=20 => :settle_under(prefixes[rng.below(prefixes.size)])
       else => :get(client, key)
     })
   }

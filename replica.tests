@@ -2,6 +2,7 @@ import json
 import random
 import tasks
 import ./model { Model, Step }
+import ./samples
 
 fn shop(guarantees: [Guarantee]) -> Setup<Int> {
   Setup { guarantees, initial: Map.of_pairs([("tea", 3), ("jam", 5)]) }
@@ -293,6 +294,11 @@ fn tell(edit store: Replica<Stamp>, guarantees: [Guarantee], story: [Step]) -> L
         store.settle()
         plain.settle()
       }
+      :settle_under(prefix) => {
+        store.settle_under(prefix)
+        plain.settle_under(prefix)
+        expect store.choices().size == earlier
+      }
     }
   }
 
@@ -330,6 +336,49 @@ test "replaying saved choices gives the same answers" (seed: Int) {
     var again = story_setup(guarantees).start(:replay(saved))
     expect tell(edit again, guarantees, story) == answers
     expect again.stale_reads() == first.stale_reads()
+  }
+}
+
+// With so little patience, using any of it up would soon show.
+test "settle_under acts as settle with the empty prefix, and not at all with an unwritten one" (
+  seed: Int,
+) {
+  set_time_limit(120s)
+  var rng = random.new(seed)
+  for guarantees in model.every_mix().filter(_ => rng.chance(0.3)) {
+    story = model.story(edit rng, 24)
+    setup = Setup<Int> { guarantees, initial: Map.of_pairs([("unwritten", 0)]), patience: 2 }
+    var whole = setup.start(if rng.chance(0.2) { :oldest } else { :erratic(rng.below(1_000_000)) })
+    _ = samples.values_seen(edit whole, story[..8])
+
+    var under = copy whole
+    under.settle_under("unwritten")
+    expect samples.values_seen(edit under, story[8..16])
+      == samples.values_seen(edit whole, story[8..16])
+
+    under.settle_under("")
+    whole.settle()
+    expect samples.values_seen(edit under, story[16..])
+      == samples.values_seen(edit whole, story[16..])
+    expect under.stale_reads() == whole.stale_reads()
+  }
+}
+
+test "tasks can deploy through the port at once, and the orders between still lag" {
+  var store = Setup<Int> {}.start(:oldest)
+  with Store = edit store {
+    simulate(only: [], () => tasks.each_index(3, index => {
+      client = model.clients[index]
+      for round in 1..=3 {
+        Store<Int>.put(client, "orders/{client}", round)
+        Store<Int>.put(client, "config/{client}", round)
+        _ = tasks.yield_now()
+        Store<Int>.settle_under("config/")
+        _ = tasks.yield_now()
+        expect Store<Int>.get("di", "config/{client}") == round
+        expect Store<Int>.list("di", "orders/").is_empty()
+      }
+    }))
   }
 }
 

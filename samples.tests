@@ -63,6 +63,7 @@ pub fn values_seen(edit store: Replica<Int>, story: [Step]) -> List<Int?> {
       }
       :advance => store.advance(1s)
       :settle => store.settle()
+      :settle_under(prefix) => store.settle_under(prefix)
       :get(client, key) => seen.push(store.get(client, key))
       :get_tagged(client, key) => seen.push(store.get_tagged(client, key).value)
       :get_strong(client, key) => seen.push(store.get_strong(client, key))

@@ -151,6 +151,7 @@ fn legal_runs(plain: Model, story: [Step]) -> List<List<Int?>> {
     :put_if_missing(client, key) => _ = next.put_if_missing(client, key)
     :advance => next.advance(1s)
     :settle => next.settle()
+    :settle_under(prefix) => next.settle_under(prefix)
     :get_strong(client, prefix)
         | :get_tagged_strong(client, prefix)
         | :list_strong(client, prefix) => {
@@ -195,22 +196,44 @@ fn tally(runs: [List<Int?>]) -> Map<List<Int?>, Int> {
 }
 
 // The stories above are too short for many writes to depend on each other.
+fn tangled_writes(edit rng: random.Rng) -> List<Step> {
+  var story = List<Step>()
+  for _ in 0..7 {
+    client = model.clients[rng.below(3)]
+    if rng.chance(0.2) { story.push(:get(client, model.all_keys[rng.below(3)])) }
+    story.push(:put(client, model.all_keys[rng.below(3)]))
+  }
+
+  story
+}
+
+fn expect_each_legal_run(guarantees: [Guarantee], story: [Step]) {
+  var seen = List<List<Int?>>()
+  setup = Setup<Int> { guarantees, initial: model.initial, runs: 1_000_000 }
+  _ = setup.check((edit store) => seen.push(samples.values_seen(edit store, story)))
+  expect tally(seen) == tally(legal_runs(Model.new(guarantees), story))
+}
+
 test "a search makes each legal listing once, however its writes are tangled" (seed: Int) {
   set_time_limit(120s)
   var rng = random.new(seed)
   for guarantees in model.every_mix().filter(_ => rng.chance(0.3)) {
-    var story = List<Step>()
-    for _ in 0..7 {
-      client = model.clients[rng.below(3)]
-      if rng.chance(0.2) { story.push(:get(client, model.all_keys[rng.below(3)])) }
-      story.push(:put(client, model.all_keys[rng.below(3)]))
+    expect_each_legal_run(guarantees, tangled_writes(edit rng) + [:list("ann", "")])
+  }
+}
+
+test "a search makes each legal run once, when some tangled writes have settled" (seed: Int) {
+  set_time_limit(120s)
+  var rng = random.new(seed)
+  for guarantees in model.every_mix().filter(_ => rng.chance(0.3)) {
+    var story = tangled_writes(edit rng)
+    for _ in 0..2 {
+      prefix = model.prefixes[rng.below(model.prefixes.size)]
+      story.insert(1 + rng.below(story.size), :settle_under(prefix))
     }
 
-    story.push(:list("ann", ""))
-    var seen = List<List<Int?>>()
-    setup = Setup<Int> { guarantees, initial: model.initial, runs: 1_000_000 }
-    _ = setup.check((edit store) => seen.push(samples.values_seen(edit store, story)))
-    expect tally(seen) == tally(legal_runs(Model.new(guarantees), story))
+    story.push(:get("di", model.all_keys[rng.below(3)]))
+    expect_each_legal_run(guarantees, story + [:list("ann", "")])
   }
 }
 
@@ -273,6 +296,7 @@ fn run_with_one_oldest(guarantees: [Guarantee], story: [Step], stale_step: Int) 
       :put_if_missing(client, key) => _ = plain.put_if_missing(client, key)
       :advance => plain.advance(1s)
       :settle => plain.settle()
+      :settle_under(prefix) => plain.settle_under(prefix)
       :get_strong(client, prefix)
           | :get_tagged_strong(client, prefix)
           | :list_strong(client, prefix) => {

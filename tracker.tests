@@ -142,6 +142,13 @@ test "it allows exactly the answers that the model does" (seed: Int) {
           tracker.settle()
           plain.settle()
         }
+        :settle_under(prefix) => {
+          for key in model.all_keys.filter(key => key.starts_with(prefix)) {
+            tracker.settle_key(key)
+          }
+
+          plain.settle_under(prefix)
+        }
       }
     }
   }

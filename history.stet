@@ -99,6 +99,8 @@ pub fn History.version_after(self, count: Size, key: Str) -> Version {
     if write.key == key { (write.version <= result) == (position < count) }
   }
 
+  // Each read asks this, and the count is often 0, so it pays to skip the lookup.
+  if count == 0 { return 0 }
   positions = @positions_by_key.get(key) else return 0
   positions.partition_point(position => position < count)
 }

@@ -69,11 +69,18 @@ pub fn Tracker.oldest_allowed(self, client: Str, key: Str) -> Version {
     enforces_all(self, client, position)
   }
 
-  everywhere =
-    max(@history.version_after(@count_everywhere(), key), @settled_view.version(@history, key))
-
+  everywhere = @version_everywhere(key)
   needs = @needs.get(client) else return everywhere
   max(everywhere, needs.version(@history, key))
+}
+
+// The oldest version of a key that any replica has.
+fn Tracker.version_everywhere(self, key: Str) -> Version {
+  version = @history.version_after(@count_everywhere(), key)
+
+  // Most stores never settle a key by itself, and asking the empty view would slow their reads.
+  if @settled_versions.is_empty() { return version }
+  max(version, @settled_view.version(@history, key))
 }
 
 // How many of the first writes every replica has.

@@ -18,6 +18,7 @@ pub type Step<V: Owned + Copy> =
   | list_strong(Text, Text)
   | advance(Span)
   | settle
+  | settle_under(Text)
 
 // Makes any calls by any clients, apart from writes to the keys that a law is about.
 fn meanwhile<V: Owned + Copy>(edit store: Replica<V>, steps: [Step<V>], spared: [Text]) {
@@ -48,6 +49,7 @@ fn meanwhile<V: Owned + Copy>(edit store: Replica<V>, steps: [Step<V>], spared: 
       :list_strong(client, prefix) => _ = store.list_strong(client, prefix)
       :advance(span) => store.advance(span)
       :settle => store.settle()
+      :settle_under(prefix) => store.settle_under(prefix)
     }
   }
 }
@@ -198,6 +200,51 @@ pub fn clients_agree_once_settled(
   got = store.get(getter, key)
   listing = store.list(lister, "")
   got == contents.get(key) and listing.get(key) == contents.get(key)
+}
+
+// The listing may have any prefix that the key is under.
+pub fn settled_key_agrees_until_its_next_write(
+  scene: Scene,
+  client: Text,
+  key: Text,
+  settled: Text,
+  listed: Text,
+  is_listing: Bool,
+) -> Bool {
+  require key.starts_with(settled) and key.starts_with(listed)
+  claim result
+
+  var store = scene.setup.start(scene.strategy)
+  meanwhile(edit store, scene.gaps[0], [])
+  store.settle_under(settled)
+  meanwhile(edit store, scene.gaps[1], [key])
+  contents = store.contents()
+  prove if newest(store, key) > 0 {
+    store.tracker.must_see(client, store.tracker.history.position_of(key, newest(store, key)))
+  }
+
+  got = if is_listing { store.list(client, listed).get(key) } else { store.get(client, key) }
+  got == contents.get(key)
+}
+
+// Every replica has the setting, so one that missed the order would break the guarantee.
+pub fn settled_write_brings_its_authors_earlier_one(scene: Scene) -> Bool {
+  require scene.setup.guarantees.has(:monotonic_writes)
+  claim result
+
+  var store = scene.setup.start(scene.strategy)
+  meanwhile(edit store, scene.gaps[0], [])
+  spec order = store.tracker.history.writes.size
+  store.put("ann", "order", 1)
+  meanwhile(edit store, scene.gaps[1], ["order"])
+  spec setting = store.tracker.history.writes.size
+  store.put("ann", "setting", 2)
+  meanwhile(edit store, scene.gaps[2], ["order"])
+  store.settle_under("setting")
+  meanwhile(edit store, scene.gaps[3], ["order"])
+  prove store.tracker.must_precede(order, setting) and store.tracker.must_see("bo", setting)
+  prove store.tracker.must_see("bo", order)
+  store.get("bo", "order") == 1
 }
 
 // A put_if of the value, or a delete_if if it's none. Returns whether it went through.

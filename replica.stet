@@ -411,9 +411,32 @@ pub Replica<V> is Store<V> {
   }
 
   pub fn settle_under(edit self, prefix: Str) {
+    claim every key: Text {
+      @tracker.settled_version(key)
+        == if key.starts_with(prefix) {
+          @tracker.history.newest(key)
+        } else {
+          (old @tracker).settled_version(key)
+        }
+    }
+
+    claim @has_same_writes_and_choices(old self) and @tracker.sightings == old @tracker.sightings
+    claim @steps == old @steps + max(1, (old @keys).under(prefix).size)
+
     keys = @keys.under(prefix)
     @take_steps(max(1, keys.size))
-    for key in keys { @tracker.settle_key(key) }
+    for index, key in keys {
+      invariant every any_key: Text {
+        @tracker.settled_version(any_key)
+          == if keys[..index].has(any_key) {
+            @tracker.history.newest(any_key)
+          } else {
+            (old @tracker).settled_version(any_key)
+          }
+      }
+
+      @tracker.settle_key(key)
+    }
   }
 }
 
@@ -621,9 +644,17 @@ pub spec fn Replica.has_shown_newest(self, client: Str, key: Str) -> Bool {
 
 // Whether nothing has been written, settled, counted or chosen.
 pub spec fn Replica.is_undisturbed(self, earlier: Replica<V>) -> Bool {
+  @has_same_writes_and_choices(earlier)
+    and @tracker.has_settled() == earlier.tracker.has_settled()
+    and every key: Text {
+      @tracker.settled_version(key) == earlier.tracker.settled_version(key)
+    }
+}
+
+// Whether nothing has been written, counted or chosen, and no time has passed.
+pub spec fn Replica.has_same_writes_and_choices(self, earlier: Replica<V>) -> Bool {
   @tracker.history.writes == earlier.tracker.history.writes
     and @elapsed() == earlier.elapsed()
-    and @tracker.has_settled() == earlier.tracker.has_settled()
     and identical(@values, earlier.values)
     and identical(@counter, earlier.counter)
     and identical(@chooser, earlier.chooser)

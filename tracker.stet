@@ -27,6 +27,13 @@ pub type Tracker {
   pub readonly sightings: ProofOnly<List<Sighting>> = proof_only([]),
 }
   claim @settled <= @history.writes.size
+  claim every key, version in @settled_versions { version <= @history.newest(key) }
+  claim is_sound(@settled_view, @history, @rules) and @settled_view.scope is none
+  claim every position, write in @history.writes {
+    if write.version <= (@settled_versions.get(write.key) else 0) {
+      @settled_view.has(@history, position)
+    }
+  }
   claim every write in @history.writes { write.at <= @now }
   claim every _, view in @needs { is_sound(view, @history, @rules) and view.scope is none }
   claim if @rules.read_your_writes {
@@ -224,8 +231,21 @@ pub fn Tracker.settle(edit self) {
 // Brings each write to one key to every replica. The newest isn't enough, since one that it
 // overwrote may have other causes.
 pub fn Tracker.settle_key(edit self, key: Str) {
+  claim @settled_version(key) == @history.newest(key)
+  claim every other: Text {
+    other == key or @settled_version(other) == (old self).settled_version(other)
+  }
+
   newest = @history.newest(key)
   for done in @settled_version(key)..newest {
+    invariant is_sound(@settled_view, @history, @rules) and @settled_view.scope is none
+    invariant every position, write in @history.writes {
+      if write.version
+          <= if write.key == key { done } else { (old self).settled_version(write.key) } {
+        @settled_view.has(@history, position)
+      }
+    }
+
     add_to_view(edit @settled_view, @history, @rules, @history.position_of(key, done + 1))
   }
 
@@ -256,6 +276,7 @@ pub spec fn Tracker.must_see(self, client: Str, position: Int) -> Bool {
 pub spec fn Tracker.owes(self, client: Str, position: Int) -> Bool {
   0 <= position < @history.writes.size
     and (position < @settled
+      or @history.writes[position].version <= @settled_version(@history.writes[position].key)
       or (@rules.staleness_limit is some(limit)
         and @now.micros() - @history.writes[position].at.micros() >= limit.micros())
       or (@rules.read_your_writes and @history.writes[position].client == client)
@@ -324,6 +345,7 @@ pub spec fn Tracker.continues(self, earlier: Tracker) -> Bool {
   @rules == earlier.rules
     and @now >= earlier.now
     and @settled >= earlier.settled
+    and (every key: Text { @settled_version(key) >= earlier.settled_version(key) })
     and @history.writes.size >= earlier.history.writes.size
     and (every position, write in earlier.history.writes { @history.writes[position] == write })
     and @sightings.size >= earlier.sightings.size

@@ -26,6 +26,8 @@ spec fn is_cause_from(history: History, cause: Int, client: Str, start: Int) -> 
 spec fn is_enforced(tracker: Tracker, client: Str, position: Int) -> Bool {
   0 <= position < tracker.history.writes.size
     and (position < tracker.settled
+      or (not tracker.settled_versions.is_empty()
+        and tracker.settled_view.has(tracker.history, position))
       or (tracker.rules.staleness_limit is some(limit)
         and tracker.now.micros() - tracker.history.writes[position].at.micros() >= limit.micros())
       or is_needed(tracker.needs, tracker.history, client, position))

@@ -237,7 +237,7 @@ pub fn Tracker.settle_key(edit self, key: Str) {
   }
 
   newest = @history.newest(key)
-  for done in @settled_version(key)..newest {
+  for done in (@settled_versions.get(key) else 0)..newest {
     invariant is_sound(@settled_view, @history, @rules) and @settled_view.scope is none
     invariant every position, write in @history.writes {
       if write.version
@@ -251,8 +251,6 @@ pub fn Tracker.settle_key(edit self, key: Str) {
 
   @settled_versions[key] = newest
 }
-
-pub fn Tracker.settled_version(self, key: Str) -> Version { @settled_versions.get(key) else 0 }
 
 // The claims above rest on these definitions, which say what the guarantees mean.
 
@@ -339,6 +337,9 @@ pub spec fn Tracker.can_have_both(
 
 // Whether nothing has been written since the store last settled.
 pub spec fn Tracker.has_settled(self) -> Bool { @settled >= @history.writes.size }
+
+// The version that a key had when it last settled by itself, or 0 if it never has.
+pub spec fn Tracker.settled_version(self, key: Str) -> Int { @settled_versions.get(key) else 0 }
 
 // Whether this record has all that an earlier one had, under the same rules.
 pub spec fn Tracker.continues(self, earlier: Tracker) -> Bool {

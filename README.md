@@ -69,6 +69,7 @@ Keys are text, and values are any type that can be copied. A client is any name.
 | `get_strong`, `get_tagged_strong`, `list_strong` | Answer as their plain calls do, but always with the newest. |
 | `advance(5s)`, `elapsed()` | Moves or reads the store's clock. Nothing else moves it. |
 | `settle()` | Brings every write so far to every replica. |
+| `settle_under(prefix)` | The same, for each write so far to a key that begins with the prefix. |
 | `contents()` | Returns what the store will hold once it settles, for your assertions. |
 | `choices()`, `stale_reads()` | Return the stale reads so far, to replay or to inspect. |
 
@@ -85,9 +86,10 @@ only come because of a stale read do use it up, since they look just like a wait
 Some loops never end, such as one that writes something new on each try and waits to see that, or
 one that waits for a count that has lost an update. So a `Setup` also has `max_steps` (3,000,000).
 Each put, delete or get of any kind is one step, even if it's refused, and so is each advance and
-settle. A listing, strong or not, is one for each key that it reads, even a deleted one, and at least
-one. Each store counts its own steps, so each run of a check begins at none. The call that would go
-past the limit panics, and a test then prints the run's first ten stale reads.
+`settle()`. A listing, strong or not, is one for each key that it reads, even a deleted one, and at
+least one. `settle_under` takes the steps of a listing of its prefix. Each store counts its own
+steps, so each run of a check begins at none. The call that would go past the limit panics, and a
+test then prints the run's first ten stale reads.
 
 Raise the limit if your test really is that long. Patience is for each key, so even a wait that
 would end can reach the default: one that gets hundreds of keys on each try, or that lists tens of
@@ -111,6 +113,25 @@ test "one run, and its replay" {
   expect again.get("bo", "stock") == 3
 }
 ```
+
+## Settling some keys
+```stet
+test "a deploy waits for its settings, while orders still lag" {
+  var store = Setup<Int> {}.start()
+  store.put("ann", "orders/1", 20)
+  store.put("ops", "config/rate", 5)
+  store.settle_under("config/")
+  expect store.get("bo", "config/rate") == 5
+  expect store.get("bo", "orders/1") is none
+}
+```
+
+`settle_under` covers deletes and conditional writes too, and later writes can lag again. It's no
+client's read or write, doesn't move the clock and is never among the choices.
+
+Your guarantees still hold, so one about the order of writes can bring other keys along. Under
+`:consistent_prefix`, bo would find that order, since no replica has the rate without it. Under
+`:monotonic_writes`, he would if "ops" had put it. Nothing else settles.
 
 ## Conditional writes and strong reads
 A version's tag is the count of writes to its key up to it, deletes included. A key begins at tag 0,
@@ -210,6 +231,8 @@ about the store's calls are checked for values of Text and of Int, and for no ot
 - One replica could have all the entries of a listing at once.
 - After a settle, and until the next write, every get and listing agrees with `contents()`, which
   has each key's newest value.
+- `settle_under` records just the keys under its prefix as settled. It changes no value, tag, choice,
+  count of reads or patience, doesn't move the clock and is never recorded as a read.
 - A tagged get's value is what the version with that tag held.
 - A conditional write goes through exactly when its condition is true of the newest version. It then
   makes the key's next version and returns its tag, and otherwise changes no version. It's never
@@ -231,6 +254,10 @@ fixed names for their clients and keys.
 - Under `:causal`, a client that gets a reply can then get the question that its author had read,
   where both keys began as missing.
 - A `put_if` or `delete_if` with the tag from a strong get goes through.
+- After `settle_under`, any client's get or listing of a key under that prefix agrees with
+  `contents()`.
+- Under `:monotonic_writes`, once `settle_under` has settled a put, another client gets its author's
+  earlier put outside the prefix.
 
 These two hold even if the calls in between do write the key.
 
@@ -261,6 +288,9 @@ the diagnosis.
   covered by guarantees that failed in some run.
 - Logic that's rewritten with the `strong_reads` passes a check, and some run fails with any one
   left out. No run that the diagnosis saw fail, and that your guarantees allow, had them all fresh.
+- `settle_under` leaves every other answer possible that your guarantees allow, which is compared
+  with the model. With the empty prefix it gives the same answers as `settle()`, and with one that
+  no written key has, it changes none.
 - A strong read settles nothing, and doesn't count toward the tenth of `runs`.
 - Code that waits for a write that was made comes to an end, as one client or as a new one on each
   try. So does a loop that gets a tag and tries its write again. In a check, a wait for a listing
@@ -268,4 +298,4 @@ the diagnosis.
 - In a check, clients that read in the all-fresh run and don't wait hide no stale read after them.
 - A run that stays within `max_steps` doesn't panic for it, and gets the same answers as with a
   higher limit. A test that goes past it prints the setting's name and the first ten stale reads.
-- Tasks can share a store, and race to write with one tag.
+- Tasks can share a store, race to write with one tag, and settle a prefix at the same time.

@@ -30,6 +30,15 @@ test "one run, and its replay" {
   expect again.get("bo", "stock") == 3
 }
 
+test "a deploy waits for its settings, while orders still lag" {
+  var store = Setup<Int> {}.start()
+  store.put("ann", "orders/1", 20)
+  store.put("ops", "config/rate", 5)
+  store.settle_under("config/")
+  expect store.get("bo", "config/rate") == 5
+  expect store.get("bo", "orders/1") is none
+}
+
 data LostUpdate {}
 
 fn add_one(edit store: Replica<Int>, client: Str) {

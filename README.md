@@ -231,8 +231,8 @@ about the store's calls are checked for values of Text and of Int, and for no ot
 - One replica could have all the entries of a listing at once.
 - After a settle, and until the next write, every get and listing agrees with `contents()`, which
   has each key's newest value.
-- `settle_under` records just the keys under its prefix as settled. It changes no value, tag, choice,
-  count of reads or patience, doesn't move the clock and is never recorded as a read.
+- `settle_under` records just the keys under its prefix as settled. It changes no value, tag,
+  choice, count of reads or patience, doesn't move the clock and is never recorded as a read.
 - A tagged get's value is what the version with that tag held.
 - A conditional write goes through exactly when its condition is true of the newest version. It then
   makes the key's next version and returns its tag, and otherwise changes no version. It's never

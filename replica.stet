@@ -356,6 +356,16 @@ pub Replica<V> is Store<V> {
     }
 
     prove @records_listing(old self, client, prefix, entries, keys, versions)
+
+    // A key under the prefix was either served, or has never existed.
+    prove every key in keys { (old self).may_answer(client, key, entries.get(key)) }
+    prove every key: Text {
+      if key.starts_with(prefix) and not keys.has(key) {
+        (old @tracker).is_legal(client, key, 0)
+          and identical(entries.get(key), (old self).held(key, 0))
+      }
+    }
+
     entries
   }
 

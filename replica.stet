@@ -329,10 +329,6 @@ pub Replica<V> is Store<V> {
     }
 
     keys = @keys.under(prefix)
-    prove every key, _ in @values {
-      if key.starts_with(prefix) { keys.has(key) }
-    }
-
     versions = @serve(client, :list, prefix, keys)
 
     // The keys aren't known to differ, but one replica has only one version of each.
@@ -350,11 +346,11 @@ pub Replica<V> is Store<V> {
     }
 
     entries = @entries_at(keys, versions)
-    prove every index, key in keys { identical(entries.get(key), @held(key, versions[index])) }
     prove every index, key in keys {
       identical(entries.get(key), (old self).held(key, versions[index]))
     }
 
+    // These are the keys and versions that explain the listing.
     prove @records_listing(old self, client, prefix, entries, keys, versions)
 
     // A key under the prefix was either served, or has never existed.

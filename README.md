@@ -219,38 +219,42 @@ a few runs for each stale read that mattered, and a search or two for each stron
 tries.
 
 ## What's proved
-The proofs cover the calls that return, so they don't rule out a panic or an endless loop. Those
-about the store's calls are checked for values of Text and of Int, and for no other type.
+The proofs are about the store's calls, for values of Text and of Int. They leave three gaps.
 
-- What a get or a listing says of a key is what that key began as, or what a write made it.
-- That answer never misses a write that the guarantees owe the client: one that has settled or
-  reached the limit on staleness, its own, one that it has read, or a cause of those, however
-  indirect. This goes by the store's record of who wrote and read what.
-- That record has the guarantees that you chose, each put and delete, and each write that a get or
-  a listing showed, even a deletion. No call takes anything out of it.
+- They show that an answer is never too old, but not that it's ever stale. So it's only tested that
+  nothing reaches a replica sooner than it has to.
+- They don't cover `check`, apart from its limit on steps. Even that its stores begin with your
+  guarantees and `initial` contents is only tested.
+- They don't rule out a panic or an endless loop.
+
+These hold for any store that you `start`.
+
+- A get or a listing only shows what a key began as, or what a write made it.
+- It never misses a write that your guarantees promise the client, even through a chain of other
+  clients' reads and writes. A client that was shown a deletion has read that write too.
 - One replica could have all the entries of a listing at once.
-- After a settle, and until the next write, every get and listing agrees with `contents()`, which
-  has each key's newest value.
-- `settle_under` records just the keys under its prefix as settled. It changes no value, tag,
-  choice, count of reads or patience, doesn't move the clock and is never recorded as a read.
+- `contents()` has each key's newest value. After `settle()`, every get and listing agrees with it,
+  until the next write.
+- `settle_under` settles every key under its prefix. It's no client's read, and it changes no value,
+  tag, choice or patience, nor the clock. That other keys can still lag is only tested.
 - A tagged get's value is what the version with that tag held.
 - A conditional write goes through exactly when its condition is true of the newest version. It then
-  makes the key's next version and returns its tag, and otherwise changes no version. It's never
-  recorded as a read.
-- A strong read agrees with `contents()`, and the record has what it showed. It writes nothing, and
-  changes no choice, count of reads or patience.
-- No store takes more than its setup's `max_steps`. It begins at none, each call takes the steps
-  that are given above, and it never holds more writes and stale reads than it has taken steps.
+  makes the key's next version and returns its tag, and otherwise writes nothing. It's never a read.
+- A strong read agrees with `contents()`, and its client has then read what it showed. It writes
+  nothing, and plays no part in choices or patience.
+- Each call takes the steps that are given above, and no store takes more than `max_steps`. A store
+  never holds more writes and stale reads than it has taken steps.
 
-proved.stet also proves these from your side, with no word of the record. They're for a store of
-Int, with any strategy, and any calls in between that don't write the same keys. Some of them use
-fixed names for their clients and keys.
+Those proofs share one definition of what each guarantee promises. In case that's mistaken,
+proved.stet also proves the cases below from calls and their answers alone. They're for a store of
+Int with any strategy, and some use fixed names for their clients and keys. Other calls may come in
+between, if they don't write the same keys.
 
 - Under `:read_your_writes`, a client gets what it put.
-- Under a limit on staleness, another client gets it once that much time has passed.
+- Under a limit on staleness, another client gets a put right after an `advance` by that limit.
 - Under `:strong`, a get agrees with `contents()`.
-- Under `:monotonic_reads`, a key that began with a value, and that a listing has shown to be
-  deleted, doesn't come back to that client.
+- Under `:monotonic_reads`, once a client's listing shows that a key of `initial` was deleted, its
+  gets don't find that key again.
 - Under `:causal`, a client that gets a reply can then get the question that its author had read,
   where both keys began as missing.
 - A `put_if` or `delete_if` with the tag from a strong get goes through.

@@ -46,3 +46,55 @@ README.md or NOTES.md allows each of these, but they could hurt a user. The wors
 The claims bound how old an answer may be, but a store that was always fresh would meet them too. So
 "nothing else settles" is only tested, for `settle_under` and for every other call. I found no case
 where it's false.
+
+## 2027-01-08, of 7b38a89
+Two bugs, both in the diagnosis. I saw no illegal answer. The code is the same as in the review
+above, whose bug is still open.
+
+That review was mostly of short programs, so I tried tests that are too long for an exhaustive
+search: repeated waits by get and by listing, conditional writes that retry, polls of up to 6,000
+tries, pools of clients and large values. From a project that added the package, I also tried racing
+tasks in a `check`, one `check` inside another, NaN values, odd keys in a report and in saved JSON,
+and long keys in the `max_steps` message. Settings are the defaults unless others are given, and
+times and memory are for a built program.
+
+### Bug 1: a diagnosis blames dozens of stale reads that didn't matter
+- **Input:** `Setup<Int> {}.check` of this logic.
+  ```stet
+  for i in 1..=110 {
+    store.put("ann", "job", i)
+    while store.get("bo", "job") != i {}
+  }
+
+  if store.get("bo", "job") != 110 { fail Broken {} }
+  ```
+- **Right answer:** one stale read, bo's last get. SPEC.md says that a failure is reduced to the
+  stale reads that mattered. A stale read in a wait only makes bo ask again, and the logic fails
+  with every wait fresh: a replay of one choice, bo's get 111 of "job" with `behind: 1`, shows it.
+  With 40 rounds, the diagnosis has just the last get.
+- **What it did:** it listed 32 under "Stale reads that mattered", from get 80 to get 142. The first
+  31 are tries of waits that ended well. Of seeds 0 to 19, 12 gave such reads, and the longest list
+  had 52. With 1,000 rounds and seed 1, it had 91. The `needs` were right.
+- **One wait is enough:** ann puts 600 rows, and bo gets each. She puts "job", he waits for it, and
+  the logic fails if his next get misses it. With seed 3, it blames his gets 1 and 3 of "job",
+  though get 2 alone will do.
+
+### Bug 2: a diagnosis takes 7 GB for a test that stores 50 MB
+- **Input:** a `Setup<Text>`. Ann puts 50 photos of 1,000,000 bytes, and bo gets each until it's
+  there. She then puts "index", bo gets it three times, and the logic fails if all three miss it.
+- **Right answer:** the diagnosis, in memory that's near what the test stores. It has just the three
+  reads of "index", and no photo. Without the `fail`, the same `check` peaks at 50 MB. README.md
+  doesn't warn of large values.
+- **What it did:** it gave the diagnosis, but peaked at 7,115 MB. With photos of 100,000 bytes, it
+  took 719 MB. A machine with less to spare would run out of memory just when the test finds a bug.
+
+### For the owner to decide
+README.md allows these too, but they could hurt a user. The worse is first.
+
+1. **A pool of clients makes a small wait run out of steps.** "ops" puts 40 settings. Each try gets
+   them in order up to the first that's missing, as the next of 50 clients in turn, until one try
+   finds them all. `check` panics for `max_steps`, though with one client it passes in 4 seconds.
+   README.md says that a wait can reach the limit, but its example has hundreds of keys on each try.
+2. **Waiting for listings makes a short test's diagnosis slow.** Ann puts 60 parts, and after each,
+   bo lists them until he has them all. The logic fails if one more listing is short. That's 121
+   calls when all are fresh, and takes 73 seconds. With 20 parts it takes 10.

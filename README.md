@@ -216,7 +216,8 @@ just a few keys. These are slower:
 
 A diagnosis takes about 20 searches, and more if it has to find a limit on staleness. It also takes
 a few runs for each stale read that mattered, and a search or two for each strong read that it
-tries.
+tries. For values, it takes a few times the memory that your test stores, plus those that it
+reports.
 
 ## What's proved
 The proofs are about the store's calls, for values of Text and of Int. They leave three gaps.
@@ -286,6 +287,7 @@ the diagnosis.
 - A listing and `contents()` are in order of key.
 - Replaying recorded choices gives the same answers, in short runs and in runs of a million calls.
 - A reduced failure happens, with the error that's reported, and needs each of its stale reads.
+- A diagnosis holds no copy of a value for a stale read that it doesn't report.
 - Each retry under stronger guarantees keeps the rest of your setup.
 - Where searches are exhaustive, logic passes under just the guarantees that cover one of its
   `needs`, and each trial has its true effect. Where they aren't, no need and no trial that helps is

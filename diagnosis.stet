@@ -4,8 +4,8 @@ import ./choices { Choice }
 import ./guarantees { Guarantee, Rules }
 import ./reduction
 import ./remedies
-import ./replica { Diagnosis, Effect, Replica, Setup, Trial }
-import ./search { Failure }
+import ./replica { Diagnosis, Effect, Replica, Setup, StaleRead, Trial }
+import ./search { Unrepeatable }
 import ./strong_reads { FailingRun }
 
 pub fn diagnose<V: Owned + Copy, E>(
@@ -43,8 +43,19 @@ fn try_guarantees<V: Owned + Copy, E>(
     Trial { guarantee, effect: effect_of(guarantee, setup, known, passing, logic) }
   })
 
-  Failure { error, stale_reads } = take failure
-  Diagnosis { error, needs, strong_reads: [], stale_reads, trials }
+  stale_reads = stale_reads_in(setup, known, logic)
+  Diagnosis { error: take failure.error, needs, strong_reads: [], stale_reads, trials }
+}
+
+// Makes a failing run once more, for the values that it reads.
+fn stale_reads_in<V: Owned + Copy, E>(
+  setup: Setup<V>,
+  known: [Choice],
+  logic: fn(edit Replica<V>) fails E,
+) -> List<StaleRead<V>> {
+  var store = setup.start(:replay(known))
+  logic(edit store) catch _ { return store.stale_reads() }
+  fail Unrepeatable {}
 }
 
 // Of all the limits on staleness, this has the longest that's enough by itself, if one is.

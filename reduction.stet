@@ -10,7 +10,7 @@ pub fn reduce<V: Owned + Copy, E>(
   setup: Setup<V>,
   found: [Choice],
   logic: fn(edit Replica<V>) fails E,
-) -> Failure<V, E> {
+) -> Failure<E> {
   var best = search.attempt(setup, :replay(found), logic) else fail Unrepeatable {}
 
   // Either kind of change can make room for more of both.
@@ -22,20 +22,20 @@ pub fn reduce<V: Owned + Copy, E>(
   }
 
   // A search begins with the run that has no stale read, so that run has passed before.
-  if best.stale_reads.is_empty() and not found.is_empty() { fail Unrepeatable {} }
+  if best.misses.is_empty() and not found.is_empty() { fail Unrepeatable {} }
   best
 }
 
 // Tries doing without all of the stale reads, then each half, and so on down to each single one.
 fn drop_reads<V: Owned + Copy, E>(
   setup: Setup<V>,
-  edit best: Failure<V, E>,
+  edit best: Failure<E>,
   logic: fn(edit Replica<V>) fails E,
 ) {
-  var count = best.stale_reads.size
+  var count = best.misses.size
   while count > 0 {
     var start = 0
-    while start < best.stale_reads.size {
+    while start < best.misses.size {
       var fewer = best.choices()
       fewer.remove_range(start, min(start + count, fewer.size))
       if not adopt_if_failing(setup, edit best, fewer, logic) { start += count }
@@ -48,13 +48,13 @@ fn drop_reads<V: Owned + Copy, E>(
 // Tries moving each stale read toward the newest version, in smaller and smaller steps.
 fn freshen_reads<V: Owned + Copy, E>(
   setup: Setup<V>,
-  edit best: Failure<V, E>,
+  edit best: Failure<E>,
   logic: fn(edit Replica<V>) fails E,
 ) {
   var index = 0
-  while index < best.stale_reads.size {
-    var step = best.stale_reads[index].choice.behind - 1
-    while step > 0 and index < best.stale_reads.size {
+  while index < best.misses.size {
+    var step = best.misses[index].choice.behind - 1
+    while step > 0 and index < best.misses.size {
       var fresher = best.choices()
       if step < fresher[index].behind {
         fresher[index].behind -= step
@@ -71,7 +71,7 @@ fn freshen_reads<V: Owned + Copy, E>(
 // What's kept is what the store really served, which may be less than was asked of it.
 fn adopt_if_failing<V: Owned + Copy, E>(
   setup: Setup<V>,
-  edit best: Failure<V, E>,
+  edit best: Failure<E>,
   wanted: [Choice],
   logic: fn(edit Replica<V>) fails E,
 ) -> Bool {

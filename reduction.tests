@@ -86,7 +86,7 @@ test "a reduced failure happens, and needs each of its stale reads" (seed: Int) 
 
     var again = setup.start(:replay(reduced.choices()))
     expect samples.picky(edit again, story, salt) fails Broken { why } and why == reduced.error.why
-    expect again.stale_reads() == reduced.stale_reads
+    expect again.misses() == reduced.misses
     for dropped in reduced.choices() {
       var fresher = setup.start(:replay(reduced.choices().filter(choice => choice != dropped)))
       expect samples.picky(edit fresher, story, salt) succeeds

@@ -63,7 +63,7 @@ fn oldest_missed<V: Owned + Copy, E>(
   logic: fn(edit Replica<V>) fails E,
 ) -> Span? {
   failure = try find_failure(setup_with(setup, rules), known, logic)
-  Span(failure.stale_reads.map(stale => stale.missed_age).max() else fail Unrepeatable {})
+  Span(failure.misses.map(miss => miss.age).max() else fail Unrepeatable {})
 }
 
 fn setup_with<V: Owned + Copy>(setup: Setup<V>, rules: Rules) -> Setup<V> {
@@ -75,7 +75,7 @@ fn find_failure<V: Owned + Copy, E>(
   setup: Setup<V>,
   known: [Choice],
   logic: fn(edit Replica<V>) fails E,
-) -> Failure<V, E>? {
+) -> Failure<E>? {
   if search.attempt(setup, :replay(known), logic) is some(failure) {
     return reduction.reduce(setup, failure.choices(), logic)
   }

@@ -7,7 +7,7 @@ import ./choices { ReadCounter, ReadId }
 import ./chooser { Chooser, Offer, Request, UsualReads }
 import ./diagnosis
 import ./guarantees { Rules }
-import ./history { Version }
+import ./history { History, Version, Write }
 import ./key_index { KeyIndex }
 import ./report
 import ./search
@@ -130,6 +130,9 @@ pub data StaleRead<V: Owned + Copy> {
   missed_writer: Text,
   missed_age: Duration,
 }
+
+// A stale read without its values. The age is that of the earliest write that it missed.
+internal data Miss { choice: Choice, age: Duration }
 
 pub fn Setup.start(self, strategy: Strategy = :oldest) -> Replica<V> {
   claim result.tracker.rules == Rules.of(@guarantees) and result.tracker.history.writes.is_empty()
@@ -744,7 +747,7 @@ fn choice_in(served: Read) -> Choice? {
 pub fn Replica.stale_reads(self) -> List<StaleRead<V>> {
   @open_reads.filter_map(served => {
     choice = try choice_in(served)
-    missed = @tracker.history.writes[@tracker.history.position_of(choice.key, served.version + 1)]
+    missed = first_missed(@tracker.history, served)
     StaleRead {
       got: @value_at(choice.key, served.version),
       newest: @value_at(choice.key, served.offer.newest),
@@ -753,6 +756,17 @@ pub fn Replica.stale_reads(self) -> List<StaleRead<V>> {
       choice,
     }
   })
+}
+
+internal fn Replica.misses(self) -> List<Miss> {
+  @open_reads.filter_map(served => {
+    choice = try choice_in(served)
+    Miss { choice, age: served.at - first_missed(@tracker.history, served).at }
+  })
+}
+
+fn first_missed(history: History, stale: Read) -> read Write {
+  history.writes[history.position_of(stale.id.key, stale.version + 1)]
 }
 
 // The groups that have had a stale read, in order of their first.

@@ -4,7 +4,7 @@ import random
 import ./choices { Choice, ReadCounter }
 import ./chooser { UsualReads }
 import ./gap { Gap }
-import ./replica { Read, Replica, Setup, StaleRead, Strategy }
+import ./replica { Miss, Read, Replica, Setup, Strategy }
 import ./tracker { KeyVersion, Tracker, add_to_view }
 import ./view { View }
 
@@ -29,26 +29,27 @@ Unrepeatable is Shown {
   }
 }
 
-pub data Failure<V: Owned + Copy, E> { error: E, stale_reads: List<StaleRead<V>> }
+// It holds none of the store's values, since a run may read a large one thousands of times.
+pub data Failure<E> { error: E, misses: List<Miss> }
 
-pub fn Failure.choices(self) -> List<Choice> { @stale_reads.map(stale => stale.choice) }
+pub fn Failure.choices(self) -> List<Choice> { @misses.map(miss => miss.choice) }
 
-pub type Outcome<V: Owned + Copy, E> = passed(Coverage) | failed(Failure<V, E>)
+pub type Outcome<E> = passed(Coverage) | failed(Failure<E>)
 
 // Runs the logic once on a new store.
 pub fn attempt<V: Owned + Copy, E>(
   setup: Setup<V>,
   strategy: Strategy,
   logic: fn(edit Replica<V>) fails E,
-) -> Failure<V, E>? {
+) -> Failure<E>? {
   run_on(setup.start(strategy), logic)
 }
 
 fn run_on<V: Owned + Copy, E>(
   take store: Replica<V>,
   logic: fn(edit Replica<V>) fails E,
-) -> Failure<V, E>? {
-  logic(edit store) catch error { return Failure { error, stale_reads: store.stale_reads() } }
+) -> Failure<E>? {
+  logic(edit store) catch error { return Failure { error, misses: store.misses() } }
   none
 }
 
@@ -57,7 +58,7 @@ fn run_on<V: Owned + Copy, E>(
 pub fn search<V: Owned + Copy, E>(
   setup: Setup<V>,
   logic: fn(edit Replica<V>) fails E,
-) -> Outcome<V, E> {
+) -> Outcome<E> {
   var survey = Survey {}
   outcome = search_in_order(setup, setup.runs.ceil_div(2), edit survey, logic)
   :passed(Coverage { runs: done, is_exhaustive: false }) = outcome else return outcome
@@ -101,15 +102,13 @@ fn search_in_order<V: Owned + Copy, E>(
   max_runs: Int,
   edit survey: Survey,
   logic: fn(edit Replica<V>) fails E,
-) -> Outcome<V, E> {
+) -> Outcome<E> {
   patience = max(setup.patience, least_ordered_patience)
   var queue = Deque<List<Choice>>(), runs = 0, is_exhaustive = true
   queue.push_back([])
   while queue.pop_front() is some(wanted) {
     var store = setup.explore(wanted)
-    logic(edit store) catch error {
-      return :failed(Failure { error, stale_reads: store.stale_reads() })
-    }
+    logic(edit store) catch error { return :failed(Failure { error, misses: store.misses() }) }
 
     if wanted.is_empty() { survey = Survey.of(store, setup.runs) }
     survey.untried.swap_remove(store.choices())

@@ -7,7 +7,9 @@ import ./samples { Broken }
 test "a stale read that breaks the logic is found" {
   :failed(failure) = search(Setup<Int> {}, samples.save_then_show) else panic("it passed")
   expect failure.error.why == "the edit vanished"
-  expect failure.stale_reads.map(stale => (stale.got, stale.newest)) == [(none, 1)]
+  expect Setup<Int> {}.check(samples.save_then_show) fails Diagnosis { stale_reads, .. }
+    and stale_reads.map(stale => (stale.got, stale.newest)) == [(none, 1)]
+    and stale_reads.map(stale => stale.choice) == failure.choices()
 }
 
 test "logic that's safe under its guarantees passes" {

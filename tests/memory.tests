@@ -21,9 +21,9 @@ fn has_photo(edit store: Replica<Text>, client: Str, key: Str, style: Int) -> Bo
 
 // Hundreds of reads don't matter. Those of each of the last clients do, so that the searches for
 // guarantees and for strong reads meet failures of their own.
-fn browse(edit store: Replica<Text>, seed: Int) fails GaveUp {
+fn browse(edit store: Replica<Text>, photo: Str, seed: Int) fails GaveUp {
   var rng = random.new(seed)
-  for index in 0..photo_count { store.put("ann", "photos/{index}", "x".repeat(photo_size)) }
+  for index in 0..photo_count { store.put("ann", "photos/{index}", photo) }
   for _ in 0..200 {
     key = "photos/{rng.below(photo_count)}"
     _ = has_photo(edit store, "visitor {rng.below(20)}", key, rng.below(3))
@@ -39,10 +39,11 @@ fn browse(edit store: Replica<Text>, seed: Int) fails GaveUp {
 
 test "stale reads that aren't reported don't cost a diagnosis their values" (seed: Int) {
   set_time_limit(120s)
+  photo = "x".repeat(photo_size)
   limits = tasks.Limits { memory: 4 * photo_count * photo_size }
 
   // With two runs, each failure is met with every read as old as it can be.
   expect tasks.isolated(limits: limits, () => {
-    Setup<Text> { runs: 2 }.check((edit store) => browse(edit store, seed))
+    Setup<Text> { runs: 2 }.check((edit store) => browse(edit store, photo, seed))
   }) fails Diagnosis { stale_reads: [_], needs: [[:strong]], .. }
 }

@@ -1,6 +1,7 @@
 // A diagnosis lists no stale read that only made a wait ask again. slow/waits.stet tries more
 // seeds.
 
+import random
 import replica { Choice, Diagnosis, Replica, Setup }
 
 data WentBack {}
@@ -54,4 +55,84 @@ test "one wait, late in a long test, isn't blamed" {
     if store.get("bo", "job") is none { fail WentBack {} }
   }) fails Diagnosis { stale_reads, .. }
     and stale_reads.map(stale => stale.choice) == [get_of_job(2)]
+}
+
+// Who makes each try.
+type Naming = one_client | new_clients | pool
+
+type Reader { naming: Naming, tries: Int = 0 }
+
+fn Reader.next_client(edit self) -> Text {
+  @tries += 1
+  match @naming {
+    :one_client => "bo"
+    :new_clients => "request {@tries}"
+    :pool => "worker {@tries % 3}"
+  }
+}
+
+type Wait = get | listing | two_keys | twice | conditional_write | sleeping | giving_up
+
+fn is_over(edit store: Replica<Int>, wait: Wait, client: Str, round: Int) -> Bool {
+  match wait {
+    :get | :giving_up => store.get(client, "job") == round
+    :listing => store.list(client, "").values() == [round, round, round]
+    :two_keys => (store.get(client, "job"), store.get(client, "log")) == (round, round)
+    :twice => store.get(client, "job") == round and store.get(client, "job") == round
+    :conditional_write => {
+      store.put_if(client, "job", store.get_tagged(client, "job").tag, round) is not none
+    }
+    :sleeping => {
+      store.advance(1s)
+      store.get(client, "job") == round
+    }
+  }
+}
+
+fn wait_for(edit store: Replica<Int>, edit reader: Reader, wait: Wait, round: Int) {
+  for key in ["input", "job", "log"] { store.put("ann", key, round) }
+  var tries = 1
+  while not is_over(edit store, wait, reader.next_client(), round) {
+    if wait == :giving_up and tries == 2 { return }
+    tries += 1
+  }
+
+  // So giving up can make a run shorter.
+  if wait == :giving_up { _ = store.get(reader.next_client(), "job") }
+}
+
+// Fails only if so many reads in a row miss the last round, after its wait has ended.
+fn wait_then_trust(edit store: Replica<Int>, seed: Int, last_tries: Int) fails WentBack {
+  var rng = random.new(seed)
+  var reader = Reader { naming: Naming.all[rng.below(Naming.all.size)] }
+  rounds = 1 + rng.below(4)
+  for round in 1..=rounds {
+    wait_for(edit store, edit reader, Wait.all[rng.below(Wait.all.size)], round)
+  }
+
+  store.put("ann", "job", 0)
+  is_listing = rng.chance(0.5)
+  for _ in 0..last_tries {
+    client = reader.next_client()
+    got = if is_listing { store.list(client, "").get("job") } else { store.get(client, "job") }
+    if got == 0 { return }
+  }
+
+  fail WentBack {}
+}
+
+// With so few runs, a failure is met with many of the waits' tries stale.
+test "however logic waits, and as whichever clients, no try is blamed" (seed: Int) {
+  set_time_limit(120s)
+  last_tries = each(1, 2)
+  setup = Setup<Int> { patience: 5, runs: 4, seed }
+  _ = setup.check(
+    (edit store) => wait_then_trust(edit store, seed, last_tries)
+  ) catch Diagnosis(found) {
+    expect found.stale_reads.map(stale => stale.newest) == List.filled(last_tries, some(0))
+    var again = setup.start(:replay(found.choices()))
+    expect wait_then_trust(edit again, seed, last_tries) fails WentBack {}
+    expect again.stale_reads() == found.stale_reads
+    return
+  }
 }

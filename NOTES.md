@@ -28,6 +28,8 @@ None.
     search finds no failure. With any one left out, some run really fails.
 15. After `settle_under`, every client's gets and listings of a key under that prefix agree with
     `contents()`, until that key's next write.
+16. A diagnosis lists no stale read that only made a wait ask again. It counts the reads that it
+    lists as in the run that its choices replay.
 
 ## Other rules
 - Each of the eight guarantees has its weakest usual meaning, since a fake that's kinder than the

@@ -50,6 +50,9 @@ code reaches its storage through a port of its own.
   nothing from one run to the next. If `check` notices a difference, it fails with `Unrepeatable`.
 - **A pass is only evidence,** unless the `Coverage` that's returned says `is_exhaustive`. The same
   goes for "helps", which means that no failure was found.
+- **A wait that ended well isn't blamed.** A stale read that only made your logic ask again is left
+  out. The listed reads are counted as in the run that the diagnosis's `choices()` replay, where
+  such a wait takes one try.
 - **Allow ten `runs` for each get and listing.** If your logic fails when one of them is as old as
   it may be, and every other read is fresh, `check` finds a failure, with any seed and however many
   keys are listed. That holds so long as the all-fresh run has no more gets and listings than a
@@ -287,6 +290,8 @@ the diagnosis.
 - A listing and `contents()` are in order of key.
 - Replaying recorded choices gives the same answers, in short runs and in runs of a million calls.
 - A reduced failure happens, with the error that's reported, and needs each of its stale reads.
+- A diagnosis lists no try of a wait, whether that's by gets, listings or conditional writes, and as
+  one client, a pool or a new one on each try.
 - A diagnosis holds no copy of a value for a stale read that it doesn't report.
 - Each retry under stronger guarantees keeps the rest of your setup.
 - Where searches are exhaustive, logic passes under just the guarantees that cover one of its

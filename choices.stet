@@ -22,6 +22,14 @@ internal fn Choice.read_id(self) -> ReadId {
   ReadId { client: @client, call: @call, key: @key, nth: @nth }
 }
 
+// Another way to name a read, for when its client's name or its key's may differ between two runs.
+// A call's number is its count among all of a run's plain gets and listings.
+pub data Place { call_number: Int, listed_key: Text? }
+
+pub fn Place.of(call_number: Int, id: ReadId) -> Place {
+  Place { call_number, listed_key: if id.call == :list { id.key } else { none } }
+}
+
 // All gets of one key, or all listings with exactly one prefix, by any client.
 pub type ReadGroup = gets(Text) | listings(Text)
 
@@ -32,9 +40,18 @@ internal fn ReadGroup.has(self, call: Call, asked: Str) -> Bool {
   }
 }
 
-pub type ReadCounter { counts: Map<(Text, Call, Text), Size> = Map() }
+pub type ReadCounter {
+  counts: Map<(Text, Call, Text), Size> = Map(),
+  // All gets and listings, even those of no key.
+  pub readonly calls: Size = 0,
+}
 
 pub fn ReadCounter.new() -> ReadCounter { ReadCounter {} }
+
+pub fn ReadCounter.next_call(edit self) -> Count {
+  @calls += 1
+  @calls
+}
 
 pub fn ReadCounter.next(edit self, client: Str, call: Call, key: Str) -> ReadId {
   edit count = @counts.get_or_insert((client, call, key), 0)
@@ -42,6 +59,9 @@ pub fn ReadCounter.next(edit self, client: Str, call: Call, key: Str) -> ReadId 
   ReadId { client, call, key, nth: count }
 }
 
-pub fn ReadCounter.has(self, id: ReadId) -> Bool {
-  id.nth <= (@counts.get((id.client[..], id.call, id.key[..])) else 0)
+pub fn ReadCounter.has(self, id: ReadId) -> Bool { id.nth <= @count_like(id) }
+
+// How many reads have had the same client, kind of call and key.
+pub fn ReadCounter.count_like(self, id: ReadId) -> Size {
+  @counts.get((id.client[..], id.call, id.key[..])) else 0
 }

@@ -1,7 +1,7 @@
 // Picks among the versions that a read may legally be given.
 
 import random
-import ./choices { Choice, Count, ReadCounter, ReadId }
+import ./choices { Choice, Count, Place, ReadCounter, ReadId }
 import ./gap { Gap }
 import ./history { History, Position, Version }
 import ./tracker { KeyVersion, Tracker }
@@ -104,14 +104,18 @@ pub type Chooser =
   // A replay in which the choices have the last word. Where one replica can't give a stale version
   // of one key and the newest of another, the other is made stale too.
   | exploring(Map<ReadId, Count>)
+  // A replay that knows its stale reads by their places.
+  | placing(Map<Place, Count>)
 
 pub fn Chooser.new(strategy: Strategy, patience: Count, usual: UsualReads?) -> Chooser {
   match strategy {
     :oldest => :improvising(Improviser.new(false, 0, patience, usual))
     :erratic(seed) => :improvising(Improviser.new(true, seed, patience, usual))
-    :replay(recorded) => :replaying(by_read(recorded))
+    :replay(recorded) => Chooser.replayer(recorded)
   }
 }
+
+pub fn Chooser.replayer(choices: [Choice]) -> Chooser { :replaying(by_read(choices)) }
 
 pub fn Chooser.explorer(choices: [Choice]) -> Chooser { :exploring(by_read(choices)) }
 
@@ -120,7 +124,12 @@ fn by_read(choices: [Choice]) -> Map<ReadId, Count> {
 }
 
 // Picks a version for each key of one get or listing.
-pub fn Chooser.choose(edit self, tracker: Tracker, requests: [Request]) -> List<Version> {
+pub fn Chooser.choose(
+  edit self,
+  tracker: Tracker,
+  call_number: Count,
+  requests: [Request],
+) -> List<Version> {
   claim result.size == requests.size
   claim every index, request in requests {
     request.offer.oldest <= result[index] <= request.offer.newest
@@ -139,12 +148,17 @@ pub fn Chooser.choose(edit self, tracker: Tracker, requests: [Request]) -> List<
     }
     :replaying(behind) => requests.map(request => as_recorded(behind, request))
     :exploring(behind) => freshest_with(behind, tracker, requests)
+    :placing(behind) => requests.map(
+      request => request.offer.nearest(behind.get(Place.of(call_number, request.id)) else 0)
+    )
   }
 }
 
 fn as_recorded(behind: Map<ReadId, Count>, request: Request) -> Version {
-  max(request.offer.oldest, request.offer.newest - (behind.get(request.id) else 0))
+  request.offer.nearest(behind.get(request.id) else 0)
 }
+
+fn Offer.nearest(self, behind: Int) -> Version { max(@oldest, @newest - behind) }
 
 // The newest versions that one replica can have, if none is newer than was chosen for it.
 fn freshest_with(

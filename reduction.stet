@@ -3,9 +3,11 @@
 import ./choices { Choice }
 import ./replica { Replica, Setup }
 import ./search { Failure, Unrepeatable }
+import ./tries { Probe }
 
-// In the result, the logic passes if any one stale read is made fresh, or one version newer. Any
-// failure counts as the same one, since an error often holds details that change along the way.
+// In the result, the logic passes if any one stale read is made fresh, or one version newer, and
+// none is only a wait's try. Any failure counts as the same one, since an error often holds details
+// that change along the way.
 pub fn reduce<V: Owned + Copy, E>(
   setup: Setup<V>,
   found: [Choice],
@@ -13,11 +15,12 @@ pub fn reduce<V: Owned + Copy, E>(
 ) -> Failure<E> {
   var best = search.attempt(setup, :replay(found), logic) else fail Unrepeatable {}
 
-  // Either kind of change can make room for more of both.
+  // Each kind of change can make room for more of the others.
   loop {
     before = best.choices()
     drop_reads(setup, edit best, logic)
     freshen_reads(setup, edit best, logic)
+    if best.choices() == before { drop_tries(setup, edit best, logic) }
     if best.choices() == before { break }
   }
 
@@ -66,6 +69,48 @@ fn freshen_reads<V: Owned + Copy, E>(
 
     index += 1
   }
+}
+
+// Tries doing without stale reads and the retries that they brought. It works backward, since a
+// wait's last stale try can go by itself, and takes twice as many after each success.
+fn drop_tries<V: Owned + Copy, E>(
+  setup: Setup<V>,
+  edit best: Failure<E>,
+  logic: fn(edit Replica<V>) fails E,
+) {
+  // Those of the last stale call have nothing after them to move.
+  last_call = best.misses.last()?.call_number else return
+  end = best.misses.count(miss => miss.call_number < last_call)
+  if end == 0 { return }
+
+  var longer = probe(setup, edit best, end, logic) else return
+  var count = 1
+  while 0 < longer.kept < best.misses.size {
+    shorter = probe(setup, edit best, max(0, longer.kept - count), logic) else return
+    is_cut = tries.ways_to_cut(best.misses, shorter, longer).any(way => {
+      best = search.run_on(setup.start_with(way), logic) else return false
+      true
+    })
+
+    if is_cut or count == 1 { longer = shorter }
+    count = if is_cut { count * 2 } else { 1 }
+  }
+}
+
+// Returns none if that run fails, and then adopts it.
+fn probe<V: Owned + Copy, E>(
+  setup: Setup<V>,
+  edit best: Failure<E>,
+  kept: Size,
+  logic: fn(edit Replica<V>) fails E,
+) -> Probe? {
+  var store = setup.start(:replay(best.misses[..kept].map(miss => miss.choice)))
+  logic(edit store) catch error {
+    best = Failure { error, misses: store.misses() }
+    return none
+  }
+
+  Probe { kept, reads: store.counter }
 }
 
 // What's kept is what the store really served, which may be less than was asked of it.

@@ -119,6 +119,7 @@ internal data Read {
   at: Duration,
   // Where the reads of its get or listing begin, among the open reads.
   first: Size,
+  call_number: Count,
 }
 
 // A read that wasn't given the newest version. A value is none if the key was missing.
@@ -132,7 +133,7 @@ pub data StaleRead<V: Owned + Copy> {
 }
 
 // A stale read without its values. The age is that of the earliest write that it missed.
-internal data Miss { choice: Choice, age: Duration }
+internal data Miss { choice: Choice, call_number: Int, age: Duration }
 
 pub fn Setup.start(self, strategy: Strategy = :oldest) -> Replica<V> {
   claim result.tracker.rules == Rules.of(@guarantees) and result.tracker.history.writes.is_empty()
@@ -164,21 +165,12 @@ pub fn Setup.start(self, strategy: Strategy = :oldest) -> Replica<V> {
   }
 }
 
-// A store for a search, which gives the freshest answers that have these stale reads.
-internal fn Setup.explore(self, choices: [Choice]) -> Replica<V> {
+// A store for a check, which has more ways to choose than a Strategy does.
+internal fn Setup.start_with(self, take picker: Chooser) -> Replica<V> {
   claim result.steps == 0 and result.max_steps == @max_steps
 
   var store = @start()
-  store.chooser = Chooser.explorer(choices)
-  store
-}
-
-// A store for a search that has already made the run with no stale read.
-internal fn Setup.start_knowing(self, strategy: Strategy, usual: UsualReads) -> Replica<V> {
-  claim result.steps == 0 and result.max_steps == @max_steps
-
-  var store = @start()
-  store.chooser = Chooser.new(strategy, @patience, usual)
+  store.chooser = picker
   store
 }
 
@@ -529,7 +521,8 @@ fn Replica.serve(edit self, client: Str, call: Call, asked: Str, keys: [Text]) -
     requests.push(Request { id: @counter.next(client, call, key), offer })
   }
 
-  chosen = @chooser.choose(@tracker, requests)
+  call_number = @counter.next_call()
+  chosen = @chooser.choose(@tracker, call_number, requests)
   wanted = List.filled_by(keys.size, at => KeyVersion { key: keys[at], version: chosen[at] })
   versions = @tracker.reconcile(client, wanted)
   prove every index, key in keys {
@@ -544,7 +537,14 @@ fn Replica.serve(edit self, client: Str, call: Call, asked: Str, keys: [Text]) -
     @tracker.record_read(client, keys[index], versions[index])
     Request { id, offer } = take request
     if offer.oldest < offer.newest {
-      @open_reads.push(Read { id, offer, version: versions[index], at: @tracker.now, first })
+      @open_reads.push(Read {
+        id,
+        offer,
+        version: versions[index],
+        at: @tracker.now,
+        first,
+        call_number,
+      })
     }
   }
 
@@ -761,7 +761,11 @@ pub fn Replica.stale_reads(self) -> List<StaleRead<V>> {
 internal fn Replica.misses(self) -> List<Miss> {
   @open_reads.filter_map(served => {
     choice = try choice_in(served)
-    Miss { choice, age: served.at - first_missed(@tracker.history, served).at }
+    Miss {
+      choice,
+      call_number: served.call_number,
+      age: served.at - first_missed(@tracker.history, served).at,
+    }
   })
 }
 

@@ -2,7 +2,7 @@
 
 import random
 import ./choices { Choice, ReadCounter }
-import ./chooser { UsualReads }
+import ./chooser { Chooser, UsualReads }
 import ./gap { Gap }
 import ./replica { Miss, Read, Replica, Setup, Strategy }
 import ./tracker { KeyVersion, Tracker, add_to_view }
@@ -45,7 +45,7 @@ pub fn attempt<V: Owned + Copy, E>(
   run_on(setup.start(strategy), logic)
 }
 
-fn run_on<V: Owned + Copy, E>(
+pub fn run_on<V: Owned + Copy, E>(
   take store: Replica<V>,
   logic: fn(edit Replica<V>) fails E,
 ) -> Failure<E>? {
@@ -67,7 +67,7 @@ pub fn search<V: Owned + Copy, E>(
   var rng = random.new(setup.seed)
   for run in 0..setup.runs - done {
     strategy = planned.get(run) else Strategy.erratic(rng.below(Int.max_value()))
-    store = setup.start_knowing(strategy, survey.usual)
+    store = setup.start_with(Chooser.new(strategy, setup.patience, survey.usual))
     if run_on(store, logic) is some(failure) { return :failed(failure) }
   }
 
@@ -107,7 +107,7 @@ fn search_in_order<V: Owned + Copy, E>(
   var queue = Deque<List<Choice>>(), runs = 0, is_exhaustive = true
   queue.push_back([])
   while queue.pop_front() is some(wanted) {
-    var store = setup.explore(wanted)
+    var store = setup.start_with(Chooser.explorer(wanted))
     logic(edit store) catch error { return :failed(Failure { error, misses: store.misses() }) }
 
     if wanted.is_empty() { survey = Survey.of(store, setup.runs) }

@@ -1,0 +1,41 @@
+// In a test of few gets and listings, a client's earlier reads don't hide a retry limit that's
+// within the patience.
+
+import replica { Call, Choice, Diagnosis, Replica, Setup }
+
+data GaveUp {}
+
+fn look(edit store: Replica<Int>, call: Call, key: Str) -> Int? {
+  match call {
+    :get => store.get("bo", key)
+    :list => store.list("bo", "jobs/").get(key)
+  }
+}
+
+test "60 reads whose answers are ignored don't hide a limit of 50 tries" {
+  set_time_limit(120s)
+  (call, key) = each((Call.get, "job"), (Call.list, "jobs/1"))
+  expect Setup<Int> { seed: each(0..5) }.check((edit store) => {
+    store.put("ann", key, 1)
+    for _ in 0..60 { _ = look(edit store, call, key) }
+    for _ in 0..50 {
+      if look(edit store, call, key) is not none { return }
+    }
+
+    fail GaveUp {}
+  }) fails Diagnosis { stale_reads, needs: [[:strong]], .. }
+    and stale_reads.map(stale => stale.choice)
+      == List.filled_by(50, index => Choice { client: "bo", call, key, nth: 61 + index, behind: 1 })
+}
+
+test "three rounds that may time out don't hide the limit of a fourth" {
+  expect Setup<Int> {}.check((edit store) => {
+    for round in 1..=4 {
+      store.put("ann", "job", round)
+      var tries = 0
+      while tries < 30 and store.get("bo", "job") != round { tries += 1 }
+      if round == 4 and tries == 30 { fail GaveUp {} }
+    }
+  }) fails Diagnosis { stale_reads, needs: [[:strong]], .. }
+    and stale_reads.map(stale => stale.choice.nth) == List.filled_by(30, index => 4 + index)
+}

@@ -1,7 +1,7 @@
 import random
 import ./guarantees { Guarantee }
 import ./model { Model, Step }
-import ./replica { Diagnosis }
+import ./replica { Diagnosis, ReadGroup }
 import ./samples { Broken }
 
 test "a stale read that breaks the logic is found" {
@@ -285,9 +285,9 @@ test "a large listing doesn't hide a stale read after it" {
   } and stale.choice == Choice { client: "loader", call: :get, key: "schema", nth: 1, behind: 1 }
 }
 
-// The values that the model gives in a story, if one get or listing is as old as it may be and the
-// rest are fresh.
-fn run_with_one_oldest(guarantees: [Guarantee], story: [Step], stale_step: Int) -> List<Int?> {
+// The values that the model gives in a story, if some gets or listings are as old as they may be
+// and the rest are fresh.
+fn run_with_oldest(guarantees: [Guarantee], story: [Step], stale_steps: [Int]) -> List<Int?> {
   var plain = Model.new(guarantees), values = List<Int?>()
   for at, step in story {
     match step {
@@ -307,7 +307,7 @@ fn run_with_one_oldest(guarantees: [Guarantee], story: [Step], stale_step: Int) 
       :get(client, prefix) | :get_tagged(client, prefix) | :list(client, prefix) => {
         keys = model.all_keys.filter(key => key.starts_with(prefix))
         answers = plain.legal_answers(client, keys).keys().sorted_by(versions => versions.sum())
-        versions = answers[if at == stale_step { 0 } else { answers.size - 1 }]
+        versions = answers[if stale_steps.has(at) { 0 } else { answers.size - 1 }]
         for index, key in keys {
           plain.read(client, key, versions[index])
           values.push(plain.value_at(key, versions[index]))
@@ -336,9 +336,53 @@ test "with ten runs for each get or listing, each is tried at its oldest by itse
   })
 
   expect coverage.runs == seen.size and seen.size <= runs
-  expect seen.has((0, run_with_one_oldest(guarantees, story, -1)))
+  expect seen.has((0, run_with_oldest(guarantees, story, [])))
   for at in 0..story.size {
-    expect seen.has((parts, run_with_one_oldest(guarantees, story, at)))
+    expect seen.has((parts, run_with_oldest(guarantees, story, [at])))
+  }
+}
+
+// Who makes a plain read, and what it asks for.
+fn question_in(step: Step) -> (Text, ReadGroup)? {
+  match step {
+    :get(client, key) | :get_tagged(client, key) => (client, :gets(key))
+    :list(client, prefix) => (client, :listings(prefix))
+    else => none
+  }
+}
+
+// Its clients ask again and again, and some listings are of one key or of none.
+fn repetitive_story(edit rng: random.Rng) -> List<Step> {
+  var story = model.story(edit rng, 12)
+  for _ in 0..2 {
+    story.push(:list(model.clients[rng.below(3)], model.prefixes[rng.below(model.prefixes.size)]))
+  }
+
+  for _ in 0..12 {
+    reads = story.filter(step => question_in(step) is not none or step is :get_strong(_, _))
+    story.insert(rng.below(story.size + 1), reads[rng.below(reads.size)])
+  }
+
+  story
+}
+
+test "with ten runs for each get or listing, its client lags from there for all of its patience" (
+  seed: Int,
+) {
+  set_time_limit(120s)
+  var rng = random.new(seed), seen = List<List<Int?>>()
+  mixes = model.every_mix()
+  guarantees = mixes[rng.below(mixes.size)]
+  story = repetitive_story(edit rng)
+  reads = List.filled_by(story.size, at => at).filter(at => question_in(story[at]) is not none)
+  patience = 1 + rng.below(4)
+  setup = Setup<Int> { guarantees, initial: model.initial, patience, runs: 10 * reads.size, seed }
+  coverage = setup.check((edit store) => seen.push(samples.values_seen(edit store, story)))
+
+  expect coverage.runs == seen.size and seen.size <= setup.runs
+  for start in reads {
+    same = reads.filter(at => at >= start and question_in(story[at]) == question_in(story[start]))
+    expect seen.has(run_with_oldest(guarantees, story, same.first_items(patience)))
   }
 }
 

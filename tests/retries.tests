@@ -1,6 +1,7 @@
 // In a test of few gets and listings, a client's earlier reads don't hide a retry limit that's
 // within the patience.
 
+import random
 import replica { Call, Choice, Diagnosis, Replica, Setup }
 
 data GaveUp {}
@@ -38,4 +39,27 @@ test "three rounds that may time out don't hide the limit of a fourth" {
     }
   }) fails Diagnosis { stale_reads, needs: [[:strong]], .. }
     and stale_reads.map(stale => stale.choice.nth) == List.filled_by(30, index => 4 + index)
+}
+
+test "whatever a client has read or waited for, a limit within its patience can run out" (
+  seed: Int,
+) {
+  set_time_limit(120s)
+  var rng = random.new(seed)
+  call = Call.all[rng.below(2)]
+  patience = 1 + rng.below(20)
+
+  // Only the last round's limit is sure to be within the patience, and only it matters.
+  limit = 1 + rng.below(patience)
+  limits = List.filled_by(rng.below(8), _ => 1 + rng.below(2 * patience)) + [limit]
+  expect Setup<Int> { patience, runs: 10 * limits.size, seed }.check((edit store) => {
+    for round, most in limits {
+      store.put("ann", "jobs/1", round)
+      var tries = 0
+      while tries < most and look(edit store, call, "jobs/1") != round { tries += 1 }
+      if round == limits.size - 1 and tries == most { fail GaveUp {} }
+    }
+  }) fails Diagnosis { stale_reads, .. }
+    and stale_reads.map(stale => stale.choice.nth)
+      == List.filled_by(limit, index => limits.size + index)
 }

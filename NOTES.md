@@ -1,7 +1,11 @@
 # Notes
 
 ## Open questions
-None.
+- Under `:monotonic_reads`, a client's earlier reads can still hide a retry limit that's within its
+  patience. If bo gets a key 60 times and then tries 50 times, the tries only run out when all 110
+  gets are stale, and no run of rule 17 lags for that long. The ordered runs find it if the test has
+  little else that can be stale. Should a check lag past `patience` there? For now it doesn't, and
+  README.md says to count those reads too.
 
 ## Rules that must always hold
 1. I never get an answer that the guarantees I chose forbid.
@@ -30,6 +34,11 @@ None.
     `contents()`, until that key's next write.
 16. A diagnosis lists no stale read that only made a wait ask again. It counts the reads that it
     lists as in the run that its choices replay.
+17. Take any get or listing of the all-fresh run. From that call on, let that client's gets of that
+    key, or its listings of that prefix, be as old as they may be, for `patience` such calls, with
+    every other read fresh. If my logic fails in that run, a check finds a failure, on the same
+    terms as in rule 11. So a client's earlier reads hide no retry limit within my patience, unless
+    they have to be stale too.
 
 ## Other rules
 - Each of the eight guarantees has its weakest usual meaning, since a fake that's kinder than the
@@ -44,10 +53,11 @@ None.
 - A choice names its read by client, key, kind of call and count, and reads that aren't named are
   fresh. A key's listings are counted from when it first exists. Patience doesn't apply to a replay.
 - The first half of a check's runs go in order, fewest stale reads first. They may give a key up to
-  500 stale reads even if the patience is less. Next come the runs that rule 11 still needs, and
-  one that's `:oldest`. The rest are random.
-- If more gets and listings could be stale than a tenth of `runs`, no runs are set aside for rule
-  11.
+  500 stale reads even if the patience is less. Next come the runs that rule 11 still needs, one
+  that's `:oldest`, and those for rule 17. The rest are random.
+- If more gets and listings could be stale than a tenth of `runs`, no runs are set aside for rules
+  11 and 17. If only those that can't be stale take a test past that tenth, the others still get
+  their runs.
 - A client is new to a key until it first gets or lists it. A crowd of other clients never uses up
   the patience of one that isn't new.
 - In a check, no crowd keeps a read that the all-fresh run makes from being stale. The clients that

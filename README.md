@@ -57,6 +57,10 @@ code reaches its storage through a port of its own.
   it may be, and every other read is fresh, `check` finds a failure, with any seed and however many
   keys are listed. That holds so long as the all-fresh run has no more gets and listings than a
   tenth of `runs`, so 100 by default. Strong reads don't count.
+- **Within that limit, a retry gets all of your `patience`.** For each get or listing of the
+  all-fresh run, `check` also makes a run in which that client lags from there. Its gets of that
+  key, or its listings of that prefix, are as old as they may be for `patience` such calls, and
+  every other read is fresh.
 
 ## The store
 Keys are text, and values are any type that can be copied. A client is any name.
@@ -81,6 +85,15 @@ and `patience` (100). After that many stale reads of a key, a client catches up 
 that many clients have had one, new clients begin caught up with it. So code that waits for a write
 comes to an end, even as a new client on each try. Set it higher than any count of retries in your
 code.
+
+A retry may get less than that in a test with more gets and listings than a tenth of `runs`, in a
+failure that takes other stale reads too, and on a store that you start. Each of a client's stale
+reads of a key uses up its patience for that key, by get or by listing, even if the answer is
+ignored or the wait ends well. Neither a fresh read nor a new write starts the count again, but only
+running out does. In a check, a stale listing that the all-fresh run doesn't make also counts for
+each of its keys that could have been stale. So there, set `patience` higher than the retries plus
+all of that client's earlier reads of the key. Do the same under `:monotonic_reads` or `:causal` in
+a test of any length, since a client that has seen a write can't miss it later.
 
 `check` first makes a run in which every read is fresh. Clients that read a key in that run don't
 use up the patience for others, however many they are, unless they really wait for it. Clients that
@@ -285,7 +298,8 @@ the diagnosis.
   are compared with a model that tries every set of up to seven writes, deletes included, under
   every mix of guarantees.
 - Within a tenth of `runs`, a search tries each get and listing at its oldest, with the rest fresh.
-  That's compared with the same model.
+  It also has each one's client lag from there for all of its patience. Both are compared with the
+  same model.
 - Erratic stores can list what the store held at any moment of its past, where that's legal.
 - A listing and `contents()` are in order of key.
 - Replaying recorded choices gives the same answers, in short runs and in runs of a million calls.

@@ -1,7 +1,7 @@
 // Picks among the versions that a read may legally be given.
 
 import random
-import ./choices { Choice, Count, Place, ReadCounter, ReadId }
+import ./choices { Call, Choice, Count, Place, ReadCounter, ReadId }
 import ./gap { Gap }
 import ./history { History, Position, Version }
 import ./tracker { KeyVersion, Tracker }
@@ -17,6 +17,9 @@ pub type Strategy =
 
 pub data Offer { oldest: Version, newest: Version } where oldest <= newest
 pub data Request { id: ReadId, offer: Offer }
+
+// One get or listing. `asked` is its key or its prefix.
+pub data Question { call_number: Count, client: Str, call: Call, asked: Str }
 
 // In a search, the reads that the logic makes when none is stale. There are only so many of those,
 // however long it waits, so they needn't be fresh for a wait to end.
@@ -98,6 +101,18 @@ type Improviser {
   crowds: Map<Text, Crowd> = Map(),
 }
 
+// From one get or listing on, so many calls in which the same client asks the same thing.
+type Streak { first_call: Count, calls_left: Int, repeated: (Text, Call, Text)? = none }
+
+// Whether a call is part of the streak, which it then counts toward.
+fn Streak.takes(edit self, question: Question) -> Bool {
+  Question { call_number, client, call, asked } = question
+  if call_number == @first_call { @repeated = (client, call, asked) }
+  if @calls_left == 0 or @repeated != (client, call, asked) { return false }
+  @calls_left -= 1
+  true
+}
+
 pub type Chooser =
   | improvising(Improviser)
   | replaying(Map<ReadId, Count>)
@@ -106,6 +121,8 @@ pub type Chooser =
   | exploring(Map<ReadId, Count>)
   // A replay that knows its stale reads by their places.
   | placing(Map<Place, Count>)
+  // The streak's reads are as old as they may be, and all others are fresh.
+  | lagging(Streak)
 
 pub fn Chooser.new(strategy: Strategy, patience: Count, usual: UsualReads?) -> Chooser {
   match strategy {
@@ -119,6 +136,10 @@ pub fn Chooser.replayer(choices: [Choice]) -> Chooser { :replaying(by_read(choic
 
 pub fn Chooser.explorer(choices: [Choice]) -> Chooser { :exploring(by_read(choices)) }
 
+pub fn Chooser.lagging_from(first_call: Count, patience: Count) -> Chooser {
+  :lagging(Streak { first_call, calls_left: patience })
+}
+
 fn by_read(choices: [Choice]) -> Map<ReadId, Count> {
   Map.of(choices, choice => (choice.read_id(), choice.behind))
 }
@@ -127,7 +148,7 @@ fn by_read(choices: [Choice]) -> Map<ReadId, Count> {
 pub fn Chooser.choose(
   edit self,
   tracker: Tracker,
-  call_number: Count,
+  question: Question,
   requests: [Request],
 ) -> List<Version> {
   claim result.size == requests.size
@@ -149,8 +170,14 @@ pub fn Chooser.choose(
     :replaying(behind) => requests.map(request => as_recorded(behind, request))
     :exploring(behind) => freshest_with(behind, tracker, requests)
     :placing(behind) => requests.map(
-      request => request.offer.nearest(behind.get(Place.of(call_number, request.id)) else 0)
+      request => request.offer.nearest(
+        behind.get(Place.of(question.call_number, request.id)) else 0
+      )
     )
+    :lagging(streak) => {
+      is_lagging = streak.takes(question)
+      requests.map(request => if is_lagging { request.offer.oldest } else { request.offer.newest })
+    }
   }
 }
 

@@ -4,7 +4,7 @@
 pub module
 
 import ./choices { ReadCounter, ReadId }
-import ./chooser { Chooser, Offer, Request, UsualReads }
+import ./chooser { Chooser, Offer, Question, Request, UsualReads }
 import ./diagnosis
 import ./guarantees { Rules }
 import ./history { History, Version, Write }
@@ -522,7 +522,7 @@ fn Replica.serve(edit self, client: Str, call: Call, asked: Str, keys: [Text]) -
   }
 
   call_number = @counter.next_call()
-  chosen = @chooser.choose(@tracker, call_number, requests)
+  chosen = @chooser.choose(@tracker, Question { call_number, client, call, asked }, requests)
   wanted = List.filled_by(keys.size, at => KeyVersion { key: keys[at], version: chosen[at] })
   versions = @tracker.reconcile(client, wanted)
   prove every index, key in keys {

@@ -1,7 +1,7 @@
 // Looks for legal answers that make the caller's logic fail.
 
 import random
-import ./choices { Choice, ReadCounter }
+import ./choices { Choice, Count, ReadCounter }
 import ./chooser { Chooser, UsualReads }
 import ./gap { Gap }
 import ./replica { Miss, Read, Replica, Setup, Strategy }
@@ -63,12 +63,14 @@ pub fn search<V: Owned + Copy, E>(
   outcome = search_in_order(setup, setup.runs.ceil_div(2), edit survey, logic)
   :passed(Coverage { runs: done, is_exhaustive: false }) = outcome else return outcome
 
-  planned = survey.untried.map(choices => Strategy.replay(choices)) + [:oldest]
+  planned = survey.untried.map(choices => Chooser.replayer(choices))
+    + [Chooser.new(:oldest, setup.patience, survey.usual)]
+    + survey.streak_starts.map(first_call => Chooser.lagging_from(first_call, setup.patience))
   var rng = random.new(setup.seed)
   for run in 0..setup.runs - done {
-    strategy = planned.get(run) else Strategy.erratic(rng.below(Int.max_value()))
-    store = setup.start_with(Chooser.new(strategy, setup.patience, survey.usual))
-    if run_on(store, logic) is some(failure) { return :failed(failure) }
+    picker = planned.get(run)
+      else Chooser.new(:erratic(rng.below(Int.max_value())), setup.patience, survey.usual)
+    if run_on(setup.start_with(picker), logic) is some(failure) { return :failed(failure) }
   }
 
   :passed(Coverage { runs: setup.runs, is_exhaustive: false })
@@ -79,16 +81,25 @@ type Survey {
   usual: UsualReads = Frozen.of(ReadCounter.new()),
   // The runs with one get or listing at its oldest that haven't been made yet.
   untried: Set<List<Choice>> = Set(),
+  // The calls that each get a run in which their client lags from there, for all of its patience.
+  streak_starts: List<Count> = [],
 }
 
 // Takes the store of the run with no stale read. If that has too many gets and listings to try each
 // of them, the random runs keep their whole share.
 fn Survey.of<V: Owned + Copy>(fresh: Replica<V>, runs: Int) -> Survey {
-  calls = fresh.open_reads.chunks_by(open => open.first)
-  Survey {
-    usual: Frozen.of(fresh.counter),
-    untried: if calls.size <= runs / 10 { Set.of(calls.map(at_oldest)) } else { Set() },
+  usual = Frozen.of(fresh.counter)
+  open_calls = fresh.open_reads.chunks_by(open => open.first)
+  if open_calls.size > runs / 10 { return Survey { usual } }
+
+  // A streak that begins at a call which can't be stale ends sooner, so it's a run of its own.
+  streak_starts: List<Count> = if usual.calls <= runs / 10 {
+    List.filled_by(usual.calls, index => index + 1)
+  } else {
+    open_calls.map(reads => reads[0].call_number)
   }
+
+  Survey { usual, untried: Set.of(open_calls.map(at_oldest)), streak_starts }
 }
 
 fn at_oldest(reads: [Read]) -> List<Choice> {

@@ -395,7 +395,7 @@ test "trying reads at their oldest costs no random run if it was done in order, 
     seen.push(List.filled_by(reads, _ => store.get("bo", "bio")))
   })
 
-  // The random runs come after the one in which every read is at its oldest.
+  // Those runs come just before the one in which every read is at its oldest.
   expect seen.find_where(run => run.all(value => value is none)) == 15 + planned
 }
 

@@ -230,6 +230,10 @@ just a few keys. These are slower:
   `:consistent_prefix`, a stale listing can take time for every call before it. A run of 100,000
   calls, a tenth of them listings, can take ten seconds.
 
+`check` and `start` each copy and index `initial` once. The runs of a check share that copy, so keys
+that a run never reads or writes don't slow it. But `contents()` returns every key, and so takes
+time for each.
+
 A diagnosis takes about 20 searches, and more if it has to find a limit on staleness. It also takes
 a few runs for each stale read that mattered, and a search or two for each strong read that it
 tries. For values, it takes a few times the memory that your test stores, plus those that it
@@ -307,6 +311,7 @@ the diagnosis.
 - A diagnosis lists no try of a wait, whether that's by gets, listings or conditional writes, and as
   one client, a pool or a new one on each try.
 - A diagnosis holds no copy of a value for a stale read that it doesn't report.
+- Keys of `initial` that a run of a check never touches don't slow it.
 - Each retry under stronger guarantees keeps the rest of your setup.
 - Where searches are exhaustive, logic passes under just the guarantees that cover one of its
   `needs`, and each trial has its true effect. Where they aren't, no need and no trial that helps is

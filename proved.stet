@@ -159,31 +159,53 @@ pub fn reply_never_comes_without_its_question(scene: Scene) -> Bool {
   require not scene.setup.initial.has("question") and not scene.setup.initial.has("reply")
   claim result
 
-  keys: List<Text> = ["question", "reply"]
   var store = scene.setup.start(scene.strategy)
-  meanwhile(edit store, scene.gaps[0], keys)
+  meanwhile(edit store, scene.gaps[0], ["question", "reply"])
   spec question = store.tracker.history.writes.size
-  store.put("ann", "question", 1)
-  meanwhile(edit store, scene.gaps[1], keys)
-  prove is_only_write(store, question, "question", 1) and store.held("question", 0) is none
-  if store.get("bo", "question") is none { return true }
-  prove was_shown(store, "bo", question, store.tracker.history.writes.size)
-  meanwhile(edit store, scene.gaps[2], keys)
+  if not is_heard(edit store, "ann", "bo", "question", 1, "reply", scene.gaps[1], scene.gaps[2]) {
+    return true
+  }
+
   spec reply = store.tracker.history.writes.size
+  if not is_heard(edit store, "bo", "cy", "reply", 2, "question", scene.gaps[3], scene.gaps[4]) {
+    return true
+  }
+
   prove was_shown(store, "bo", question, reply) and is_only_write(store, question, "question", 1)
-  prove newest(store, "reply") == 0 and store.held("reply", 0) is none
-  store.put("bo", "reply", 2)
-  meanwhile(edit store, scene.gaps[3], keys)
-  prove is_only_write(store, reply, "reply", 2) and store.held("reply", 0) is none
-  prove was_shown(store, "bo", question, reply) and is_only_write(store, question, "question", 1)
-  if store.get("cy", "reply") is none { return true }
-  spec seen_by = store.tracker.history.writes.size
-  prove was_shown(store, "cy", reply, seen_by)
-  meanwhile(edit store, scene.gaps[4], keys)
-  prove was_shown(store, "cy", reply, seen_by) and was_shown(store, "bo", question, reply)
   prove store.tracker.must_precede(question, reply) and store.tracker.must_see("cy", reply)
-  prove store.tracker.must_see("cy", question) and is_only_write(store, question, "question", 1)
+  prove store.tracker.must_see("cy", question)
   store.get("cy", "question") == 1
+}
+
+// One client puts a new key, and this returns whether another's get finds it. The calls before and
+// after that get write neither that key nor the spared one.
+fn is_heard(
+  edit store: Replica<Int>,
+  author: Str,
+  reader: Str,
+  key: Text,
+  value: Int,
+  spared: Text,
+  before: [Step<Int>],
+  after: [Step<Int>],
+) -> Bool {
+  spec position = old store.tracker.history.writes.size
+
+  proved require key != spared and newest(store, key) == 0 and store.held(key, 0) is none
+  claim store.continues(old store) and newest(store, spared) == newest(old store, spared)
+  claim is_only_write(store, position, key, value)
+    and store.tracker.history.writes[position].client == author
+  claim if result {
+    was_shown(store, reader, position, store.tracker.history.writes.size)
+  }
+
+  store.put(author, key, value)
+  meanwhile(edit store, before, [key, spared])
+  prove is_only_write(store, position, key, value) and store.held(key, 0) is none
+  if store.get(reader, key) is none { return false }
+  prove was_shown(store, reader, position, store.tracker.history.writes.size)
+  meanwhile(edit store, after, [key, spared])
+  true
 }
 
 // After a settle, one client's get and another's listing both give what the contents were before.

@@ -12,6 +12,7 @@ import ./key_index { KeyIndex }
 import ./report
 import ./search
 import ./tracker { KeyVersion, Tracker }
+import ./values { Values }
 
 pub type Span = guarantees.Span
 pub type Count = choices.Count
@@ -45,6 +46,18 @@ pub data Setup<V: Owned + Copy> {
 // diagnosis if any run does. Given the same answers, the logic has to do the same things.
 pub fn Setup.check<V: Owned + Copy, E>(self, logic: fn(edit Replica<V>) fails E) -> Coverage
     fails Diagnosis<V, E> | Unrepeatable {
+  // The initial contents are copied and indexed just once, however many runs there are.
+  blank = @start()
+  Setup { ..self, initial: Map() }.search_and_diagnose((edit store) => {
+    store.share_initial(blank)
+    logic(edit store)
+  })
+}
+
+fn Setup.search_and_diagnose<V: Owned + Copy, E>(
+  self,
+  logic: fn(edit Replica<V>) fails E,
+) -> Coverage fails Diagnosis<V, E> | Unrepeatable {
   match search.search(self, logic) {
     :passed(coverage) => coverage
     :failed(found) => fail diagnosis.diagnose(self, found.choices(), logic)
@@ -87,8 +100,7 @@ pub fn Diagnosis.choices(self) -> List<Choice> { @stale_reads.map(stale => stale
 pub shared type Replica<V: Owned + Copy> {
   internal readonly tracker: Tracker,
   chooser: Chooser,
-  // Each version of each key, in order. It's none where the key was missing or deleted.
-  values: Map<Text, List<V?>>,
+  values: Values<V>,
   // This has deleted keys too, since a listing may still show them.
   keys: KeyIndex,
   internal readonly counter: ReadCounter = ReadCounter.new(),
@@ -105,7 +117,7 @@ pub shared type Replica<V: Owned + Copy> {
   // It keeps no write or read that it hasn't counted.
   claim @tracker.history.writes.size + @open_reads.size <= @steps
   claim every key: Text {
-    (@values.get(key)?.size else 1) == @tracker.history.newest(key) + 1
+    (@values.written.get(key)?.size else 0) == @tracker.history.newest(key)
   }
   claim every key: Text { @keys.has(key) == @values.has(key) }
   claim every pub method { @continues(old self) }
@@ -142,25 +154,11 @@ pub fn Setup.start(self, strategy: Strategy = :oldest) -> Replica<V> {
     result.tracker.history.newest(key) == 0 and identical(result.held(key, 0), @initial.get(key))
   }
 
-  var values = Map<Text, List<V?>>(), keys = KeyIndex.new()
-  for key, value in @initial {
-    invariant every any_key: Text {
-      if @initial.get(any_key) is some(first) and not _rest.has(any_key) {
-        identical(values.get(any_key), some([some(first)].list()))
-      } else {
-        not values.has(any_key)
-      }
-    }
-
-    values[key] = [some(copy value)]
-    keys.add(key)
-  }
-
   Replica {
     tracker: Tracker.new(Rules.of(@guarantees)),
     chooser: Chooser.new(strategy, @patience, none),
-    values,
-    keys,
+    values: Values { initial: Frozen.of(@initial) },
+    keys: KeyIndex.of(@initial.keys()),
     max_steps: @max_steps,
   }
 }
@@ -172,6 +170,14 @@ internal fn Setup.start_with(self, take picker: Chooser) -> Replica<V> {
   var store = @start()
   store.chooser = picker
   store
+}
+
+// Gives this store the other's initial contents, without copying them.
+fn Replica.share_initial(edit self, blank: Replica<V>) {
+  require @tracker.history.writes.is_empty() and blank.tracker.history.writes.is_empty()
+
+  @values = blank.values
+  @keys = blank.keys
 }
 
 // From now on, these reads act just as if the logic had made their strong calls.
@@ -465,14 +471,15 @@ fn Replica.first_choices(self, most: Count) -> List<Choice> {
 
 fn Replica.write(edit self, client: Str, key: Str, take value: V?) {
   // The value becomes the key's next version, and no other version changes.
-  claim identical(@values[key], ((old @values).get(key) else [none]) + [old value])
+  claim identical(@values.written[key], ((old @values).written.get(key) else []) + [old value])
+  claim identical(@values.initial, old @values.initial)
   claim every other: Text {
-    other == key or identical(@values.get(other), (old @values).get(other))
+    other == key or identical(@values.written.get(other), (old @values).written.get(other))
   }
 
   @take_steps(1)
-  if not @values.has(key) { @keys.add(key) }
-  @values.get_or_insert(key, [none]).push(value)
+  if not @values.written.has(key) { @keys.add(key) }
+  @values.written.get_or_insert(key, []).push(value)
   @tracker.record_write(client, key)
 }
 
@@ -595,12 +602,13 @@ fn Replica.entries_at(self, keys: [Text], versions: [Version]) -> Map<Text, V> {
 fn Replica.value_at(self, key: Str, version: Version) -> V? {
   claim identical(result, @held(key, version))
 
-  (try @values.get(key))[version]
+  @values.at(key, version)
 }
 
 // What a version of a key holds. It's none if the key was missing, or has no such version.
 pub spec fn Replica.held(self, key: Str, version: Int) -> V? {
-  try (try @values.get(key)).get(version)
+  if version == 0 { return @values.initial.get(key) }
+  try (try @values.written.get(key)).get(version - 1)
 }
 
 // Whether an answer is what some legal version of the key held.
@@ -636,8 +644,8 @@ pub spec fn Replica.records_listing(
   versions: [Version],
 ) -> Bool {
   earlier.tracker.can_have_all(keys, versions)
-    and (every key, _ in earlier.values {
-      if key.starts_with(prefix) { keys.has(key) }
+    and (every key: Text {
+      if earlier.values.has(key) and key.starts_with(prefix) { keys.has(key) }
     })
     and every index, key in keys {
       earlier.tracker.is_legal(client, key, versions[index])

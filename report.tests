@@ -64,3 +64,42 @@ test "a report says when staleness isn't to blame" {
     It fails with no stale read, so no guarantee will help.
     """
 }
+
+// The line for the only stale read that mattered.
+fn line_of<V: Owned + Copy + Shown>(
+  setup: Setup<V>,
+  logic: fn(edit Replica<V>) fails Broken,
+) -> Text {
+  _ = setup.check(logic) catch Diagnosis(found) {
+    expect found.stale_reads.size == 1
+    return "{found}".lines()[2].trim()
+  }
+
+  panic("it passed")
+}
+
+test "a report gives the tags of a lease that was renewed with the same value" {
+  line = line_of(Setup<Int> { guarantees: [:causal] }, (edit store) => {
+    store.put("ann", "lease", 1)
+    store.settle()
+    store.put("ann", "lease", 1)
+    got = store.get_tagged("bo", "lease")
+    if store.put_if("bo", "lease", got.tag, 2) is none { fail Broken { why: "refused" } }
+  })
+
+  expect line
+    == `bo's get 1 of "lease" gave "1" (tag 1) instead of "1" (tag 2). It missed a write by ann just before.`
+}
+
+test "and the tags of a lock that came and went" {
+  line = line_of(Setup<Int> {}, (edit store) => {
+    store.put("ann", "lock", 1)
+    store.delete("ann", "lock")
+    got = store.get_tagged("bo", "lock")
+    if got.value is not none { return }
+    if store.put_if("bo", "lock", got.tag, 2) is none { fail Broken { why: "refused" } }
+  })
+
+  expect line
+    == `bo's get 1 of "lock" gave nothing (tag 0) instead of nothing (tag 2). It missed 2 writes, the first by ann just before.`
+}

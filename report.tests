@@ -1,4 +1,5 @@
-import ./replica { Replica, Setup }
+import random
+import ./replica { Call, Choice, Replica, Setup }
 import ./samples { Broken }
 
 fn report_of(logic: fn(edit Replica<Int>) fails Broken) -> Text {
@@ -102,4 +103,41 @@ test "and the tags of a lock that came and went" {
 
   expect line
     == `bo's get 1 of "lock" gave nothing (tag 0) instead of nothing (tag 2). It missed 2 writes, the first by ann just before.`
+}
+
+// Two of these can differ, and still print the same.
+data Lease { holder: Text, serial: Int }
+
+Lease is Shown {
+  fn text(self) -> Text { @holder }
+}
+
+test "a report tells any two versions apart, and has tags only where it takes them" (seed: Int) {
+  var rng = random.new(seed)
+  (call, word) = each((Call.get, "get"), (Call.list, "listing"))
+  newest = 1 + rng.below(5)
+  tag = rng.below(newest)
+  choice = Choice { client: "bo", call, key: "lease", nth: 1, behind: newest - tag }
+  var store = Setup<Lease> {}.start(:replay([choice])), printed: List<Text> = ["nothing"]
+  for serial in 1..=newest {
+    holder = ["ann", "nothing"][rng.below(2)]
+    if rng.chance(0.3) {
+      store.delete("ann", "lease")
+      printed.push("nothing")
+    } else {
+      store.put("ann", "lease", Lease { holder, serial })
+      printed.push("\"{holder}\"")
+    }
+  }
+
+  _ = (store.get("bo", "lease"), store.list("bo", ""))
+  store.delete("ann", "lease")
+  sides = if printed[tag] == printed[newest] {
+    "{printed[tag]} (tag {tag}) instead of {printed[newest]} (tag {newest})"
+  } else {
+    "{printed[tag]} instead of {printed[newest]}"
+  }
+
+  expect describe_read(store.stale_reads()[0]).cut('.').0
+    == "bo's {word} 1 of \"lease\" gave {sides}"
 }

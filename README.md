@@ -187,6 +187,9 @@ A conditional write that goes through can lag like any other write. It isn't a r
 that's refused may go on seeing the old value, even under `:causal`. A loop like that one is a wait,
 which `patience` ends.
 
+A stale read has the `tag` that it got. Where its two values print the same, a report follows each
+with its tag, as in `gave "1" (tag 1) instead of "1" (tag 2)`.
+
 A client has read what a strong read showed it, with all that your guarantees make of that. But the
 read settles nothing, so without `:monotonic_reads` that client's next plain get may be stale again.
 Strong reads play no part in choices or patience.

@@ -142,6 +142,8 @@ pub data StaleRead<V: Owned + Copy> {
   // Who made the earliest write that it missed, and how long before the read.
   missed_writer: Text,
   missed_age: Duration,
+  // The tag of the version that it got. The newest version's was `choice.behind` more.
+  tag: Int = 0,
 }
 
 // A stale read without its values. The age is that of the earliest write that it missed.
@@ -761,6 +763,7 @@ pub fn Replica.stale_reads(self) -> List<StaleRead<V>> {
       newest: @value_at(choice.key, served.offer.newest),
       missed_writer: missed.client,
       missed_age: served.at - missed.at,
+      tag: served.version,
       choice,
     }
   })

@@ -41,8 +41,14 @@ fn describe_read<V: Owned + Copy + Shown>(stale: StaleRead<V>) -> Text {
     :list => "listing {choice.nth} of \"{choice.key}\" gave"
   }
 
-  values = "{describe_value(stale.got)} instead of {describe_value(stale.newest)}"
-  "{choice.client}'s {call} {values}. {describe_missed(stale)}"
+  "{choice.client}'s {call} {describe_versions(stale)}. {describe_missed(stale)}"
+}
+
+fn describe_versions<V: Owned + Copy + Shown>(stale: StaleRead<V>) -> Text {
+  got = describe_value(stale.got)
+  newest = describe_value(stale.newest)
+  if got != newest { return "{got} instead of {newest}" }
+  "{got} (tag {stale.tag}) instead of {newest} (tag {stale.tag + stale.choice.behind})"
 }
 
 fn describe_missed<V: Owned + Copy>(stale: StaleRead<V>) -> Text {

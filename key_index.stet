@@ -14,9 +14,8 @@ pub fn KeyIndex.of(keys: [Text]) -> KeyIndex {
   claim every key: Text { result.has(key) == keys.has(key) }
 
   var initial: Keys = SortedMap.new()
-  for index, key in keys {
+  for key in keys {
     invariant initial.is_valid()
-    invariant every any_key: Text { initial.has(any_key) == keys[..index].has(any_key) }
 
     _ = initial.put(key, ())
   }
@@ -47,10 +46,6 @@ fn merged(take left: List<Text>, take right: List<Text>) -> List<Text> {
   var last = List<Text>()
   while not left.is_empty() and not right.is_empty() {
     decreases left.size + right.size
-    invariant every key: Text {
-      (left.has(key) or right.has(key) or last.has(key))
-        == ((old left).has(key) or (old right).has(key))
-    }
 
     if left[left.size - 1] > right[right.size - 1] {
       last.push(left.remove(left.size - 1))

@@ -143,11 +143,15 @@ pub fn deleted_key_stays_gone(scene: Scene, key: Text) -> Bool {
   spec deletion = store.tracker.history.writes.size
   store.delete("ann", key)
   meanwhile(edit store, scene.gaps[1], [key])
+
+  // Only the deletion can keep the key out of a listing.
   prove is_only_write(store, deletion, key, none) and store.held(key, 0) is not none
   if store.list("bo", "").has(key) { return true }
   spec seen_by = store.tracker.history.writes.size
   prove was_shown(store, "bo", deletion, seen_by)
   meanwhile(edit store, scene.gaps[2], [key])
+
+  // It's still the key's newest write, and Bo has still read it.
   prove is_only_write(store, deletion, key, none) and was_shown(store, "bo", deletion, seen_by)
   prove store.tracker.must_see("bo", deletion)
   store.get("bo", key) is none

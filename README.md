@@ -312,7 +312,8 @@ the diagnosis.
 - Replaying recorded choices gives the same answers, in short runs and in runs of a million calls.
 - A reduced failure happens, with the error that's reported, and needs each of its stale reads.
 - A diagnosis lists no try of a wait, whether that's by gets, listings or conditional writes, and as
-  one client, a pool or a new one on each try.
+  one client, a pool or a new one on each try. A try is only left out if the logic is seen to fail
+  without it, so one can stay where the count of tries reshuffles your later calls.
 - A diagnosis holds no copy of a value for a stale read that it doesn't report.
 - Keys of `initial` that a run of a check never touches don't slow it.
 - Each retry under stronger guarantees keeps the rest of your setup.

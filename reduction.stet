@@ -110,7 +110,7 @@ fn probe<V: Owned + Copy, E>(
     return none
   }
 
-  Probe { kept, reads: store.counter }
+  Probe.of(store, kept)
 }
 
 // What's kept is what the store really served, which may be less than was asked of it.

@@ -168,3 +168,27 @@ test "a try is cut though reads that mattered come both before and after the ret
 
   expect reduced.choices() == [missed_input, stale_get("request 2", "job", 1)]
 }
+
+test "a try is cut from a poll that makes as many calls whatever it sees" {
+  is_new_client = each(false, true)
+  ask = if is_new_client {
+    List.filled_by(10, tick => stale_get("request {tick}", "job", 1))
+  } else {
+    List.filled_by(10, tick => stale_get("bo", "job", tick + 1))
+  }
+
+  reduced = reduce(Setup<Int> {}, [ask[0], ask[2]], (edit store) => {
+    for key in ["job", "log"] { store.put("ann", key, 1) }
+    var sightings = 0
+    for tick in 0..10 {
+      _ = store.get("cy", "log")
+      if store.get(ask[tick].client, "job") is not none {
+        sightings += 1
+      } else if sightings == 1 {
+        fail Broken { why: "the job vanished" }
+      }
+    }
+  })
+
+  expect reduced.choices() == [ask[1]]
+}

@@ -83,6 +83,9 @@
   no part in patience. It takes the steps of a listing of its prefix, even the empty one.
 - While a failure is being reduced, any failure of the logic counts, so the error that's reported
   may not be the first that was met.
+- By rule 6, a wait's try is only left out of a diagnosis if the logic is seen to fail without it.
+  If the count of tries reshuffles the later calls so that no such run is found, the try is taken to
+  have mattered.
 - `needs` has only the weakest additions, and has `:strong` only if nothing else will do. A limit on
   staleness in it is the longest that passed.
 - Each entry of `strong_reads` is all gets of one key, or all listings with one exact prefix, by any

@@ -1,22 +1,14 @@
 import random
 import ./guarantees { Span }
 import ./model { Step }
-import ./samples { Broken }
+import ./samples { Broken, search_passes }
 import ./search { Unrepeatable }
+import ./tests/helpers { diagnosis_of }
 
-fn diagnosis_of(
-  chosen: [Guarantee],
-  logic: fn(edit Replica<Int>) fails Broken,
-) -> Diagnosis<Int, Broken> {
-  _ = Setup<Int> { guarantees: chosen, runs: 200 }.check(logic) catch Diagnosis(found) {
-    return found
-  }
-
-  panic("it passed")
-}
+fn under(guarantees: [Guarantee]) -> Setup<Int> { Setup { guarantees, runs: 200 } }
 
 test "showing an edit needs read_your_writes" {
-  found = diagnosis_of([], samples.save_then_show)
+  found = diagnosis_of(under([]), samples.save_then_show)
   expect found.needs == [[:read_your_writes]]
   expect found.trials.map(trial => (trial.guarantee, trial.effect)) == [
     (:read_your_writes, :helps),
@@ -30,15 +22,16 @@ test "showing an edit needs read_your_writes" {
 }
 
 test "following a link needs two guarantees together, less any that were chosen" {
-  expect diagnosis_of([], samples.follow_link).needs == [[:monotonic_reads, :monotonic_writes]]
-  found = diagnosis_of([:consistent_prefix], samples.follow_link)
+  expect diagnosis_of(under([]), samples.follow_link).needs
+    == [[:monotonic_reads, :monotonic_writes]]
+  found = diagnosis_of(under([:consistent_prefix]), samples.follow_link)
   expect found.needs == [[:monotonic_reads]]
   expect found.trials.map(trial => trial.guarantee)
     == [:read_your_writes, :monotonic_reads, :causal, :strong]
 }
 
 test "a reply that's listed without its question needs writes_follow_reads" {
-  found = diagnosis_of([], (edit store) => {
+  found = diagnosis_of(under([]), (edit store) => {
     store.put("ann", "question", 1)
     if store.get("bo", "question") is not none { store.put("bo", "reply", 1) }
     if store.list("cy", "").keys() == ["reply"] { fail Broken { why: "a reply to nothing" } }
@@ -48,14 +41,16 @@ test "a reply that's listed without its question needs writes_follow_reads" {
 }
 
 test "retries need a limit on staleness, and the longest that works is found" {
-  found =
-    diagnosis_of([:staleness_limit(each(4001ms, 1h))], (edit store) => samples.retry(edit store, 5))
+  found = diagnosis_of(
+    under([:staleness_limit(each(4001ms, 1h))]),
+    (edit store) => samples.retry(edit store, 5),
+  )
   expect found.needs == [[:staleness_limit(4s)]]
   expect found.trials.has(Trial { guarantee: :staleness_limit(4s), effect: :helps })
 }
 
 test "a guarantee that only uncovers a second failure doesn't count as helping" {
-  found = diagnosis_of([], (edit store) => {
+  found = diagnosis_of(under([]), (edit store) => {
     samples.save_then_show(edit store)
     samples.retry(edit store, 3)
   })
@@ -65,7 +60,7 @@ test "a guarantee that only uncovers a second failure doesn't count as helping" 
 }
 
 test "where either of two guarantees will do, both are given" {
-  found = diagnosis_of([], (edit store) => {
+  found = diagnosis_of(under([]), (edit store) => {
     store.put("ann", "bio", 1)
     store.advance(3s)
     if store.get("ann", "bio") is none { fail Broken { why: "the edit vanished" } }
@@ -75,7 +70,7 @@ test "where either of two guarantees will do, both are given" {
 }
 
 test "the shortest need comes first" {
-  found = diagnosis_of([], (edit store) => {
+  found = diagnosis_of(under([]), (edit store) => {
     store.put("ann", "photo", 1)
     store.advance(3s)
     store.put("ann", "album", 1)
@@ -88,7 +83,7 @@ test "the shortest need comes first" {
 }
 
 test "a counter that two clients add to needs a strong store" {
-  found = diagnosis_of([:causal], (edit store) => {
+  found = diagnosis_of(under([:causal]), (edit store) => {
     for client in ["ann", "bo"] { store.put(client, "n", 1 + (store.get(client, "n") else 0)) }
     if store.contents()["n"] != 2 { fail Broken { why: "an update was lost" } }
   })
@@ -97,24 +92,21 @@ test "a counter that two clients add to needs a strong store" {
 }
 
 test "nothing helps logic that fails on a perfect store" {
-  found = diagnosis_of([], (edit _store) => fail Broken { why: "always" })
+  found = diagnosis_of(under([]), (edit _store) => fail Broken { why: "always" })
   expect found.strong_reads == []
   expect found.needs == [] and found.trials.all(trial => trial.effect == :still_fails)
 }
 
 test "a failure that takes the initial contents is retried with them" {
   setup = Setup<Int> { initial: Map.of_pairs([("stock", 1)]) }
-  _ = setup.check((edit store) => {
+  found = diagnosis_of(setup, (edit store) => {
     store.put("ann", "stock", 0)
     if store.get("ann", "stock") == 1 { fail Broken { why: "oversold" } }
-  }) catch Diagnosis(found) {
-    expect found.needs == [[:read_your_writes]]
-    expect found.trials.map(trial => trial.effect)
-      == [:helps, :still_fails, :still_fails, :still_fails, :still_fails, :helps, :helps]
-    return
-  }
+  })
 
-  panic("it passed")
+  expect found.needs == [[:read_your_writes]]
+  expect found.trials.map(trial => trial.effect)
+    == [:helps, :still_fails, :still_fails, :still_fails, :still_fails, :helps, :helps]
 }
 
 // What Bo got in each run that `check` made under read_your_writes alone.
@@ -143,7 +135,7 @@ test "a retry is the whole search that the setup asks for, with only the guarant
 
 test "every retry keeps the guarantees that were chosen" {
   chosen: List<Guarantee> = [:monotonic_reads, :staleness_limit(2s)]
-  found = diagnosis_of(chosen, (edit store) => {
+  found = diagnosis_of(under(chosen), (edit store) => {
     expect Rules.of(store.guarantees()).implies(Rules.of(chosen))
     samples.save_then_show(edit store)
     samples.retry(edit store, 5)
@@ -163,10 +155,6 @@ fn replay_fails(setup: Setup<Int>, choices: [Choice], story: [Step], salt: Int) 
   var store = setup.start(:replay(choices))
   samples.picky(edit store, story, salt) catch _ { return true }
   false
-}
-
-fn search_passes(setup: Setup<Int>, story: [Step], salt: Int) -> Bool {
-  search.search(setup, (edit store) => samples.picky(edit store, story, salt)) is :passed(_)
 }
 
 // These stories are short enough for every search to be exhaustive, so each verdict is exact.
@@ -251,7 +239,7 @@ test "no need is covered by guarantees that failed in some run" (seed: Int) {
 }
 
 test "ordering writes doesn't help a link that's written too early, however many writes follow" {
-  found = diagnosis_of([], (edit store) => {
+  found = diagnosis_of(under([]), (edit store) => {
     store.put("ann", "album", 1)
     store.put("ann", "photo", 1)
     for index in 0..40 { store.put("ann", "tag/{index}", 1) }
@@ -276,7 +264,7 @@ fn read_rows(edit store: Replica<Int>, rows: Int, spared: Int) fails Broken {
 
 test "finding a limit on staleness doesn't take a search for each write" {
   var runs = 0
-  found = diagnosis_of([], (edit store) => {
+  found = diagnosis_of(under([]), (edit store) => {
     runs += 1
     read_rows(edit store, 500, 0)
   })

@@ -3,6 +3,7 @@ import ./replica { Diagnosis }
 import ./choices { Count }
 import ./model
 import ./samples { Broken }
+import ./tests/helpers { diagnosis_of, stale_get }
 
 fn reduced_from_oldest(logic: fn(edit Replica<Int>) fails Broken) -> List<Choice> {
   found = search.attempt(Setup<Int> {}, :oldest, logic) else panic("it passed")
@@ -35,18 +36,15 @@ test "a read is left only as stale as the failure needs" {
 
 test "a diagnosis has the reduced failure and its error, and not the first that was met" {
   // With two runs, the failure is met with every read as old as it can be.
-  _ = Setup<Int> { runs: 2 }.check((edit store) => {
+  found = diagnosis_of(Setup<Int> { runs: 2 }, (edit store) => {
     samples.chatter(edit store, 3)
     for count in 1..=10 { store.put("ann", "count", count) }
     count = store.get("bo", "count") else 0
     if count <= 7 { fail Broken { why: "only {count}" } }
-  }) catch Diagnosis(found) {
-    expect found.error.why == "only 7"
-    expect found.choices() == [Choice { client: "bo", call: :get, key: "count", nth: 1, behind: 3 }]
-    return
-  }
+  })
 
-  panic("it passed")
+  expect found.error.why == "only 7"
+  expect found.choices() == [Choice { client: "bo", call: :get, key: "count", nth: 1, behind: 3 }]
 }
 
 test "logic that fails on a perfect store is blamed on no read" {
@@ -97,10 +95,6 @@ test "a reduced failure happens, and needs each of its stale reads" (seed: Int) 
 }
 
 // tests/waits.tests draws many kinds of wait. The tests below are for shapes that it lacks.
-
-fn stale_get(client: Str, key: Str, nth: Count) -> Choice {
-  Choice { client, call: :get, key, nth, behind: 1 }
-}
 
 test "a try is cut from a wait that takes turns with other reads" {
   found = [stale_get("bo", "job", 1), stale_get("bo", "job", 3)]

@@ -1,13 +1,11 @@
 import random
 import ./replica { Call, Choice, Replica, Setup }
 import ./samples { Broken }
+import ./tests/helpers { diagnosis_of }
 
 fn report_of(logic: fn(edit Replica<Int>) fails Broken) -> Text {
-  _ = Setup<Int> { guarantees: [:monotonic_writes] }.check(logic) catch Diagnosis(found) {
-    return "{found}"
-  }
-
-  panic("it passed")
+  found = diagnosis_of(Setup<Int> { guarantees: [:monotonic_writes] }, logic)
+  "{found}"
 }
 
 test "a report has the error, the reads, the trials and the needs" {
@@ -67,20 +65,13 @@ test "a report says when staleness isn't to blame" {
 }
 
 // The line for the only stale read that mattered.
-fn line_of<V: Owned + Copy + Shown>(
-  setup: Setup<V>,
-  logic: fn(edit Replica<V>) fails Broken,
-) -> Text {
-  _ = setup.check(logic) catch Diagnosis(found) {
-    expect found.stale_reads.size == 1
-    return "{found}".lines()[2].trim()
-  }
-
-  panic("it passed")
+fn line_of(found: Diagnosis<Int, Broken>) -> Text {
+  expect found.stale_reads.size == 1
+  "{found}".lines()[2].trim()
 }
 
 test "a report gives the tags of a lease that was renewed with the same value" {
-  line = line_of(Setup<Int> { guarantees: [:causal] }, (edit store) => {
+  found = diagnosis_of(Setup<Int> { guarantees: [:causal] }, (edit store) => {
     store.put("ann", "lease", 1)
     store.settle()
     store.put("ann", "lease", 1)
@@ -88,12 +79,12 @@ test "a report gives the tags of a lease that was renewed with the same value" {
     if store.put_if("bo", "lease", got.tag, 2) is none { fail Broken { why: "refused" } }
   })
 
-  expect line
+  expect line_of(found)
     == `bo's get 1 of "lease" gave "1" (tag 1) instead of "1" (tag 2). It missed a write by ann just before.`
 }
 
 test "and the tags of a lock that came and went" {
-  line = line_of(Setup<Int> {}, (edit store) => {
+  found = diagnosis_of(Setup<Int> {}, (edit store) => {
     store.put("ann", "lock", 1)
     store.delete("ann", "lock")
     got = store.get_tagged("bo", "lock")
@@ -101,7 +92,7 @@ test "and the tags of a lock that came and went" {
     if store.put_if("bo", "lock", got.tag, 2) is none { fail Broken { why: "refused" } }
   })
 
-  expect line
+  expect line_of(found)
     == `bo's get 1 of "lock" gave nothing (tag 0) instead of nothing (tag 2). It missed 2 writes, the first by ann just before.`
 }
 

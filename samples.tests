@@ -2,7 +2,8 @@
 
 import random
 import ./model { Step }
-import ./replica { Replica }
+import ./replica { Replica, Setup }
+import ./search
 
 pub data Broken { why: Text }
 
@@ -90,4 +91,8 @@ pub fn picky(edit store: Replica<Int>, story: [Step], salt: Int) fails Broken {
   }
 
   if mixed % 8 == 0 { fail Broken { why: "unlucky {mixed}" } }
+}
+
+pub fn search_passes(setup: Setup<Int>, story: [Step], salt: Int) -> Bool {
+  search.search(setup, (edit store) => picky(edit store, story, salt)) is :passed(_)
 }

@@ -1,12 +1,8 @@
 import random
 import ./model { Step }
 import ./replica { Coverage, Diagnosis }
-import ./samples { Broken }
-
-fn diagnosis_of(logic: fn(edit Replica<Int>) fails Broken) -> Diagnosis<Int, Broken> {
-  _ = Setup<Int> {}.check(logic) catch Diagnosis(found) { return found }
-  panic("it passed")
-}
+import ./samples { Broken, search_passes }
+import ./tests/helpers { diagnosis_of }
 
 fn count_to_fifty(edit store: Replica<Int>, is_strong: Bool) fails Broken {
   for index in 0..50 {
@@ -21,7 +17,7 @@ fn count_to_fifty(edit store: Replica<Int>, is_strong: Bool) fails Broken {
 }
 
 test "one entry stands for every client's gets, and a harmless read isn't named" {
-  found = diagnosis_of((edit store) => count_to_fifty(edit store, false))
+  found = diagnosis_of(Setup<Int> {}, (edit store) => count_to_fifty(edit store, false))
   expect found.needs == [[:strong]]
   expect "{found}".ends_with("\nOr else make these reads strong: gets of \"n\".")
   expect Setup<Int> {}.check((edit store) => count_to_fifty(edit store, true))
@@ -35,7 +31,7 @@ fn load(edit store: Replica<Int>) -> (Bool, Bool) {
 }
 
 test "the list covers a failure that isn't the one reported" {
-  found = diagnosis_of((edit store) => {
+  found = diagnosis_of(Setup<Int> {}, (edit store) => {
     if load(edit store) != (false, false) { fail Broken { why: "something is missing" } }
   })
 
@@ -46,7 +42,7 @@ test "the list covers a failure that isn't the one reported" {
 }
 
 test "a failure that takes two stale reads needs only one made strong" {
-  found = diagnosis_of((edit store) => {
+  found = diagnosis_of(Setup<Int> {}, (edit store) => {
     if load(edit store) == (true, true) { fail Broken { why: "both are missing" } }
   })
 
@@ -69,15 +65,15 @@ fn expect_every_key(edit store: Replica<Int>, keys: Int) fails Broken {
 }
 
 test "the list may have ten entries, in order of key, but not eleven" {
-  expect diagnosis_of((edit store) => expect_every_key(edit store, 10)).strong_reads
+  expect diagnosis_of(Setup<Int> {}, (edit store) => expect_every_key(edit store, 10)).strong_reads
     == List.filled_by(10, index => ReadGroup.gets("key/{index}"))
-  found = diagnosis_of((edit store) => expect_every_key(edit store, 11))
+  found = diagnosis_of(Setup<Int> {}, (edit store) => expect_every_key(edit store, 11))
   expect found.strong_reads == []
   expect "{found}".ends_with("\nNo set of up to ten strong reads was found to help.")
 }
 
 test "a failure with more than ten stale keys may need just one of them" {
-  found = diagnosis_of((edit store) => {
+  found = diagnosis_of(Setup<Int> {}, (edit store) => {
     if count_missing(edit store, 12) == 12 { fail Broken { why: "every key is missing" } }
   })
 
@@ -85,7 +81,7 @@ test "a failure with more than ten stale keys may need just one of them" {
 }
 
 test "a read that many failures share takes the place of their other reads" {
-  found = diagnosis_of((edit store) => {
+  found = diagnosis_of(Setup<Int> {}, (edit store) => {
     store.put("ann", "spare", 1)
     if count_missing(edit store, 15) > 0 and store.get("bo", "spare") is none {
       fail Broken { why: "nothing to fall back on" }
@@ -96,7 +92,7 @@ test "a read that many failures share takes the place of their other reads" {
 }
 
 test "each exact prefix has an entry of its own, and gets come first in a tie" {
-  found = diagnosis_of((edit store) => {
+  found = diagnosis_of(Setup<Int> {}, (edit store) => {
     store.put("ann", "job", 1)
     _ = store.list("bo", "jo")
     for prefix in ["job", "", "j"] {
@@ -119,10 +115,6 @@ fn mended(story: [Step], strong: [ReadGroup]) -> List<Step> {
   })
 }
 
-fn passes(setup: Setup<Int>, story: [Step], salt: Int) -> Bool {
-  search.search(setup, (edit store) => samples.picky(edit store, story, salt)) is :passed(_)
-}
-
 // These stories are short enough for every search to be exhaustive, and have only five groups.
 test "logic that's mended as the list says passes, and fails with any entry left out" (seed: Int) {
   set_time_limit(120s)
@@ -134,9 +126,9 @@ test "logic that's mended as the list says passes, and fails with any entry left
     _ = setup.check((edit store) => samples.picky(edit store, story, salt)) catch Diagnosis(found) {
       strong = found.strong_reads
       expect strong.is_empty() == found.stale_reads.is_empty()
-      expect passes(setup, mended(story, strong), salt) == not strong.is_empty()
+      expect search_passes(setup, mended(story, strong), salt) == not strong.is_empty()
       for group in strong {
-        expect not passes(setup, mended(story, strong.filter(other => other != group)), salt)
+        expect not search_passes(setup, mended(story, strong.filter(other => other != group)), salt)
       }
 
       continue
@@ -158,7 +150,7 @@ test "the list stops a failure that was only met under a stronger guarantee" {
 }
 
 test "but not one that can't happen under the guarantees that were chosen" {
-  found = diagnosis_of((edit store) => {
+  found = diagnosis_of(Setup<Int> {}, (edit store) => {
     samples.save_then_show(edit store)
     if not store.guarantees().is_empty() { samples.retry(edit store, 1) }
   })
@@ -167,7 +159,7 @@ test "but not one that can't happen under the guarantees that were chosen" {
 }
 
 test "a read that only matters under a stronger guarantee doesn't use up one of the ten" {
-  found = diagnosis_of((edit store) => {
+  found = diagnosis_of(Setup<Int> {}, (edit store) => {
     samples.save_then_show(edit store)
     for index in 0..9 { store.put("ann", "key/{index}", 1) }
 

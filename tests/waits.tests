@@ -2,7 +2,8 @@
 // seeds.
 
 import random
-import replica { Choice, Diagnosis, Replica, Setup }
+import replica { Diagnosis, Replica, Setup }
+import ./helpers { diagnosis_of, stale_get }
 
 data WentBack {}
 
@@ -19,22 +20,14 @@ fn follow_job(edit store: Replica<Int>, last_tries: Int) fails WentBack {
   fail WentBack {}
 }
 
-fn get_of_job(nth: Int) -> Choice {
-  Choice { client: "bo", call: :get, key: "job", nth, behind: 1 }
-}
-
 test "after 110 waits that ended well, only the last get is blamed" {
   set_time_limit(120s)
   setup = Setup<Int> {}
-  _ = setup.check((edit store) => follow_job(edit store, 1)) catch Diagnosis(found) {
-    expect found.choices() == [get_of_job(111)] and found.stale_reads[0].got == 109
-    expect found.needs == [[:monotonic_reads]]
-    var again = setup.start(:replay(found.choices()))
-    expect follow_job(edit again, 1) fails WentBack {}
-    return
-  }
-
-  panic("it passed")
+  found = diagnosis_of(setup, (edit store) => follow_job(edit store, 1))
+  expect found.choices() == [stale_get("bo", "job", 111)] and found.stale_reads[0].got == 109
+  expect found.needs == [[:monotonic_reads]]
+  var again = setup.start(:replay(found.choices()))
+  expect follow_job(edit again, 1) fails WentBack {}
 }
 
 test "or the last two, if it takes both" {
@@ -42,7 +35,9 @@ test "or the last two, if it takes both" {
   expect Setup<Int> {}.check((edit store) => follow_job(edit store, 2)) fails Diagnosis {
     stale_reads,
     ..,
-  } and stale_reads.map(stale => stale.choice) == [get_of_job(111), get_of_job(112)]
+  }
+    and stale_reads.map(stale => stale.choice)
+      == [stale_get("bo", "job", 111), stale_get("bo", "job", 112)]
 }
 
 test "one wait, late in a long test, isn't blamed" {
@@ -54,7 +49,7 @@ test "one wait, late in a long test, isn't blamed" {
     while store.get("bo", "job") is none {}
     if store.get("bo", "job") is none { fail WentBack {} }
   }) fails Diagnosis { stale_reads, .. }
-    and stale_reads.map(stale => stale.choice) == [get_of_job(2)]
+    and stale_reads.map(stale => stale.choice) == [stale_get("bo", "job", 2)]
 }
 
 // Who makes each try.

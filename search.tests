@@ -3,6 +3,8 @@ import ./guarantees { Guarantee }
 import ./model { Model, Step }
 import ./replica { Diagnosis, ReadGroup }
 import ./samples { Broken }
+import ./tests/helpers { diagnosis_of, stale_gets }
+import ./tests/scenarios { bill_after_crowd }
 
 test "a stale read that breaks the logic is found" {
   :failed(failure) = search(Setup<Int> {}, samples.save_then_show) else panic("it passed")
@@ -399,26 +401,11 @@ test "trying reads at their oldest costs no random run if it was done in order, 
   expect seen.find_where(run => run.all(value => value is none)) == 15 + planned
 }
 
-// Many clients get a setting and don't mind what they see. Then billing does mind.
-fn bill_after_crowd(edit store: Replica<Int>, crowd: Int, tries: Int) fails Broken {
-  store.put("ops", "setting", 1)
-  for index in 0..crowd { _ = store.get("request {index}", "setting") }
-  for _ in 0..tries {
-    if store.get("billing", "setting") is not none { return }
-  }
-
-  fail Broken { why: "no setting" }
-}
-
 test "a crowd of other clients doesn't hide a stale read after them" {
   set_time_limit(120s)
   tries = each(1, 3)
-  first = Choice { client: "billing", call: :get, key: "setting", nth: 1, behind: 1 }
-  expect Setup<Int> {}.check(
-    (edit store) => bill_after_crowd(edit store, 5000, tries)
-  ) fails Diagnosis { stale_reads, .. }
-    and stale_reads.map(stale => stale.choice)
-      == List.filled_by(tries, index => Choice { ..first, nth: index + 1 })
+  found = diagnosis_of(Setup<Int> {}, (edit store) => bill_after_crowd(edit store, tries))
+  expect found.choices() == stale_gets("billing", "setting", 1, tries)
 }
 
 // Looks for the setting up to so many times, by gets or listings, as one client or as many.

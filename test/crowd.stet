@@ -1,28 +1,12 @@
 // Checks that a crowd of 5000 clients hides nothing from a check, with each of 20 seeds.
 
-import replica { Choice, Diagnosis, Replica, Setup }
-
-data NoSetting {}
-
-fn bill_after_crowd(edit store: Replica<Int>, tries: Int) fails NoSetting {
-  store.put("ops", "setting", 1)
-  for index in 0..5000 { _ = store.get("request {index}", "setting") }
-  for _ in 0..tries {
-    if store.get("billing", "setting") is not none { return }
-  }
-
-  fail NoSetting {}
-}
+import replica { Setup }
+import /tests/helpers { diagnosis_of, stale_gets }
+import /tests/scenarios { bill_after_crowd }
 
 fn blames_billing(seed: Int, tries: Int) -> Bool {
-  first = Choice { client: "billing", call: :get, key: "setting", nth: 1, behind: 1 }
-  _ = Setup<Int> { seed }.check(
-    (edit store) => bill_after_crowd(edit store, tries)
-  ) catch Diagnosis(found) {
-    return found.choices() == List.filled_by(tries, index => Choice { ..first, nth: index + 1 })
-  }
-
-  false
+  found = diagnosis_of(Setup<Int> { seed }, (edit store) => bill_after_crowd(edit store, tries))
+  found.choices() == stale_gets("billing", "setting", 1, tries)
 }
 
 fn main() -> u8 {

@@ -1,7 +1,8 @@
 // Checks that a large `initial` doesn't slow the runs that never touch it.
 
 import random
-import replica { Choice, Diagnosis, Replica, Setup }
+import replica { Diagnosis, Replica, Setup }
+import /tests/helpers { diagnosis_of, stale_get }
 
 // A store with a thousand times the keys may be a little slower, and the machine may be busy.
 const most_slowdown = 10
@@ -20,15 +21,11 @@ fn share_rows(edit store: Replica<Int>) -> Bool {
 }
 
 fn blames_ann(setup: Setup<Int>) -> Bool {
-  _ = setup.check((edit store) => {
+  found = diagnosis_of(setup, (edit store) => {
     if not share_rows(edit store) { fail MissingRow {} }
-  }) catch Diagnosis(found) {
-    return found.needs == [[:read_your_writes]]
-      and found.choices()
-        == [Choice { client: "ann", call: :get, key: "rows/1", nth: 1, behind: 1 }]
-  }
+  })
 
-  false
+  found.needs == [[:read_your_writes]] and found.choices() == [stale_get("ann", "rows/1", 1)]
 }
 
 fn is_right_in_time<E>(name: Str, work: fn() -> Bool fails E) -> Bool {

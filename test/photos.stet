@@ -1,7 +1,8 @@
 // Checks the peak memory of a diagnosis, where the test stores large values that aren't to blame.
 
-import replica { Choice, Diagnosis, Replica, Setup }
+import replica { Replica, Setup }
 import unix
+import /tests/helpers { diagnosis_of, stale_gets }
 
 data NoIndex {}
 
@@ -20,12 +21,8 @@ fn publish(edit store: Replica<Text>, photo: Str) fails NoIndex {
 }
 
 fn blames_index(photo: Str) -> Bool {
-  first = Choice { client: "bo", call: :get, key: "index", nth: 1, behind: 1 }
-  _ = Setup<Text> {}.check((edit store) => publish(edit store, photo)) catch Diagnosis(found) {
-    return found.choices() == List.filled_by(3, index => Choice { ..first, nth: index + 1 })
-  }
-
-  false
+  found = diagnosis_of(Setup<Text> {}, (edit store) => publish(edit store, photo))
+  found.choices() == stale_gets("bo", "index", 1, 3)
 }
 
 fn main() -> u8 {

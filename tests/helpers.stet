@@ -15,3 +15,8 @@ pub fn diagnosis_of<V: Owned + Copy, E>(
 pub fn stale_get(client: Str, key: Str, nth: Count) -> Choice {
   Choice { client, call: :get, key, nth, behind: 1 }
 }
+
+// So many of those in a row.
+pub fn stale_gets(client: Str, key: Str, first: Count, count: Size) -> List<Choice> {
+  List.filled_by(count, index => stale_get(client, key, first + index))
+}

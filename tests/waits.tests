@@ -4,21 +4,7 @@
 import random
 import replica { Diagnosis, Replica, Setup }
 import ./helpers { diagnosis_of, stale_get }
-
-data WentBack {}
-
-fn follow_job(edit store: Replica<Int>, last_tries: Int) fails WentBack {
-  for round in 1..=110 {
-    store.put("ann", "job", round)
-    while store.get("bo", "job") != round {}
-  }
-
-  for _ in 0..last_tries {
-    if store.get("bo", "job") == 110 { return }
-  }
-
-  fail WentBack {}
-}
+import ./scenarios { WentBack, follow_job }
 
 test "after 110 waits that ended well, only the last get is blamed" {
   set_time_limit(120s)

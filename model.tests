@@ -59,7 +59,7 @@ pub fn Model.read(edit self, client: Str, key: Str, version: Int) {
 }
 
 // Returns the newest value of each key under the prefix. No key is a prefix of another.
-pub fn Model.read_strong(edit self, client: Str, prefix: Str) -> List<Int?> {
+fn Model.read_strong(edit self, client: Str, prefix: Str) -> List<Int?> {
   keys = all_keys.filter(key => key.starts_with(prefix))
   for key in keys { @read(client, key, @writes_to(key).size) }
   keys.map(key => @value_at(key, @writes_to(key).size))
@@ -149,6 +149,42 @@ pub type Step =
   | advance
   | settle
   | settle_under(Text)
+
+// The values that a step showed, and the model after it.
+pub data Branch { values: List<Int?>, after: Model }
+
+// Each legal way for a step to go, from the oldest answer to the newest.
+pub fn Model.branches(self, step: Step) -> List<Branch> {
+  var after = copy self, values = List<Int?>()
+  match step {
+    :put(client, key) => after.put(client, key)
+    :delete(client, key) => after.delete(client, key)
+    :put_if(client, key, tag) => _ = after.put_if(client, key, tag)
+    :delete_if(client, key, tag) => _ = after.delete_if(client, key, tag)
+    :put_if_missing(client, key) => _ = after.put_if_missing(client, key)
+    :advance => after.advance(1s)
+    :settle => after.settle()
+    :settle_under(prefix) => after.settle_under(prefix)
+    :get_strong(client, prefix)
+      | :get_tagged_strong(client, prefix)
+      | :list_strong(client, prefix) => values = after.read_strong(client, prefix)
+    :get(client, prefix) | :get_tagged(client, prefix) | :list(client, prefix) => {
+      return @branches_of_read(client, prefix)
+    }
+  }
+
+  [Branch { values, after }]
+}
+
+fn Model.branches_of_read(self, client: Str, prefix: Str) -> List<Branch> {
+  keys = all_keys.filter(key => key.starts_with(prefix))
+  @legal_answers(client, keys).keys().sorted_by(versions => versions.sum()).map(versions => {
+    var after = copy self
+    for index, key in keys { after.read(client, key, versions[index]) }
+    values = List.filled_by(keys.size, index => @value_at(keys[index], versions[index]))
+    Branch { values, after }
+  })
+}
 
 // In order, as a listing has them.
 pub const all_keys: List<Text> = ["a/1", "a/2", "b"]

@@ -146,50 +146,9 @@ test "logic whose keys differ from run to run is refused, and isn't called safe"
 // All the answers that the model allows in a story, one list of values for each whole run.
 fn legal_runs(plain: Model, story: [Step]) -> List<List<Int?>> {
   step = story.first() else return [[]]
-  var next = copy plain, runs = List<List<Int?>>()
-  match step {
-    :put(client, key) => next.put(client, key)
-    :delete(client, key) => next.delete(client, key)
-    :put_if(client, key, tag) => _ = next.put_if(client, key, tag)
-    :delete_if(client, key, tag) => _ = next.delete_if(client, key, tag)
-    :put_if_missing(client, key) => _ = next.put_if_missing(client, key)
-    :advance => next.advance(1s)
-    :settle => next.settle()
-    :settle_under(prefix) => next.settle_under(prefix)
-    :get_strong(client, prefix)
-        | :get_tagged_strong(client, prefix)
-        | :list_strong(client, prefix) => {
-      values = next.read_strong(client, prefix)
-      return legal_runs(next, story[1..]).map(rest => values + rest)
-    }
-    :get(client, prefix) | :get_tagged(client, prefix) | :list(client, prefix) => {
-      keys = model.all_keys.filter(key => key.starts_with(prefix))
-      for versions in plain.legal_answers(client, keys) {
-        next = plain
-        for index, key in keys { next.read(client, key, versions[index]) }
-        values = List.filled_by(keys.size, index => plain.value_at(keys[index], versions[index]))
-        runs += legal_runs(next, story[1..]).map(rest => values + rest)
-      }
-
-      return runs
-    }
-  }
-
-  legal_runs(next, story[1..])
-}
-
-test "an exhaustive search makes each run that the model allows, once" (seed: Int) {
-  set_time_limit(120s)
-  var rng = random.new(seed)
-  for guarantees in model.every_mix() {
-    story = model.story(edit rng, 9)
-    var seen = List<List<Int?>>()
-    setup = Setup<Int> { guarantees, initial: model.initial, runs: 1_000_000 }
-    coverage = setup.check((edit store) => { seen.push(samples.values_seen(edit store, story)) })
-
-    expect coverage.is_exhaustive
-    expect tally(seen) == tally(legal_runs(Model.new(guarantees), story))
-  }
+  plain.branches(step).flat_map(branch => {
+    legal_runs(branch.after, story[1..]).map(rest => branch.values + rest)
+  })
 }
 
 // Two runs can see the same values, since a key may be missing at more than one version.
@@ -197,6 +156,22 @@ fn tally(runs: [List<Int?>]) -> Map<List<Int?>, Int> {
   var counts = Map<List<Int?>, Int>()
   for run in runs { counts.increment(run) }
   counts
+}
+
+fn expect_each_legal_run(guarantees: [Guarantee], story: [Step]) {
+  var seen = List<List<Int?>>()
+  setup = Setup<Int> { guarantees, initial: model.initial, runs: 1_000_000 }
+  coverage = setup.check((edit store) => seen.push(samples.values_seen(edit store, story)))
+  expect coverage.is_exhaustive
+  expect tally(seen) == tally(legal_runs(Model.new(guarantees), story))
+}
+
+test "an exhaustive search makes each run that the model allows, once" (seed: Int) {
+  set_time_limit(120s)
+  var rng = random.new(seed)
+  for guarantees in model.every_mix() {
+    expect_each_legal_run(guarantees, model.story(edit rng, 9))
+  }
 }
 
 // The stories above are too short for many writes to depend on each other.
@@ -209,13 +184,6 @@ fn tangled_writes(edit rng: random.Rng) -> List<Step> {
   }
 
   story
-}
-
-fn expect_each_legal_run(guarantees: [Guarantee], story: [Step]) {
-  var seen = List<List<Int?>>()
-  setup = Setup<Int> { guarantees, initial: model.initial, runs: 1_000_000 }
-  _ = setup.check((edit store) => seen.push(samples.values_seen(edit store, story)))
-  expect tally(seen) == tally(legal_runs(Model.new(guarantees), story))
 }
 
 test "a search makes each legal listing once, however its writes are tangled" (seed: Int) {
@@ -292,30 +260,10 @@ test "a large listing doesn't hide a stale read after it" {
 fn run_with_oldest(guarantees: [Guarantee], story: [Step], stale_steps: [Int]) -> List<Int?> {
   var plain = Model.new(guarantees), values = List<Int?>()
   for at, step in story {
-    match step {
-      :put(client, key) => plain.put(client, key)
-      :delete(client, key) => plain.delete(client, key)
-      :put_if(client, key, tag) => _ = plain.put_if(client, key, tag)
-      :delete_if(client, key, tag) => _ = plain.delete_if(client, key, tag)
-      :put_if_missing(client, key) => _ = plain.put_if_missing(client, key)
-      :advance => plain.advance(1s)
-      :settle => plain.settle()
-      :settle_under(prefix) => plain.settle_under(prefix)
-      :get_strong(client, prefix)
-          | :get_tagged_strong(client, prefix)
-          | :list_strong(client, prefix) => {
-        values += plain.read_strong(client, prefix)
-      }
-      :get(client, prefix) | :get_tagged(client, prefix) | :list(client, prefix) => {
-        keys = model.all_keys.filter(key => key.starts_with(prefix))
-        answers = plain.legal_answers(client, keys).keys().sorted_by(versions => versions.sum())
-        versions = answers[if stale_steps.has(at) { 0 } else { answers.size - 1 }]
-        for index, key in keys {
-          plain.read(client, key, versions[index])
-          values.push(plain.value_at(key, versions[index]))
-        }
-      }
-    }
+    branches = plain.branches(step)
+    branch = branches[if stale_steps.has(at) { 0 } else { branches.size - 1 }]
+    values += branch.values
+    plain = branch.after
   }
 
   values

@@ -127,13 +127,6 @@ test "a failure that takes every read to be as old as it can be is found" {
   expect outcome is :failed(_)
 }
 
-test "the default patience outlasts 100 tries, and no more" {
-  // With two runs, only the oldest answers can do it.
-  setup = Setup<Int> { runs: 2 }
-  expect search(setup, (edit store) => samples.retry(edit store, 100)) is :failed(_)
-  expect search(setup, (edit store) => samples.retry(edit store, 101)) is :passed(_)
-}
-
 test "logic whose keys differ from run to run is refused, and isn't called safe" {
   var id = 0
   expect Setup<Int> {}.check((edit store) => {

@@ -2,9 +2,18 @@
 // within the patience.
 
 import random
-import replica { Call, Choice, Diagnosis, Replica, Setup }
+import /replica { Call, Choice, Diagnosis, Replica, Setup }
+import /samples
+import /search { search }
 
 data GaveUp {}
+
+test "the default patience outlasts 100 tries, and no more" {
+  // With two runs, only the oldest answers can do it.
+  setup = Setup<Int> { runs: 2 }
+  expect search(setup, (edit store) => samples.retry(edit store, 100)) is :failed(_)
+  expect search(setup, (edit store) => samples.retry(edit store, 101)) is :passed(_)
+}
 
 fn look(edit store: Replica<Int>, call: Call, key: Str) -> Int? {
   match call {

@@ -2,9 +2,11 @@
 // seeds.
 
 import random
-import replica { Diagnosis, Replica, Setup }
-import ./helpers { diagnosis_of, stale_get }
-import ./scenarios { WentBack, follow_job }
+import /reduction { reduce }
+import /replica { Diagnosis, Replica, Setup }
+import /samples { Broken }
+import /tests/helpers { diagnosis_of, stale_get }
+import /tests/scenarios { WentBack, follow_job }
 
 test "after 110 waits that ended well, only the last get is blamed" {
   set_time_limit(120s)
@@ -116,4 +118,97 @@ test "however logic waits, and as whichever clients, no try is blamed" (seed: In
     expect again.stale_reads() == found.stale_reads
     return
   }
+}
+
+// The tests below are for shapes of wait that the one above doesn't draw.
+
+test "a try is cut from a wait that takes turns with other reads" {
+  found = [stale_get("bo", "job", 1), stale_get("bo", "job", 3)]
+  reduced = reduce(Setup<Int> {}, found, (edit store) => {
+    store.put("ann", "job", 1)
+    var has_job = false, is_done = false
+    for _ in 0..10 {
+      _ = store.get("cy", "job")
+      if not has_job {
+        has_job = store.get("bo", "job") is not none
+      } else if not is_done {
+        if store.get("bo", "job") is none { fail Broken { why: "the job vanished" } }
+        is_done = true
+      }
+    }
+  })
+
+  expect reduced.choices() == [stale_get("bo", "job", 2)]
+}
+
+test "a try is cut though it changes the name of a later key" {
+  found = [stale_get("bo", "job", 1), stale_get("bo", "reply/2", 1)]
+  reduced = reduce(Setup<Int> {}, found, (edit store) => {
+    store.put("ann", "job", 1)
+    var request = 1
+    while store.get("bo", "job") is none { request += 1 }
+    store.put("ann", "reply/{request}", 1)
+    if store.get("bo", "reply/{request}") is none { fail Broken { why: "no reply" } }
+  })
+
+  expect reduced.choices() == [stale_get("bo", "reply/1", 1)]
+}
+
+test "a try is cut though the read that mattered comes early in the next" {
+  found = [stale_get("request 1", "job", 1), stale_get("request 2", "input", 1)]
+  reduced = reduce(Setup<Int> {}, found, (edit store) => {
+    for key in ["input", "job"] { store.put("ann", key, 1) }
+    for request in 1..=10 {
+      input = store.get("request {request}", "input")
+      if store.get("request {request}", "job") is none { continue }
+      if input is none { fail Broken { why: "no input" } }
+      return
+    }
+  })
+
+  expect reduced.choices() == [stale_get("request 1", "input", 1)]
+}
+
+test "a try is cut though reads that mattered come both before and after the retry" {
+  missed_input = stale_get("cy", "input", 1)
+  found = [stale_get("request 1", "job", 1), missed_input, stale_get("request 3", "job", 1)]
+  reduced = reduce(Setup<Int> {}, found, (edit store) => {
+    for key in ["input", "job"] { store.put("ann", key, 1) }
+    var request = 1, job = store.get("request 1", "job")
+    input = store.get("cy", "input")
+    while job is none {
+      request += 1
+      job = store.get("request {request}", "job")
+    }
+
+    if store.get("request {request + 1}", "job") is none and input is none {
+      fail Broken { why: "nothing to go on" }
+    }
+  })
+
+  expect reduced.choices() == [missed_input, stale_get("request 2", "job", 1)]
+}
+
+test "a try is cut from a poll that makes as many calls whatever it sees" {
+  is_new_client = each(false, true)
+  ask = if is_new_client {
+    List.filled_by(10, tick => stale_get("request {tick}", "job", 1))
+  } else {
+    List.filled_by(10, tick => stale_get("bo", "job", tick + 1))
+  }
+
+  reduced = reduce(Setup<Int> {}, [ask[0], ask[2]], (edit store) => {
+    for key in ["job", "log"] { store.put("ann", key, 1) }
+    var sightings = 0
+    for tick in 0..10 {
+      _ = store.get("cy", "log")
+      if store.get(ask[tick].client, "job") is not none {
+        sightings += 1
+      } else if sightings == 1 {
+        fail Broken { why: "the job vanished" }
+      }
+    }
+  })
+
+  expect reduced.choices() == [ask[1]]
 }

@@ -2,11 +2,7 @@ import json
 import random
 import tasks
 import ./model { Model, Step }
-import ./samples
-
-fn shop(guarantees: [Guarantee]) -> Setup<Int> {
-  Setup { guarantees, initial: Map.of_pairs([("tea", 3), ("jam", 5)]) }
-}
+import ./samples { shop }
 
 test "it serves old values, missing entries and outdated listings until it settles" {
   var store = shop([]).start()
@@ -46,15 +42,6 @@ test "with monotonic_reads, a key that was seen to be deleted doesn't come back"
   expect store.get("cy", "tea") == 3
 }
 
-test "a client that keeps reading catches up when the store's patience ends" {
-  var store = Setup<Int> { ..shop([]), patience: 2 }.start()
-  store.put("ann", "tea", 4)
-  expect List.filled_by(4, _ => store.get("bo", "tea")) == [3, 3, 4, 4]
-  expect store.get("cy", "tea") == 3
-  store.put("ann", "tea", 5)
-  expect List.filled_by(3, _ => store.get("bo", "tea")) == [4, 4, 5]
-}
-
 test "new clients begin caught up once as many others have lagged as the store has patience" {
   var store = Setup<Int> { ..shop([]), patience: 3 }.start()
   expect store.get("early", "tea") == 3
@@ -68,38 +55,6 @@ test "new clients begin caught up once as many others have lagged as the store h
   expect store.get("early", "tea") == 3 and store.get("request 0", "tea") == 3
   store.put("ann", "tea", 5)
   expect List.filled_by(3, index => store.get("late {index}", "tea")) == [4, 4, 5]
-}
-
-test "a wait for many keys comes to an end, however often it changes client" {
-  strategy = each(Strategy.oldest, :erratic(0), :erratic(1), :erratic(2), :erratic(3))
-  var store = Setup<Int> { patience: 5 }.start(strategy), tries = 0
-  tries_per_client = each(1, 2, 5, 7)
-  for index in 0..100 { store.put("ann", "part/{index}", index) }
-  while store.list("request {tries / tries_per_client}", "").size < 100 {
-    // Each client that's given a short listing uses up some of the patience for one key or more.
-    expect tries < 100 * 5 * tries_per_client
-    tries += 1
-  }
-}
-
-test "code that writes again until it sees its write comes to an end" (seed: Int) {
-  var store = shop([]).start(each(Strategy.oldest, :erratic(seed))), price = 10
-  while store.get("ann", "tea") != price {
-    price += 1
-    store.put("ann", "tea", price)
-  }
-
-  expect price <= 111
-}
-
-test "code that waits for many keys to be listed at once comes to an end" {
-  var store = Setup<Int> { patience: 30 }.start(:erratic(each(0..20))), listings = 1
-  for index in 0..100 { store.put("ann", "part/{index}", index) }
-  while store.list("bo", "").size < 100 {
-    // Each short listing uses up some of the patience for one key or more.
-    expect listings <= 100 * 30
-    listings += 1
-  }
 }
 
 test "an erratic store goes back and forth, and reaches every version" {

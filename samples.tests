@@ -2,10 +2,14 @@
 
 import random
 import ./model { Step }
-import ./replica { Replica, Setup }
+import ./replica { Guarantee, Replica, Setup }
 import ./search
 
 pub data Broken { why: Text }
+
+pub fn shop(guarantees: [Guarantee]) -> Setup<Int> {
+  Setup { guarantees, initial: Map.of_pairs([("tea", 3), ("jam", 5)]) }
+}
 
 pub fn save_then_show(edit store: Replica<Int>) fails Broken {
   store.put("ann", "bio", 1)

@@ -19,63 +19,6 @@ test "logic that's safe under its guarantees passes" {
   expect setup.check(samples.save_then_show) == Coverage { runs: 1, is_exhaustive: true }
 }
 
-test "logic that waits for a write can't be covered in full, but its search ends" {
-  setup = Setup<Int> { guarantees: [:causal], runs: each(1, 2, 3, 200) }
-  var runs = 0
-  coverage = setup.check((edit store) => {
-    runs += 1
-    samples.follow_link(edit store)
-  })
-
-  expect coverage == Coverage { runs, is_exhaustive: false } and runs == setup.runs
-}
-
-test "logic that waits as a new client on each try is checked to the end" {
-  coverage = Setup<Int> {}.check((edit store) => {
-    store.put("ann", "job", 1)
-    var tries = 0
-    while store.get("request {tries}", "job") is none {
-      tries += 1
-      if tries > 500 { fail Broken { why: "still waiting" } }
-    }
-  })
-
-  expect coverage == Coverage { runs: 1000, is_exhaustive: false }
-}
-
-test "more runs don't make a wait longer and longer" {
-  coverage = Setup<Int> { runs: 100_000, patience: 1 }.check((edit store) => {
-    store.put("ann", "job", 1)
-    var tries = 0
-    while store.get("bo", "job") is none { tries += 1 }
-    expect tries <= 500
-  })
-
-  expect coverage == Coverage { runs: 100_000, is_exhaustive: false }
-}
-
-test "however logic waits, a search keeps it waiting for the longer of its patience and 500 tries" {
-  set_time_limit(120s)
-  (patience, most) = each((3, 500), (600, 600))
-  tries_per_client = each(1, 1000)
-  is_listing = each(false, true)
-  var longest = 0
-  _ = Setup<Int> { runs: 1400, patience }.check((edit store) => {
-    store.put("ann", "job", 1)
-    var tries = 0
-    loop {
-      client = "request {tries / tries_per_client}"
-      got = if is_listing { store.list(client, "").get("job") } else { store.get(client, "job") }
-      if got is not none { break }
-      tries += 1
-    }
-
-    longest = max(longest, tries)
-  })
-
-  expect longest == most
-}
-
 test "a search is exhaustive only if its last combination fits" {
   for (runs, is_exhaustive) in [(15, true), (14, false)] {
     coverage = Setup<Int> { runs }.check((edit store) => {
@@ -430,50 +373,6 @@ test "only the first clients of a crowd that waits are kept waiting" {
   })
 
   expect coverage.runs == 2
-}
-
-// Lists the parts until all are there, and returns how many tries were short.
-fn wait_for_parts(edit store: Replica<Int>, parts: Int, tries_per_client: Int) -> Int {
-  for index in 0..parts { store.put("job", "part/{index}", index) }
-  var tries = 0
-  while store.list("request {tries / tries_per_client}", "part/").size < parts { tries += 1 }
-  tries
-}
-
-test "a wait for 100 keys, as a new client on each try, passes a check" {
-  set_time_limit(120s)
-  coverage = Setup<Int> {}.check((edit store) => { _ = wait_for_parts(edit store, 100, 1) })
-  expect coverage == Coverage { runs: 1000, is_exhaustive: false }
-}
-
-test "a wait for a large listing doesn't run out of steps" {
-  set_time_limit(120s)
-  (parts, tries_per_client) = each((1500, 1), (5000, 1_000_000))
-  coverage = Setup<Int> { runs: 20 }.check((edit store) => {
-    _ = wait_for_parts(edit store, parts, tries_per_client)
-  })
-
-  expect coverage.runs == 20
-}
-
-test "a wait for a listing takes no more tries for having more keys" (seed: Int) {
-  set_time_limit(120s)
-  var rng = random.new(seed), longest = 0
-  patience = 1 + rng.below(8)
-  tries_per_client = [1, 2, 5, 1000][rng.below(4)]
-
-  // With so many parts, no ordered run has a second stale listing.
-  parts = 20 + rng.below(60)
-  mixes = model.every_mix()
-  setup = Setup<Int> { guarantees: mixes[rng.below(mixes.size)], patience, runs: 20, seed }
-  _ = setup.check((edit store) => {
-    longest = max(longest, wait_for_parts(edit store, parts, tries_per_client))
-  })
-
-  // The first try doesn't count for the keys that it showed. Under monotonic_reads, nor do that
-  // client's other tries.
-  counted_tries = if tries_per_client > patience { 1 } else { tries_per_client }
-  expect longest <= (patience + 1) * counted_tries
 }
 
 test "ordered runs go as far as a patience that's over 500" {

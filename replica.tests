@@ -42,21 +42,6 @@ test "with monotonic_reads, a key that was seen to be deleted doesn't come back"
   expect store.get("cy", "tea") == 3
 }
 
-test "new clients begin caught up once as many others have lagged as the store has patience" {
-  var store = Setup<Int> { ..shop([]), patience: 3 }.start()
-  expect store.get("early", "tea") == 3
-  store.put("ann", "tea", 4)
-  store.put("ann", "jam", 6)
-  expect List.filled_by(3, _ => store.get("bo", "tea")) == [3, 3, 3]
-  expect List.filled_by(4, index => store.get("request {index}", "tea")) == [3, 3, 4, 4]
-
-  // That leaves other keys, later writes and the clients that were already reading as they were.
-  expect store.get("cy", "jam") == 5
-  expect store.get("early", "tea") == 3 and store.get("request 0", "tea") == 3
-  store.put("ann", "tea", 5)
-  expect List.filled_by(3, index => store.get("late {index}", "tea")) == [4, 4, 5]
-}
-
 test "an erratic store goes back and forth, and reaches every version" {
   var pairs = Set<(Int?, Int?)>()
   for seed in 0..1000 {

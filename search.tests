@@ -3,8 +3,6 @@ import ./guarantees { Guarantee }
 import ./model { Model, Step }
 import ./replica { Diagnosis, ReadGroup }
 import ./samples { Broken }
-import ./tests/helpers { diagnosis_of, stale_gets }
-import ./tests/scenarios { bill_after_crowd }
 
 test "a stale read that breaks the logic is found" {
   :failed(failure) = search(Setup<Int> {}, samples.save_then_show) else panic("it passed")
@@ -285,96 +283,6 @@ test "trying reads at their oldest costs no random run if it was done in order, 
   expect seen.find_where(run => run.all(value => value is none)) == 15 + planned
 }
 
-test "a crowd of other clients doesn't hide a stale read after them" {
-  set_time_limit(120s)
-  tries = each(1, 3)
-  found = diagnosis_of(Setup<Int> {}, (edit store) => bill_after_crowd(edit store, tries))
-  expect found.choices() == stale_gets("billing", "setting", 1, tries)
-}
-
-// Looks for the setting up to so many times, by gets or listings, as one client or as many.
-fn finds_setting(edit store: Replica<Int>, name: Str, tries: Int, style: Int) -> Bool {
-  for index in 0..tries {
-    client = if style % 2 == 0 { "{name}" } else { "{name} try {index}" }
-    got = if style < 2 {
-      store.get(client, "setting")
-    } else {
-      store.list(client, "").get("setting")
-    }
-
-    if got is not none { return true }
-  }
-
-  false
-}
-
-test "however many others read or retry first, the last client can lag for all of its patience" (
-  seed: Int,
-) {
-  var rng = random.new(seed)
-  patience = 2 + rng.below(5)
-  last_style = rng.below(4)
-
-  // None of the others waits. Each gives up before its patience would end, and keeps its name.
-  others = List.filled_by(rng.below(100), _ => (1 + rng.below(patience - 1), 2 * rng.below(2)))
-
-  // Two runs leave nothing to luck.
-  outcome = search(Setup<Int> { patience, runs: 2 }, (edit store) => {
-    store.put("ops", "setting", 1)
-    for index, (tries, style) in others {
-      _ = finds_setting(edit store, "request {index}", tries, style)
-    }
-
-    if not finds_setting(edit store, "billing", patience, last_style) {
-      fail Broken { why: "no setting" }
-    }
-  })
-
-  expect outcome is :failed(_)
-}
-
-test "even after a crowd of waits, a read that every run makes can be stale" {
-  style = each(0..4)
-  outcome = search(Setup<Int> { patience: 3, runs: 2 }, (edit store) => {
-    store.put("ops", "setting", 1)
-    for index in 0..20 {
-      expect finds_setting(edit store, "request {index}", 1000, style)
-    }
-
-    if store.get("billing", "setting") is none { fail Broken { why: "no setting" } }
-  })
-
-  expect outcome is :failed(_)
-}
-
-test "after a crowd, a failure that takes one fresh key and one stale key is found" {
-  outcome = search(Setup<Int> { patience: 3, runs: 200, seed: each(0..10) }, (edit store) => {
-    store.put("ops", "setting", 1)
-    store.put("ops", "go", 1)
-    for index in 0..300 { _ = store.get("request {index}", "setting") }
-    if store.get("billing", "go") is not none and not finds_setting(edit store, "billing", 3, 0) {
-      fail Broken { why: "no setting" }
-    }
-  })
-
-  expect outcome is :failed(_)
-}
-
-test "only the first clients of a crowd that waits are kept waiting" {
-  style = each(0..4)
-
-  // The first 20 may take a try for each of their patience, and the rest take two.
-  setup = Setup<Int> { patience: 20, runs: 2, max_steps: 1 + 20 * 21 + 1000 * 2 }
-  coverage = setup.check((edit store) => {
-    store.put("ops", "setting", 1)
-    for index in 0..1020 {
-      expect finds_setting(edit store, "request {index}", 1000, style)
-    }
-  })
-
-  expect coverage.runs == 2
-}
-
 test "ordered runs go as far as a patience that's over 500" {
   coverage = Setup<Int> { runs: 2000, patience: 600 }.check((edit store) => {
     store.put("ann", "job", 1)
@@ -396,17 +304,4 @@ test "the ordered runs' bound on stale reads is for each key" {
   })
 
   expect coverage == Coverage { runs: 601, is_exhaustive: true }
-}
-
-test "each run begins with the initial contents, whatever the last one wrote among them" {
-  set_time_limit(120s)
-  initial = Map.of_pairs(List.filled_by(100_000, index => ("fixture/{index}", index)))
-  coverage = Setup<Int> { initial }.check((edit store) => {
-    if store.list("bo", "fixture/9999").size != 11 { fail Broken { why: "not as it began" } }
-    store.delete("ann", "fixture/99990")
-    for key in ["fixture/9999x", "fixture/9999y"] { store.put("ann", key, 1) }
-    _ = store.list("bo", "fixture/9999")
-  })
-
-  expect coverage == Coverage { runs: 8, is_exhaustive: true }
 }

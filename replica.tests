@@ -3,6 +3,7 @@ import random
 import tasks
 import ./model { Model, Step }
 import ./samples { shop }
+import ./tests/panics { ends_in_panic }
 
 test "it serves old values, missing entries and outdated listings until it settles" {
   var store = shop([]).start()
@@ -40,6 +41,33 @@ test "with monotonic_reads, a key that was seen to be deleted doesn't come back"
   expect not store.list("bo", "").has("tea")
   expect store.get("bo", "tea") is none
   expect store.get("cy", "tea") == 3
+}
+
+test "a store gives its guarantees in the fewest words" {
+  guarantees: List<Guarantee> = [
+    :monotonic_writes,
+    :staleness_limit(9s),
+    :read_your_writes,
+    :writes_follow_reads,
+    :staleness_limit(2s),
+    :monotonic_reads,
+  ]
+  expect Setup<Int> { guarantees }.start().guarantees() == [:causal, :staleness_limit(2s)]
+}
+
+fn years(count: Size) -> Span { 24h * 365 * count }
+
+test "the clock is exact for 36,000 years, and panics rather than reach 40,000" {
+  var store = Setup<Int> {}.start()
+  store.advance(years(20_000))
+  expect store.elapsed() == years(20_000)
+  expect ends_in_panic(() => {
+    var late = copy store
+    late.advance(years(20_000))
+  })
+
+  store.advance(years(16_000))
+  expect store.elapsed() == years(36_000)
 }
 
 test "an erratic store goes back and forth, and reaches every version" {

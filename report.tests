@@ -70,6 +70,18 @@ fn line_of(found: Diagnosis<Int, Broken>) -> Text {
   "{found}".lines()[2].trim()
 }
 
+test "a key's listings are counted from when it first exists" {
+  found = diagnosis_of(Setup<Int> {}, (edit store) => {
+    store.put("ann", "jobs/1", 1)
+    for _ in 0..2 { _ = store.list("bo", "jobs/") }
+    store.put("ann", "jobs/2", 2)
+    if not store.list("bo", "jobs/").has("jobs/2") { fail Broken { why: "not listed" } }
+  })
+
+  expect line_of(found)
+    == `bo's listing 1 of "jobs/2" gave nothing instead of "2". It missed a write by ann just before.`
+}
+
 test "a report gives the tags of a lease that was renewed with the same value" {
   found = diagnosis_of(Setup<Int> { guarantees: [:causal] }, (edit store) => {
     store.put("ann", "lease", 1)
@@ -94,6 +106,17 @@ test "and the tags of a lock that came and went" {
 
   expect line_of(found)
     == `bo's get 1 of "lock" gave nothing (tag 0) instead of nothing (tag 2). It missed 2 writes, the first by ann just before.`
+}
+
+test "and the tags of an initial value that was put again" {
+  found = diagnosis_of(Setup<Int> { initial: Map.of_pairs([("stock", 3)]) }, (edit store) => {
+    store.put("ann", "stock", 3)
+    got = store.get_tagged("bo", "stock")
+    if store.put_if("bo", "stock", got.tag, 2) is none { fail Broken { why: "refused" } }
+  })
+
+  expect line_of(found)
+    == `bo's get 1 of "stock" gave "3" (tag 0) instead of "3" (tag 1). It missed a write by ann just before.`
 }
 
 // Two of these can differ, and still print the same.

@@ -1,3 +1,5 @@
+// The planned and the random runs of a search. See also tests/ordered_runs.tests and tests/waits/.
+
 import random
 import ./guarantees { Guarantee }
 import ./model { Model, Step }

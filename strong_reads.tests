@@ -1,6 +1,6 @@
 import random
 import ./model { Step }
-import ./replica { Coverage, Diagnosis }
+import ./replica { Coverage, Diagnosis, Trial }
 import ./samples { Broken, search_passes }
 import ./tests/helpers { diagnosis_of }
 
@@ -103,6 +103,18 @@ test "each exact prefix has an entry of its own, and gets come first in a tie" {
   })
 
   expect found.strong_reads == [:listings(""), :listings("j"), :gets("job"), :listings("job")]
+}
+
+test "a stale listing is known by its own prefix, whatever was listed before it" {
+  found = diagnosis_of(Setup<Int> { initial: Map.of_pairs([("config/rate", 5)]) }, (edit store) => {
+    store.put("ann", "jobs/1", 1)
+    for prefix in ["config/", "none/", ""] { _ = store.list("bo", prefix) }
+    if store.list("bo", "jobs/").is_empty() { fail Broken { why: "no jobs" } }
+  })
+
+  expect found.choices() == [Choice { client: "bo", call: :list, key: "jobs/1", nth: 2, behind: 1 }]
+  expect found.trials.has(Trial { guarantee: :monotonic_reads, effect: :fails_another_way })
+  expect found.strong_reads == [:listings("jobs/")]
 }
 
 // The story as its author would rewrite it, with the strong calls themselves.

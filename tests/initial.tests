@@ -1,6 +1,7 @@
 // Writes among the initial contents. test/fixtures.stet times a check with a large `initial`.
 
-import replica { Coverage, Setup }
+import replica { Coverage, Replica, Setup }
+import ./panics { runs_out_of_steps }
 
 data Broken { why: Text }
 
@@ -15,4 +16,26 @@ test "each run begins with the initial contents, whatever the last one wrote amo
   })
 
   expect coverage == Coverage { runs: 8, is_exhaustive: true }
+}
+
+// Takes ten steps.
+fn after_stale_listing(max_steps: Int) -> Replica<Int> {
+  var store = Setup<Int> { initial: Map.of_pairs([("d", 4), ("b", 2)]), max_steps }.start(:oldest)
+  for (key, value) in [("e", 5), ("a", 1), ("b", 20), ("c", 3)] { store.put("ann", key, value) }
+  store.delete("ann", "d")
+  expect store.list("bo", "") == Map.of_pairs([("b", 2), ("d", 4)])
+  expect store.choices().map(choice => choice.key) == ["a", "b", "c", "d", "e"]
+  store
+}
+
+test "a listing reads initial and written keys in one order, with one step for each" {
+  var store = after_stale_listing(max_steps: 15)
+  listing = store.list_strong("bo", "")
+  expect listing.keys() == ["a", "b", "c", "e"] and listing.values() == [1, 20, 3, 5]
+
+  short = after_stale_listing(max_steps: 14)
+  expect runs_out_of_steps(() => {
+    var spent = copy short
+    _ = spent.list_strong("bo", "")
+  })
 }

@@ -2,22 +2,9 @@
 
 import random
 import replica { Diagnosis, Replica, Setup, Strategy }
-import runtime
-import sim
-import tasks
+import ./panics { runs_out_of_steps }
 
 data GaveUp {}
-
-// Whether the work ends in the panic that names the setting. Its memory is limited, in case the
-// store lets it run on.
-fn runs_out_of_steps(work: concurrent fn()) -> Bool {
-  sim.allow_panics(1)
-  tasks.isolated(limits: tasks.Limits { memory: 1 << 30 }, work) catch _ {
-    return runtime.last_stop() is some(stop) and stop.message.contains("max_steps")
-  }
-
-  false
-}
 
 // One stale read by a worker loses an update, and then the count never gets to 3.
 fn count_to_three(edit store: Replica<Int>, most_tries: Int?) fails GaveUp {

@@ -5,6 +5,7 @@ import random
 import /replica { Call, Choice, Diagnosis, Replica, Setup }
 import /samples
 import /search { search }
+import /tests/helpers { diagnosis_of, stale_gets }
 
 data GaveUp {}
 
@@ -22,20 +23,46 @@ fn look(edit store: Replica<Int>, call: Call, key: Str) -> Int? {
   }
 }
 
+fn ignore_then_retry(edit store: Replica<Int>, call: Call, key: Str) fails GaveUp {
+  store.put("ann", key, 1)
+  for _ in 0..60 { _ = look(edit store, call, key) }
+  for _ in 0..50 {
+    if look(edit store, call, key) is not none { return }
+  }
+
+  fail GaveUp {}
+}
+
 test "60 reads whose answers are ignored don't hide a limit of 50 tries" {
   set_time_limit(120s)
   (call, key) = each((Call.get, "job"), (Call.list, "jobs/1"))
-  expect Setup<Int> { seed: each(0..5) }.check((edit store) => {
-    store.put("ann", key, 1)
-    for _ in 0..60 { _ = look(edit store, call, key) }
-    for _ in 0..50 {
-      if look(edit store, call, key) is not none { return }
-    }
+  setup = Setup<Int> { seed: each(0..5) }
+  found = diagnosis_of(setup, (edit store) => ignore_then_retry(edit store, call, key))
+  expect found.needs == [[:strong]]
+  expect found.choices()
+    == List.filled_by(50, index => Choice { client: "bo", call, key, nth: 61 + index, behind: 1 })
+}
 
-    fail GaveUp {}
-  }) fails Diagnosis { stale_reads, needs: [[:strong]], .. }
-    and stale_reads.map(stale => stale.choice)
-      == List.filled_by(50, index => Choice { client: "bo", call, key, nth: 61 + index, behind: 1 })
+test "nor do 200 more that can't be stale, though they take the test past a tenth of its runs" {
+  set_time_limit(120s)
+  found = diagnosis_of(Setup<Int> { seed: each(0..5) }, (edit store) => {
+    for _ in 0..200 { _ = store.get("cy", "flags") }
+    ignore_then_retry(edit store, :get, "job")
+  })
+
+  expect found.choices() == stale_gets("bo", "job", 61, 50) and found.needs == [[:strong]]
+}
+
+test "under monotonic_reads, the limit is found with patience for the earlier reads too" {
+  set_time_limit(120s)
+  setup = Setup<Int> { guarantees: [:monotonic_reads], patience: 110, seed: each(0..5) }
+  found = diagnosis_of(setup, (edit store) => {
+    for row in 0..20 { store.put("ann", "rows/{row}", row) }
+    for row in 0..20 { _ = store.get("cy", "rows/{row}") }
+    ignore_then_retry(edit store, :get, "job")
+  })
+
+  expect found.choices() == stale_gets("bo", "job", 1, 110) and found.needs == [[:strong]]
 }
 
 test "three rounds that may time out don't hide the limit of a fourth" {

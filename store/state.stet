@@ -1,0 +1,155 @@
+// What a store holds, how it starts, and how a test looks at it.
+
+part of replica
+
+pub shared type Replica<V: Owned + Copy> {
+  internal readonly tracker: Tracker,
+  chooser: Chooser,
+  values: Values<V>,
+  // This has deleted keys too, since a listing may still show them.
+  keys: KeyIndex,
+  internal readonly counter: ReadCounter = ReadCounter.new(),
+  // The reads that could have been stale, in order.
+  internal readonly open_reads: List<Read> = [],
+  // The prefix of each listing among those, in order.
+  prefixes: List<Text> = [],
+  // The plain reads that a diagnosis is trying as strong ones.
+  made_strong: List<ReadGroup> = [],
+  max_steps: Count,
+  steps: Size = 0,
+}
+  claim @steps <= @max_steps
+  // It keeps no write or read that it hasn't counted.
+  claim @tracker.history.writes.size + @open_reads.size <= @steps
+  claim every key: Text {
+    (@values.written.get(key)?.size else 0) == @tracker.history.newest(key)
+  }
+  claim every key: Text { @keys.has(key) == @values.has(key) }
+  claim every pub method { @continues(old self) }
+  claim every pub method { @max_steps == old @max_steps }
+
+pub fn Setup.start(self, strategy: Strategy = :oldest) -> Replica<V> {
+  claim result.tracker.rules == Rules.of(@guarantees) and result.tracker.history.writes.is_empty()
+  claim result.steps == 0 and result.max_steps == @max_steps
+  claim every key: Text {
+    result.tracker.history.newest(key) == 0 and identical(result.held(key, 0), @initial.get(key))
+  }
+
+  Replica {
+    tracker: Tracker.new(Rules.of(@guarantees)),
+    chooser: Chooser.new(strategy, @patience, none),
+    values: Values { initial: Frozen.of(@initial) },
+    keys: KeyIndex.of(@initial.keys()),
+    max_steps: @max_steps,
+  }
+}
+
+// A store for a check, which has more ways to choose than a Strategy does.
+internal fn Setup.start_with(self, take picker: Chooser) -> Replica<V> {
+  claim result.steps == 0 and result.max_steps == @max_steps
+
+  var store = @start()
+  store.chooser = picker
+  store
+}
+
+// Gives this store the other's initial contents, without copying them.
+fn Replica.share_initial(edit self, blank: Replica<V>) {
+  require @tracker.history.writes.is_empty() and blank.tracker.history.writes.is_empty()
+
+  @values = blank.values
+  @keys = blank.keys
+}
+
+// From now on, these reads act just as if the logic had made their strong calls.
+internal fn Replica.make_strong(edit self, groups: [ReadGroup]) { @made_strong = groups }
+
+fn Replica.take_steps(edit self, count: Size) {
+  if count > @max_steps - @steps {
+    first_stale_reads = @first_choices(10)
+    panic(
+      "this run would go past its setup's max_steps, so it's either a long test or a loop that never ends. Its first stale reads were {first_stale_reads}"
+    )
+  }
+
+  @steps += count
+}
+
+// A run that's out of steps may have millions.
+fn Replica.first_choices(self, most: Count) -> List<Choice> {
+  var found = List<Choice>()
+  for served in @open_reads {
+    if choice_in(served) is some(choice) { found.push(choice) }
+    if found.size == most { break }
+  }
+
+  found
+}
+
+// What this store promises. In a `check`, that may be more than the setup chose.
+pub fn Replica.guarantees(self) -> List<Guarantee> { @tracker.rules.beyond(Rules.of([])) }
+
+// How much time has passed since the store started.
+pub fn Replica.elapsed(self) -> Duration { @tracker.now }
+
+// What the store will hold once it settles, in order of key. This doesn't count as a read.
+pub fn Replica.contents(self) -> Map<Text, V> {
+  claim every key: Text { identical(result.get(key), @newest_value(key)) }
+
+  keys = @keys.under("")
+  @entries_at(keys, keys.map(key => @tracker.history.newest(key)))
+}
+
+// Starting the same setup with `:replay` of these, and making the same calls, gives the same
+// answers.
+pub fn Replica.choices(self) -> List<Choice> { @open_reads.filter_map(choice_in) }
+
+fn choice_in(served: Read) -> Choice? {
+  Choice.of(served.id, try Count.of(served.offer.newest - served.version))
+}
+
+// The same choices, with what each one hid.
+pub fn Replica.stale_reads(self) -> List<StaleRead<V>> {
+  @open_reads.filter_map(served => {
+    choice = try choice_in(served)
+    missed = first_missed(@tracker.history, served)
+    StaleRead {
+      got: @value_at(choice.key, served.version),
+      newest: @value_at(choice.key, served.offer.newest),
+      missed_writer: missed.client,
+      missed_age: served.at - missed.at,
+      tag: served.version,
+      choice,
+    }
+  })
+}
+
+internal fn Replica.misses(self) -> List<Miss> {
+  @open_reads.filter_map(served => {
+    choice = try choice_in(served)
+    Miss {
+      choice,
+      call_number: served.call_number,
+      age: served.at - first_missed(@tracker.history, served).at,
+    }
+  })
+}
+
+fn first_missed(history: History, stale: Read) -> read Write {
+  history.writes[history.position_of(stale.id.key, stale.version + 1)]
+}
+
+// The groups that have had a stale read, in order of their first.
+internal fn Replica.stale_groups(self) -> Set<ReadGroup> {
+  var groups = Set<ReadGroup>(), listings = 0
+  for index, served in @open_reads {
+    if served.id.call == :list and index == served.first { listings += 1 }
+    if served.version == served.offer.newest { continue }
+    groups.add(match served.id.call {
+      :get => :gets(served.id.key)
+      :list => :listings(@prefixes[listings - 1])
+    })
+  }
+
+  groups
+}

@@ -54,8 +54,8 @@ fn stale_reads_in<V: Owned + Copy, E>(
   logic: fn(edit Replica<V>) fails E,
 ) -> List<StaleRead<V>> {
   var store = setup.start(:replay(known))
-  logic(edit store) catch _ { return store.stale_reads() }
-  fail Unrepeatable {}
+  if search.run_on(edit store, logic) is none { fail Unrepeatable {} }
+  store.stale_reads()
 }
 
 // Of all the limits on staleness, this has the longest that's enough by itself, if one is.

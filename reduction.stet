@@ -1,8 +1,8 @@
 // Cuts a failure down to the stale reads that matter.
 
 import ./choices { Choice }
-import ./replica { Replica, Setup }
-import ./search { Failure, Unrepeatable }
+import ./replica { Miss, Replica, Setup }
+import ./search { Failure, Outcome, Unrepeatable }
 import ./tries { Probe }
 
 // In the result, the logic passes if any one stale read is made fresh, or one version newer, and
@@ -20,7 +20,7 @@ pub fn reduce<V: Owned + Copy, E>(
     before = best.choices()
     drop_reads(setup, edit best, logic)
     freshen_reads(setup, edit best, logic)
-    if best.choices() == before { drop_tries(setup, edit best, logic) }
+    if best.choices() == before { best = without_tries(setup, best, logic) }
     if best.choices() == before { break }
   }
 
@@ -71,46 +71,53 @@ fn freshen_reads<V: Owned + Copy, E>(
   }
 }
 
-// Tries doing without stale reads and the retries that they brought. It works backward, since a
-// wait's last stale try can go by itself, and takes twice as many after each success.
-fn drop_tries<V: Owned + Copy, E>(
+// Does without stale reads and the retries that they brought. It works backward, since a wait's
+// last stale try can go by itself, and takes twice as many after each success. A probe that fails
+// is already a smaller failure.
+fn without_tries<V: Owned + Copy, E>(
   setup: Setup<V>,
-  edit best: Failure<E>,
+  take best: Failure<E>,
   logic: fn(edit Replica<V>) fails E,
-) {
+) -> Failure<E> {
   // Those of the last stale call have nothing after them to move.
-  last_call = best.misses.last()?.call_number else return
+  last_call = best.misses.last()?.call_number else return best
   end = best.misses.count(miss => miss.call_number < last_call)
-  if end == 0 { return }
+  if end == 0 { return best }
 
-  var longer = probe(setup, edit best, end, logic) else return
+  var longer = match probe(setup, best.misses[..end], logic) {
+    :passed(run) => run
+    :failed(smaller) => return smaller
+  }
+
   var count = 1
   while 0 < longer.kept < best.misses.size {
-    shorter = probe(setup, edit best, max(0, longer.kept - count), logic) else return
+    shorter = match probe(setup, best.misses[..max(0, longer.kept - count)], logic) {
+      :passed(run) => run
+      :failed(smaller) => return smaller
+    }
+
     is_cut = tries.ways_to_cut(best.misses, shorter, longer).any(way => {
-      best = search.run_on(setup.start_with(way), logic) else return false
+      var store = setup.start_with(way)
+      best = search.run_on(edit store, logic) else return false
       true
     })
 
     if is_cut or count == 1 { longer = shorter }
     count = if is_cut { count * 2 } else { 1 }
   }
+
+  best
 }
 
-// Returns none if that run fails, and then adopts it.
+// Runs the logic with only these stale reads.
 fn probe<V: Owned + Copy, E>(
   setup: Setup<V>,
-  edit best: Failure<E>,
-  kept: Size,
+  kept: [Miss],
   logic: fn(edit Replica<V>) fails E,
-) -> Probe? {
-  var store = setup.start(:replay(best.misses[..kept].map(miss => miss.choice)))
-  logic(edit store) catch error {
-    best = Failure { error, misses: store.misses() }
-    return none
-  }
-
-  Probe.of(store, kept)
+) -> Outcome<Probe, E> {
+  var store = setup.start(:replay(kept.map(miss => miss.choice)))
+  if search.run_on(edit store, logic) is some(failure) { return :failed(failure) }
+  :passed(Probe.of(store, kept.size))
 }
 
 // What's kept is what the store really served, which may be less than was asked of it.

@@ -34,7 +34,8 @@ pub data Failure<E> { error: E, misses: List<Miss> }
 
 pub fn Failure.choices(self) -> List<Choice> { @misses.map(miss => miss.choice) }
 
-pub type Outcome<E> = passed(Coverage) | failed(Failure<E>)
+// What was learned from some runs that all passed, or else the one that failed.
+pub type Outcome<T, E> = passed(T) | failed(Failure<E>)
 
 // Runs the logic once on a new store.
 pub fn attempt<V: Owned + Copy, E>(
@@ -42,11 +43,12 @@ pub fn attempt<V: Owned + Copy, E>(
   strategy: Strategy,
   logic: fn(edit Replica<V>) fails E,
 ) -> Failure<E>? {
-  run_on(setup.start(strategy), logic)
+  var store = setup.start(strategy)
+  run_on(edit store, logic)
 }
 
 pub fn run_on<V: Owned + Copy, E>(
-  take store: Replica<V>,
+  edit store: Replica<V>,
   logic: fn(edit Replica<V>) fails E,
 ) -> Failure<E>? {
   logic(edit store) catch error { return Failure { error, misses: store.misses() } }
@@ -58,7 +60,7 @@ pub fn run_on<V: Owned + Copy, E>(
 pub fn search<V: Owned + Copy, E>(
   setup: Setup<V>,
   logic: fn(edit Replica<V>) fails E,
-) -> Outcome<E> {
+) -> Outcome<Coverage, E> {
   var survey = Survey {}
   outcome = search_in_order(setup, setup.runs.ceil_div(2), edit survey, logic)
   :passed(Coverage { runs: done, is_exhaustive: false }) = outcome else return outcome
@@ -70,7 +72,8 @@ pub fn search<V: Owned + Copy, E>(
   for run in 0..setup.runs - done {
     picker = planned.get(run)
       else Chooser.new(:erratic(rng.below(Int.max_value())), setup.patience, survey.usual)
-    if run_on(setup.start_with(picker), logic) is some(failure) { return :failed(failure) }
+    var store = setup.start_with(picker)
+    if run_on(edit store, logic) is some(failure) { return :failed(failure) }
   }
 
   :passed(Coverage { runs: setup.runs, is_exhaustive: false })
@@ -113,13 +116,13 @@ fn search_in_order<V: Owned + Copy, E>(
   max_runs: Int,
   edit survey: Survey,
   logic: fn(edit Replica<V>) fails E,
-) -> Outcome<E> {
+) -> Outcome<Coverage, E> {
   patience = max(setup.patience, least_ordered_patience)
   var queue = Deque<List<Choice>>(), runs = 0, is_exhaustive = true
   queue.push_back([])
   while queue.pop_front() is some(wanted) {
     var store = setup.start_with(Chooser.explorer(wanted))
-    logic(edit store) catch error { return :failed(Failure { error, misses: store.misses() }) }
+    if run_on(edit store, logic) is some(failure) { return :failed(failure) }
 
     if wanted.is_empty() { survey = Survey.of(store, setup.runs) }
     survey.untried.swap_remove(store.choices())

@@ -6,31 +6,35 @@ import ./reduction
 import ./remedies
 import ./replica { Diagnosis, Effect, Replica, Setup, StaleRead, Trial }
 import ./search { Unrepeatable }
-import ./strong_reads { FailingRun }
+import ./strong_reads { FailingRun, watch }
 
 pub fn diagnose<V: Owned + Copy, E>(
   setup: Setup<V>,
   found: [Choice],
   logic: fn(edit Replica<V>) fails E,
 ) -> Diagnosis<V, E> {
+  // The strong reads come last, since they have to stop every failure that's seen on the way.
   var seen = List<FailingRun>()
-  diagnosis = try_guarantees(
-    setup,
-    found,
-    (edit store) => strong_reads.watch(edit store, [], edit seen, logic),
-  )
-  if diagnosis.stale_reads.is_empty() { return diagnosis }
-  Diagnosis { ..diagnosis, strong_reads: strong_reads.find(setup, seen, logic) }
+  failure = reduction.reduce(setup, found, (edit store) => watch(edit store, [], edit seen, logic))
+  known = failure.choices()
+  (needs, trials) =
+    try_guarantees(setup, known, (edit store) => watch(edit store, [], edit seen, logic))
+  stale_reads = stale_reads_in(setup, known, logic)
+  Diagnosis {
+    error: take failure.error,
+    needs,
+    strong_reads: if stale_reads.is_empty() { [] } else { strong_reads.find(setup, seen, logic) },
+    stale_reads,
+    trials,
+  }
 }
 
-// All of a diagnosis but its strong reads.
+// Returns a diagnosis's needs and its trials.
 fn try_guarantees<V: Owned + Copy, E>(
   setup: Setup<V>,
-  found: [Choice],
+  known: [Choice],
   logic: fn(edit Replica<V>) fails E,
-) -> Diagnosis<V, E> {
-  failure = reduction.reduce(setup, found, logic)
-  known = failure.choices()
+) -> (List<List<Guarantee>>, List<Trial>) {
   chosen = Rules.of(setup.guarantees)
   passing: List<Rules> = if known.is_empty() {
     []
@@ -43,8 +47,7 @@ fn try_guarantees<V: Owned + Copy, E>(
     Trial { guarantee, effect: effect_of(guarantee, setup, known, passing, logic) }
   })
 
-  stale_reads = stale_reads_in(setup, known, logic)
-  Diagnosis { error: take failure.error, needs, strong_reads: [], stale_reads, trials }
+  (needs, trials)
 }
 
 // Makes a failing run once more, for the values that it reads.

@@ -1,29 +1,31 @@
 // Explains a failure of the caller's logic.
 
 import ./choices { Choice }
+import ./chooser { Chooser }
 import ./guarantees { Guarantee, Rules }
+import ./harness { Harness, run_on }
 import ./reduction
 import ./remedies
-import ./replica { Diagnosis, Effect, Replica, Setup, StaleRead, Trial }
+import ./replica { Diagnosis, Effect, Replica, StaleRead, Trial }
 import ./search { Unrepeatable }
 import ./strong_reads { FailingRun, watch }
 
 pub fn diagnose<V: Owned + Copy, E>(
-  setup: Setup<V>,
+  harness: Harness<V>,
   found: [Choice],
   logic: fn(edit Replica<V>) fails E,
 ) -> Diagnosis<V, E> {
   // The strong reads come last, since they have to stop every failure that's seen on the way.
   var seen = List<FailingRun>()
-  failure = reduction.reduce(setup, found, (edit store) => watch(edit store, [], edit seen, logic))
+  failure = reduction.reduce(harness, found, (edit store) => watch(edit store, edit seen, logic))
   known = failure.choices()
   (needs, trials) =
-    try_guarantees(setup, known, (edit store) => watch(edit store, [], edit seen, logic))
-  stale_reads = stale_reads_in(setup, known, logic)
+    try_guarantees(harness, known, (edit store) => watch(edit store, edit seen, logic))
+  stale_reads = stale_reads_in(harness, known, logic)
   Diagnosis {
     error: take failure.error,
     needs,
-    strong_reads: if stale_reads.is_empty() { [] } else { strong_reads.find(setup, seen, logic) },
+    strong_reads: if stale_reads.is_empty() { [] } else { strong_reads.find(harness, seen, logic) },
     stale_reads,
     trials,
   }
@@ -31,20 +33,20 @@ pub fn diagnose<V: Owned + Copy, E>(
 
 // Returns a diagnosis's needs and its trials.
 fn try_guarantees<V: Owned + Copy, E>(
-  setup: Setup<V>,
+  harness: Harness<V>,
   known: [Choice],
   logic: fn(edit Replica<V>) fails E,
 ) -> (List<List<Guarantee>>, List<Trial>) {
-  chosen = Rules.of(setup.guarantees)
+  chosen = Rules.of(harness.guarantees)
   passing: List<Rules> = if known.is_empty() {
     []
   } else {
-    remedies.weakest_passing(setup, known, logic)
+    remedies.weakest_passing(harness, known, logic)
   }
 
   needs = passing.map(rules => rules.beyond(chosen)).sorted_by(added => added.size)
   trials = worth_trying(chosen, passing).map(guarantee => {
-    Trial { guarantee, effect: effect_of(guarantee, setup, known, passing, logic) }
+    Trial { guarantee, effect: effect_of(guarantee, harness, known, passing, logic) }
   })
 
   (needs, trials)
@@ -52,12 +54,12 @@ fn try_guarantees<V: Owned + Copy, E>(
 
 // Makes a failing run once more, for the values that it reads.
 fn stale_reads_in<V: Owned + Copy, E>(
-  setup: Setup<V>,
+  harness: Harness<V>,
   known: [Choice],
   logic: fn(edit Replica<V>) fails E,
 ) -> List<StaleRead<V>> {
-  var store = setup.start(:replay(known))
-  if search.run_on(edit store, logic) is none { fail Unrepeatable {} }
+  var store = Replica.new(harness, Chooser.replayer(known))
+  if run_on(edit store, logic) is none { fail Unrepeatable {} }
   store.stale_reads()
 }
 
@@ -74,16 +76,12 @@ fn worth_trying(chosen: Rules, passing: [Rules]) -> List<Guarantee> {
 
 fn effect_of<V: Owned + Copy, E>(
   added: Guarantee,
-  setup: Setup<V>,
+  harness: Harness<V>,
   known: [Choice],
   passing: [Rules],
   logic: fn(edit Replica<V>) fails E,
 ) -> Effect {
-  stronger = Setup { ..setup, guarantees: setup.guarantees + [added] }
+  stronger = Harness { ..harness, guarantees: harness.guarantees + [added] }
   if passing.any(rules => Rules.of(stronger.guarantees).implies(rules)) { return :helps }
-  if search.attempt(stronger, :replay(known), logic) is none {
-    :fails_another_way
-  } else {
-    :still_fails
-  }
+  if stronger.replay(known, logic) is none { :fails_another_way } else { :still_fails }
 }

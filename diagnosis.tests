@@ -1,6 +1,7 @@
 import random
 import ./guarantees { Span }
 import ./model { Step }
+import ./replica { Setup }
 import ./samples { Broken, search_passes }
 import ./search { Unrepeatable }
 import ./tests/helpers { diagnosis_of }

@@ -1,26 +1,28 @@
 // Cuts a failure down to the stale reads that matter.
 
 import ./choices { Choice }
-import ./replica { Miss, Replica, Setup }
-import ./search { Failure, Outcome, Unrepeatable }
+import ./chooser { Chooser }
+import ./harness { Failure, Harness, run_on }
+import ./replica { Miss, Replica }
+import ./search { Outcome, Unrepeatable }
 import ./tries { Probe }
 
 // In the result, the logic passes if any one stale read is made fresh, or one version newer, and
 // none is only a wait's try. Any failure counts as the same one, since an error often holds details
 // that change along the way.
 pub fn reduce<V: Owned + Copy, E>(
-  setup: Setup<V>,
+  harness: Harness<V>,
   found: [Choice],
   logic: fn(edit Replica<V>) fails E,
 ) -> Failure<E> {
-  var best = search.attempt(setup, :replay(found), logic) else fail Unrepeatable {}
+  var best = harness.replay(found, logic) else fail Unrepeatable {}
 
   // Each kind of change can make room for more of the others.
   loop {
     before = best.choices()
-    drop_reads(setup, edit best, logic)
-    freshen_reads(setup, edit best, logic)
-    if best.choices() == before { best = without_tries(setup, best, logic) }
+    drop_reads(harness, edit best, logic)
+    freshen_reads(harness, edit best, logic)
+    if best.choices() == before { best = without_tries(harness, best, logic) }
     if best.choices() == before { break }
   }
 
@@ -31,7 +33,7 @@ pub fn reduce<V: Owned + Copy, E>(
 
 // Tries doing without all of the stale reads, then each half, and so on down to each single one.
 fn drop_reads<V: Owned + Copy, E>(
-  setup: Setup<V>,
+  harness: Harness<V>,
   edit best: Failure<E>,
   logic: fn(edit Replica<V>) fails E,
 ) {
@@ -41,7 +43,7 @@ fn drop_reads<V: Owned + Copy, E>(
     while start < best.misses.size {
       var fewer = best.choices()
       fewer.remove_range(start, min(start + count, fewer.size))
-      if not adopt_if_failing(setup, edit best, fewer, logic) { start += count }
+      if not adopt_if_failing(harness, edit best, fewer, logic) { start += count }
     }
 
     count /= 2
@@ -50,7 +52,7 @@ fn drop_reads<V: Owned + Copy, E>(
 
 // Tries moving each stale read toward the newest version, in smaller and smaller steps.
 fn freshen_reads<V: Owned + Copy, E>(
-  setup: Setup<V>,
+  harness: Harness<V>,
   edit best: Failure<E>,
   logic: fn(edit Replica<V>) fails E,
 ) {
@@ -61,7 +63,7 @@ fn freshen_reads<V: Owned + Copy, E>(
       var fresher = best.choices()
       if step < fresher[index].behind {
         fresher[index].behind -= step
-        if adopt_if_failing(setup, edit best, fresher, logic) { continue }
+        if adopt_if_failing(harness, edit best, fresher, logic) { continue }
       }
 
       step /= 2
@@ -75,7 +77,7 @@ fn freshen_reads<V: Owned + Copy, E>(
 // last stale try can go by itself, and takes twice as many after each success. A probe that fails
 // is already a smaller failure.
 fn without_tries<V: Owned + Copy, E>(
-  setup: Setup<V>,
+  harness: Harness<V>,
   take best: Failure<E>,
   logic: fn(edit Replica<V>) fails E,
 ) -> Failure<E> {
@@ -84,21 +86,20 @@ fn without_tries<V: Owned + Copy, E>(
   end = best.misses.count(miss => miss.call_number < last_call)
   if end == 0 { return best }
 
-  var longer = match probe(setup, best.misses[..end], logic) {
+  var longer = match probe(harness, best.misses[..end], logic) {
     :passed(run) => run
     :failed(smaller) => return smaller
   }
 
   var count = 1
   while 0 < longer.kept < best.misses.size {
-    shorter = match probe(setup, best.misses[..max(0, longer.kept - count)], logic) {
+    shorter = match probe(harness, best.misses[..max(0, longer.kept - count)], logic) {
       :passed(run) => run
       :failed(smaller) => return smaller
     }
 
     is_cut = tries.ways_to_cut(best.misses, shorter, longer).any(way => {
-      var store = setup.start_with(way)
-      best = search.run_on(edit store, logic) else return false
+      best = harness.run(way, logic) else return false
       true
     })
 
@@ -111,22 +112,22 @@ fn without_tries<V: Owned + Copy, E>(
 
 // Runs the logic with only these stale reads.
 fn probe<V: Owned + Copy, E>(
-  setup: Setup<V>,
+  harness: Harness<V>,
   kept: [Miss],
   logic: fn(edit Replica<V>) fails E,
 ) -> Outcome<Probe, E> {
-  var store = setup.start(:replay(kept.map(miss => miss.choice)))
-  if search.run_on(edit store, logic) is some(failure) { return :failed(failure) }
+  var store = Replica.new(harness, Chooser.replayer(kept.map(miss => miss.choice)))
+  if run_on(edit store, logic) is some(failure) { return :failed(failure) }
   :passed(Probe.of(store, kept.size))
 }
 
 // What's kept is what the store really served, which may be less than was asked of it.
 fn adopt_if_failing<V: Owned + Copy, E>(
-  setup: Setup<V>,
+  harness: Harness<V>,
   edit best: Failure<E>,
   wanted: [Choice],
   logic: fn(edit Replica<V>) fails E,
 ) -> Bool {
-  best = search.attempt(setup, :replay(wanted), logic) else return false
+  best = harness.replay(wanted, logic) else return false
   true
 }

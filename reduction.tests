@@ -1,13 +1,14 @@
 import random
-import ./replica { Diagnosis }
+import ./replica { Diagnosis, Setup }
 import ./choices { Count }
 import ./model
-import ./samples { Broken }
+import ./samples { Broken, outcome_of }
 import ./tests/helpers { diagnosis_of }
 
 fn reduced_from_oldest(logic: fn(edit Replica<Int>) fails Broken) -> List<Choice> {
-  found = search.attempt(Setup<Int> {}, :oldest, logic) else panic("it passed")
-  reduce(Setup<Int> {}, found.choices(), logic).choices()
+  var store = Setup<Int> {}.start(:oldest)
+  found = run_on(edit store, logic) else panic("it passed")
+  reduce(Harness.of(Setup<Int> {}), found.choices(), logic).choices()
 }
 
 test "noise and a long wait are cut away, which leaves the read that mattered" {
@@ -79,8 +80,12 @@ test "a reduced failure happens, and needs each of its stale reads" (seed: Int) 
     story = model.story(edit rng, 24)
     salt = rng.below(1_000_000)
     :failed(found) =
-      search.search(setup, (edit store) => samples.picky(edit store, story, salt)) else continue
-    reduced = reduce(setup, found.choices(), (edit store) => samples.picky(edit store, story, salt))
+      outcome_of(setup, (edit store) => samples.picky(edit store, story, salt)) else continue
+    reduced = reduce(
+      Harness.of(setup),
+      found.choices(),
+      (edit store) => samples.picky(edit store, story, salt),
+    )
 
     var again = setup.start(:replay(reduced.choices()))
     expect samples.picky(edit again, story, salt) fails Broken { why } and why == reduced.error.why

@@ -9,6 +9,7 @@ import ./choices { ReadCounter, ReadId }
 import ./chooser { Chooser, Offer, Question, Request }
 import ./diagnosis
 import ./guarantees { Rules }
+import ./harness { Harness }
 import ./history { History, Version, Write }
 import ./key_index { KeyIndex }
 import ./report
@@ -48,21 +49,10 @@ pub data Setup<V: Owned + Copy> {
 // diagnosis if any run does. Given the same answers, the logic has to do the same things.
 pub fn Setup.check<V: Owned + Copy, E>(self, logic: fn(edit Replica<V>) fails E) -> Coverage
     fails Diagnosis<V, E> | Unrepeatable {
-  // The initial contents are copied and indexed just once, however many runs there are.
-  blank = @start()
-  Setup { ..self, initial: Map() }.search_and_diagnose((edit store) => {
-    store.share_initial(blank)
-    logic(edit store)
-  })
-}
-
-fn Setup.search_and_diagnose<V: Owned + Copy, E>(
-  self,
-  logic: fn(edit Replica<V>) fails E,
-) -> Coverage fails Diagnosis<V, E> | Unrepeatable {
-  match search.search(self, logic) {
+  harness = Harness.of(self)
+  match search.search(harness, logic) {
     :passed(coverage) => coverage
-    :failed(found) => fail diagnosis.diagnose(self, found.choices(), logic)
+    :failed(found) => fail diagnosis.diagnose(harness, found.choices(), logic)
   }
 }
 

@@ -1,9 +1,10 @@
 // Small pieces of logic, each of which leans on the store in its own way.
 
 import random
+import ./harness { Harness }
 import ./model { Step }
 import ./replica { Guarantee, Replica, Setup }
-import ./search
+import ./search { Coverage, Outcome }
 
 pub data Broken { why: Text }
 
@@ -97,6 +98,14 @@ pub fn picky(edit store: Replica<Int>, story: [Step], salt: Int) fails Broken {
   if mixed % 8 == 0 { fail Broken { why: "unlucky {mixed}" } }
 }
 
+// A check's search, without the time that a diagnosis takes.
+pub fn outcome_of<E>(
+  setup: Setup<Int>,
+  logic: fn(edit Replica<Int>) fails E,
+) -> Outcome<Coverage, E> {
+  search.search(Harness.of(setup), logic)
+}
+
 pub fn search_passes(setup: Setup<Int>, story: [Step], salt: Int) -> Bool {
-  search.search(setup, (edit store) => picky(edit store, story, salt)) is :passed(_)
+  outcome_of(setup, (edit store) => picky(edit store, story, salt)) is :passed(_)
 }

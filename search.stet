@@ -4,7 +4,8 @@ import random
 import ./choices { Choice, Count, ReadCounter }
 import ./chooser { Chooser, UsualReads }
 import ./gap { Gap }
-import ./replica { Miss, Read, Replica, Setup, Strategy }
+import ./harness { Failure, Harness, run_on }
+import ./replica { Read, Replica }
 import ./tracker { KeyVersion, Tracker, add_to_view }
 import ./view { View }
 
@@ -29,54 +30,30 @@ Unrepeatable is Shown {
   }
 }
 
-// It holds none of the store's values, since a run may read a large one thousands of times.
-pub data Failure<E> { error: E, misses: List<Miss> }
-
-pub fn Failure.choices(self) -> List<Choice> { @misses.map(miss => miss.choice) }
-
 // What was learned from some runs that all passed, or else the one that failed.
 pub type Outcome<T, E> = passed(T) | failed(Failure<E>)
-
-// Runs the logic once on a new store.
-pub fn attempt<V: Owned + Copy, E>(
-  setup: Setup<V>,
-  strategy: Strategy,
-  logic: fn(edit Replica<V>) fails E,
-) -> Failure<E>? {
-  var store = setup.start(strategy)
-  run_on(edit store, logic)
-}
-
-pub fn run_on<V: Owned + Copy, E>(
-  edit store: Replica<V>,
-  logic: fn(edit Replica<V>) fails E,
-) -> Failure<E>? {
-  logic(edit store) catch error { return Failure { error, misses: store.misses() } }
-  none
-}
 
 // Half of the runs try combinations in order, which covers all of a small test. The rest are for
 // failures that take many stale reads, or come late in a long test or after a large listing.
 pub fn search<V: Owned + Copy, E>(
-  setup: Setup<V>,
+  harness: Harness<V>,
   logic: fn(edit Replica<V>) fails E,
 ) -> Outcome<Coverage, E> {
   var survey = Survey {}
-  outcome = search_in_order(setup, setup.runs.ceil_div(2), edit survey, logic)
+  outcome = search_in_order(harness, harness.runs.ceil_div(2), edit survey, logic)
   :passed(Coverage { runs: done, is_exhaustive: false }) = outcome else return outcome
 
   planned = survey.untried.map(choices => Chooser.replayer(choices))
-    + [Chooser.new(:oldest, setup.patience, survey.usual)]
-    + survey.streak_starts.map(first_call => Chooser.lagging_from(first_call, setup.patience))
-  var rng = random.new(setup.seed)
-  for run in 0..setup.runs - done {
+    + [Chooser.new(:oldest, harness.patience, survey.usual)]
+    + survey.streak_starts.map(first_call => Chooser.lagging_from(first_call, harness.patience))
+  var rng = random.new(harness.seed)
+  for run in 0..harness.runs - done {
     picker = planned.get(run)
-      else Chooser.new(:erratic(rng.below(Int.max_value())), setup.patience, survey.usual)
-    var store = setup.start_with(picker)
-    if run_on(edit store, logic) is some(failure) { return :failed(failure) }
+      else Chooser.new(:erratic(rng.below(Int.max_value())), harness.patience, survey.usual)
+    if harness.run(picker, logic) is some(failure) { return :failed(failure) }
   }
 
-  :passed(Coverage { runs: setup.runs, is_exhaustive: false })
+  :passed(Coverage { runs: harness.runs, is_exhaustive: false })
 }
 
 // What the ordered runs find out for the later ones.
@@ -112,19 +89,19 @@ fn at_oldest(reads: [Read]) -> List<Choice> {
 // Tries the run with no stale read, then each run with one, then each with two, and so on. Those
 // that a guarantee makes stale along with a chosen one come free.
 fn search_in_order<V: Owned + Copy, E>(
-  setup: Setup<V>,
+  harness: Harness<V>,
   max_runs: Int,
   edit survey: Survey,
   logic: fn(edit Replica<V>) fails E,
 ) -> Outcome<Coverage, E> {
-  patience = max(setup.patience, least_ordered_patience)
+  patience = max(harness.patience, least_ordered_patience)
   var queue = Deque<List<Choice>>(), runs = 0, is_exhaustive = true
   queue.push_back([])
   while queue.pop_front() is some(wanted) {
-    var store = setup.start_with(Chooser.explorer(wanted))
+    var store = Replica.new(harness, Chooser.explorer(wanted))
     if run_on(edit store, logic) is some(failure) { return :failed(failure) }
 
-    if wanted.is_empty() { survey = Survey.of(store, setup.runs) }
+    if wanted.is_empty() { survey = Survey.of(store, harness.runs) }
     survey.untried.swap_remove(store.choices())
 
     runs += 1

@@ -3,11 +3,11 @@
 import random
 import ./guarantees { Guarantee }
 import ./model { Model, Step }
-import ./replica { Diagnosis, ReadGroup }
-import ./samples { Broken }
+import ./replica { Diagnosis, ReadGroup, Setup }
+import ./samples { Broken, outcome_of }
 
 test "a stale read that breaks the logic is found" {
-  :failed(failure) = search(Setup<Int> {}, samples.save_then_show) else panic("it passed")
+  :failed(failure) = outcome_of(Setup<Int> {}, samples.save_then_show) else panic("it passed")
   expect failure.error.why == "the edit vanished"
   expect Setup<Int> {}.check(samples.save_then_show) fails Diagnosis { stale_reads, .. }
     and stale_reads.map(stale => (stale.got, stale.newest)) == [(none, 1)]
@@ -20,7 +20,7 @@ test "logic that's safe under its guarantees passes" {
 }
 
 test "a late failure that takes one fresh key and many stale reads of another is found" {
-  outcome = search(Setup<Int> { seed: each(0..10) }, (edit store) => {
+  outcome = outcome_of(Setup<Int> { seed: each(0..10) }, (edit store) => {
     samples.chatter(edit store, 50)
     store.put("ann", "go", 1)
     if store.get("bo", "go") is not none { samples.retry(edit store, 40) }
@@ -51,7 +51,7 @@ test "the seed decides the random half of the runs, which differ from each other
 }
 
 test "a failure that takes every read to be as old as it can be is found" {
-  outcome = search(Setup<Int> { runs: each(2, 3, 1000) }, (edit store) => {
+  outcome = outcome_of(Setup<Int> { runs: each(2, 3, 1000) }, (edit store) => {
     for index in 0..50 { store.put("ann", "part/{index}", index) }
     if store.list("bo", "").is_empty() { fail Broken { why: "no parts" } }
   })
@@ -69,7 +69,7 @@ test "logic whose keys differ from run to run is refused, and isn't called safe"
 }
 
 test "a listing from the middle of many writes is found, even late in a long test" {
-  outcome = search(Setup<Int> { guarantees: [:consistent_prefix] }, (edit store) => {
+  outcome = outcome_of(Setup<Int> { guarantees: [:consistent_prefix] }, (edit store) => {
     samples.chatter(edit store, 100)
     store.put("ann", "site/album", 1)
     store.put("ann", "site/photo", 1)

@@ -2,8 +2,9 @@
 // that it has.
 
 import ./choices { Choice, ReadGroup }
+import ./harness { Harness }
 import ./reduction
-import ./replica { Replica, Setup }
+import ./replica { Replica }
 import ./search { Unrepeatable }
 
 const max_groups = 10
@@ -15,20 +16,20 @@ pub type FailingRun { stale_groups: Set<ReadGroup>, choices: List<Choice> }
 // A search passes with all of the result made strong, and some run fails with any one left out.
 // It's empty if that took too many groups. `earlier` is from watching the rest of the diagnosis.
 pub fn find<V: Owned + Copy, E>(
-  setup: Setup<V>,
+  harness: Harness<V>,
   earlier: [FailingRun],
   logic: fn(edit Replica<V>) fails E,
 ) -> List<ReadGroup> {
   // Some of those had stronger guarantees, so each is repeated and reduced under the chosen ones.
   var seen = List<FailingRun>()
   for run in earlier {
-    if search.attempt(setup, :replay(run.choices), logic) is none { continue }
-    watch_reduction(setup, run.choices, [], edit seen, logic)
+    if harness.replay(run.choices, logic) is none { continue }
+    watch_reduction(harness, run.choices, edit seen, logic)
   }
 
   var gathered = List<ReadGroup>()
   loop {
-    while not helps(setup, gathered, edit seen, logic) {
+    while not helps(harness, gathered, edit seen, logic) {
       if gathered.size == max_groups { return [] }
       gathered.push(next_group(seen, gathered))
     }
@@ -36,7 +37,7 @@ pub fn find<V: Owned + Copy, E>(
     var kept = copy gathered
     for group in gathered {
       fewer = kept.filter(other => other != group)
-      if helps(setup, fewer, edit seen, logic) { kept = fewer }
+      if helps(harness, fewer, edit seen, logic) { kept = fewer }
     }
 
     // A later search may have met a failure that the one which passed had missed.
@@ -50,38 +51,36 @@ fn FailingRun.is_stopped_by(self, strong: [ReadGroup]) -> Bool {
 
 // If they don't help, `seen` ends up with a run that they don't stop.
 fn helps<V: Owned + Copy, E>(
-  setup: Setup<V>,
+  harness: Harness<V>,
   strong: [ReadGroup],
   edit seen: List<FailingRun>,
   logic: fn(edit Replica<V>) fails E,
 ) -> Bool {
   if not seen.all(run => run.is_stopped_by(strong)) { return false }
-  outcome = search.search(setup, (edit store) => watch(edit store, strong, edit seen, logic))
+  mended = Harness { ..harness, made_strong: strong }
+  outcome = search.search(mended, (edit store) => watch(edit store, edit seen, logic))
   :failed(failure) = outcome else return true
-  watch_reduction(setup, failure.choices(), strong, edit seen, logic)
+  watch_reduction(mended, failure.choices(), edit seen, logic)
   false
 }
 
 // Remembers a failure without the groups that just happened to be stale.
 fn watch_reduction<V: Owned + Copy, E>(
-  setup: Setup<V>,
+  harness: Harness<V>,
   choices: [Choice],
-  strong: [ReadGroup],
   edit seen: List<FailingRun>,
   logic: fn(edit Replica<V>) fails E,
 ) {
-  _ = reduction.reduce(setup, choices, (edit store) => watch(edit store, strong, edit seen, logic))
+  _ = reduction.reduce(harness, choices, (edit store) => watch(edit store, edit seen, logic))
 }
 
-// Runs the logic with some reads made strong, and remembers the run if it fails. Of two runs, one
-// that has all of the other's stale groups isn't kept, since whatever stops the other stops it too.
+// Runs the logic, and remembers the run if it fails. Of two runs, one that has all of the other's
+// stale groups isn't kept, since whatever stops the other stops it too.
 pub fn watch<V: Owned + Copy, E>(
   edit store: Replica<V>,
-  strong: [ReadGroup],
   edit seen: List<FailingRun>,
   logic: fn(edit Replica<V>) fails E,
 ) fails E {
-  store.make_strong(strong)
   logic(edit store) catch error {
     stale_groups = store.stale_groups()
     if not seen.any(run => stale_groups.has_all(run.stale_groups)) {

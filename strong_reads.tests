@@ -1,6 +1,6 @@
 import random
 import ./model { Step }
-import ./replica { Coverage, Diagnosis, Trial }
+import ./replica { Coverage, Diagnosis, Setup, Trial }
 import ./samples { Broken, search_passes }
 import ./tests/helpers { diagnosis_of }
 

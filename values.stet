@@ -1,6 +1,18 @@
 // What each version of each key holds.
 
 import ./history { Version }
+import ./key_index { KeyIndex }
+
+// What a store begins with. It's copied and indexed once, and its own copies share all of that.
+pub type Initial<V: Owned + Copy> {
+  pub readonly contents: Frozen<Map<Text, V>>,
+  pub readonly keys: KeyIndex,
+}
+  claim every key: Text { @keys.has(key) == @contents.has(key) }
+
+pub fn Initial.of(contents: Map<Text, V>) -> Initial<V> {
+  Initial { contents: Frozen.of(contents), keys: KeyIndex.of(contents.keys()) }
+}
 
 pub data Values<V: Owned + Copy> {
   // Version 0 of each key, which all the stores of a check share.

@@ -14,7 +14,7 @@ pub shared type Replica<V: Owned + Copy> {
   // The prefix of each listing among those, in order.
   prefixes: List<Text> = [],
   // The plain reads that a diagnosis is trying as strong ones.
-  made_strong: List<ReadGroup> = [],
+  made_strong: List<ReadGroup>,
   max_steps: Count,
   steps: Size = 0,
 }
@@ -35,34 +35,22 @@ pub fn Setup.start(self, strategy: Strategy = :oldest) -> Replica<V> {
     result.tracker.history.newest(key) == 0 and identical(result.held(key, 0), @initial.get(key))
   }
 
+  Replica.new(Harness.of(self), Chooser.new(strategy, @patience, none))
+}
+
+// Every store begins here. A check has more ways to choose than a Strategy does.
+internal fn Replica.new(harness: Harness<V>, take chooser: Chooser) -> Replica<V> {
+  claim result.steps == 0 and result.max_steps == harness.max_steps
+
   Replica {
-    tracker: Tracker.new(Rules.of(@guarantees)),
-    chooser: Chooser.new(strategy, @patience, none),
-    values: Values { initial: Frozen.of(@initial) },
-    keys: KeyIndex.of(@initial.keys()),
-    max_steps: @max_steps,
+    tracker: Tracker.new(Rules.of(harness.guarantees)),
+    chooser,
+    values: Values { initial: harness.initial.contents },
+    keys: harness.initial.keys,
+    made_strong: harness.made_strong,
+    max_steps: harness.max_steps,
   }
 }
-
-// A store for a check, which has more ways to choose than a Strategy does.
-internal fn Setup.start_with(self, take picker: Chooser) -> Replica<V> {
-  claim result.steps == 0 and result.max_steps == @max_steps
-
-  var store = @start()
-  store.chooser = picker
-  store
-}
-
-// Gives this store the other's initial contents, without copying them.
-fn Replica.share_initial(edit self, blank: Replica<V>) {
-  require @tracker.history.writes.is_empty() and blank.tracker.history.writes.is_empty()
-
-  @values = blank.values
-  @keys = blank.keys
-}
-
-// From now on, these reads act just as if the logic had made their strong calls.
-internal fn Replica.make_strong(edit self, groups: [ReadGroup]) { @made_strong = groups }
 
 fn Replica.take_steps(edit self, count: Size) {
   if count > @max_steps - @steps {

@@ -2,6 +2,7 @@
 // seeds.
 
 import random
+import /harness { Harness }
 import /reduction { reduce }
 import /replica { Diagnosis, Replica, Setup }
 import /samples { Broken }
@@ -124,7 +125,7 @@ test "however logic waits, and as whichever clients, no try is blamed" (seed: In
 
 test "a try is cut from a wait that takes turns with other reads" {
   found = [stale_get("bo", "job", 1), stale_get("bo", "job", 3)]
-  reduced = reduce(Setup<Int> {}, found, (edit store) => {
+  reduced = reduce(Harness.of(Setup<Int> {}), found, (edit store) => {
     store.put("ann", "job", 1)
     var has_job = false, is_done = false
     for _ in 0..10 {
@@ -143,7 +144,7 @@ test "a try is cut from a wait that takes turns with other reads" {
 
 test "a try is cut though it changes the name of a later key" {
   found = [stale_get("bo", "job", 1), stale_get("bo", "reply/2", 1)]
-  reduced = reduce(Setup<Int> {}, found, (edit store) => {
+  reduced = reduce(Harness.of(Setup<Int> {}), found, (edit store) => {
     store.put("ann", "job", 1)
     var request = 1
     while store.get("bo", "job") is none { request += 1 }
@@ -156,7 +157,7 @@ test "a try is cut though it changes the name of a later key" {
 
 test "a try is cut though the read that mattered comes early in the next" {
   found = [stale_get("request 1", "job", 1), stale_get("request 2", "input", 1)]
-  reduced = reduce(Setup<Int> {}, found, (edit store) => {
+  reduced = reduce(Harness.of(Setup<Int> {}), found, (edit store) => {
     for key in ["input", "job"] { store.put("ann", key, 1) }
     for request in 1..=10 {
       input = store.get("request {request}", "input")
@@ -172,7 +173,7 @@ test "a try is cut though the read that mattered comes early in the next" {
 test "a try is cut though reads that mattered come both before and after the retry" {
   missed_input = stale_get("cy", "input", 1)
   found = [stale_get("request 1", "job", 1), missed_input, stale_get("request 3", "job", 1)]
-  reduced = reduce(Setup<Int> {}, found, (edit store) => {
+  reduced = reduce(Harness.of(Setup<Int> {}), found, (edit store) => {
     for key in ["input", "job"] { store.put("ann", key, 1) }
     var request = 1, job = store.get("request 1", "job")
     input = store.get("cy", "input")
@@ -197,7 +198,7 @@ test "a try is cut from a poll that makes as many calls whatever it sees" {
     List.filled_by(10, tick => stale_get("bo", "job", tick + 1))
   }
 
-  reduced = reduce(Setup<Int> {}, [ask[0], ask[2]], (edit store) => {
+  reduced = reduce(Harness.of(Setup<Int> {}), [ask[0], ask[2]], (edit store) => {
     for key in ["job", "log"] { store.put("ann", key, 1) }
     var sightings = 0
     for tick in 0..10 {

@@ -3,8 +3,7 @@
 
 import random
 import /replica { Replica, Setup }
-import /samples { Broken, shop }
-import /search { search }
+import /samples { Broken, outcome_of, shop }
 import /tests/helpers { diagnosis_of, stale_gets }
 import /tests/scenarios { bill_after_crowd }
 
@@ -57,7 +56,7 @@ test "however many others read or retry first, the last client can lag for all o
   others = List.filled_by(rng.below(100), _ => (1 + rng.below(patience - 1), 2 * rng.below(2)))
 
   // Two runs leave nothing to luck.
-  outcome = search(Setup<Int> { patience, runs: 2 }, (edit store) => {
+  outcome = outcome_of(Setup<Int> { patience, runs: 2 }, (edit store) => {
     store.put("ops", "setting", 1)
     for index, (tries, style) in others {
       _ = finds_setting(edit store, "request {index}", tries, style)
@@ -73,7 +72,7 @@ test "however many others read or retry first, the last client can lag for all o
 
 test "even after a crowd of waits, a read that every run makes can be stale" {
   style = each(0..4)
-  outcome = search(Setup<Int> { patience: 3, runs: 2 }, (edit store) => {
+  outcome = outcome_of(Setup<Int> { patience: 3, runs: 2 }, (edit store) => {
     store.put("ops", "setting", 1)
     for index in 0..20 {
       expect finds_setting(edit store, "request {index}", 1000, style)
@@ -86,7 +85,7 @@ test "even after a crowd of waits, a read that every run makes can be stale" {
 }
 
 test "after a crowd, a failure that takes one fresh key and one stale key is found" {
-  outcome = search(Setup<Int> { patience: 3, runs: 200, seed: each(0..10) }, (edit store) => {
+  outcome = outcome_of(Setup<Int> { patience: 3, runs: 200, seed: each(0..10) }, (edit store) => {
     store.put("ops", "setting", 1)
     store.put("ops", "go", 1)
     for index in 0..300 { _ = store.get("request {index}", "setting") }

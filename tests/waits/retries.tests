@@ -3,8 +3,7 @@
 
 import random
 import /replica { Call, Choice, Diagnosis, Replica, Setup }
-import /samples
-import /search { search }
+import /samples { outcome_of }
 import /tests/helpers { diagnosis_of, stale_gets }
 
 data GaveUp {}
@@ -12,8 +11,8 @@ data GaveUp {}
 test "the default patience outlasts 100 tries, and no more" {
   // With two runs, only the oldest answers can do it.
   setup = Setup<Int> { runs: 2 }
-  expect search(setup, (edit store) => samples.retry(edit store, 100)) is :failed(_)
-  expect search(setup, (edit store) => samples.retry(edit store, 101)) is :passed(_)
+  expect outcome_of(setup, (edit store) => samples.retry(edit store, 100)) is :failed(_)
+  expect outcome_of(setup, (edit store) => samples.retry(edit store, 101)) is :passed(_)
 }
 
 fn look(edit store: Replica<Int>, call: Call, key: Str) -> Int? {

@@ -3,7 +3,8 @@
 import ./choices { Choice, Count, ReadGroup }
 import ./chooser { Chooser }
 import ./guarantees { Guarantee }
-import ./replica { Miss, Replica, Setup }
+import ./reads { Miss, map_stale }
+import ./replica { Replica, Setup }
 import ./values { Initial }
 
 // A Setup that's ready for many runs. It's cheap to copy, so a diagnosis makes one for each mix of
@@ -52,6 +53,10 @@ pub fn run_on<V: Owned + Copy, E>(
   edit store: Replica<V>,
   logic: fn(edit Replica<V>) fails E,
 ) -> Failure<E>? {
-  logic(edit store) catch error { return Failure { error, misses: store.misses() } }
+  logic(edit store) catch error { return Failure { error, misses: misses_in(store) } }
   none
+}
+
+pub fn misses_in<V: Owned + Copy>(store: Replica<V>) -> List<Miss> {
+  map_stale(store.open_reads, stale => stale.miss(store.tracker.history))
 }

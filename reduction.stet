@@ -3,7 +3,8 @@
 import ./choices { Choice }
 import ./chooser { Chooser }
 import ./harness { Failure, Harness, run_on }
-import ./replica { Miss, Replica }
+import ./reads { Miss }
+import ./replica { Replica }
 import ./search { Outcome, Unrepeatable }
 import ./tries { Probe }
 

@@ -1,6 +1,7 @@
 import random
 import ./replica { Diagnosis, Setup }
 import ./choices { Count }
+import ./harness { misses_in }
 import ./model
 import ./samples { Broken, outcome_of }
 import ./tests/helpers { diagnosis_of }
@@ -89,7 +90,7 @@ test "a reduced failure happens, and needs each of its stale reads" (seed: Int) 
 
     var again = setup.start(:replay(reduced.choices()))
     expect samples.picky(edit again, story, salt) fails Broken { why } and why == reduced.error.why
-    expect again.misses() == reduced.misses
+    expect misses_in(again) == reduced.misses
     for dropped in reduced.choices() {
       var fresher = setup.start(:replay(reduced.choices().filter(choice => choice != dropped)))
       expect samples.picky(edit fresher, story, salt) succeeds

@@ -10,8 +10,9 @@ import ./chooser { Chooser, Offer, Question, Request }
 import ./diagnosis
 import ./guarantees { Rules }
 import ./harness { Harness }
-import ./history { History, Version, Write }
+import ./history { Version }
 import ./key_index { KeyIndex }
+import ./reads { Read, map_stale }
 import ./report
 import ./search
 import ./tracker { KeyVersion, Tracker }
@@ -89,17 +90,6 @@ pub type Effect =
 // Start the same setup with `:replay` of these to see the failure again.
 pub fn Diagnosis.choices(self) -> List<Choice> { @stale_reads.map(stale => stale.choice) }
 
-// One key's part in a get or a listing.
-internal data Read {
-  id: ReadId,
-  offer: Offer,
-  version: Version,
-  at: Duration,
-  // Where the reads of its get or listing begin, among the open reads.
-  first: Size,
-  call_number: Count,
-}
-
 // A read that wasn't given the newest version. A value is none if the key was missing.
 pub data StaleRead<V: Owned + Copy> {
   choice: Choice,
@@ -111,9 +101,6 @@ pub data StaleRead<V: Owned + Copy> {
   // The tag of the version that it got. The newest version's was `choice.behind` more.
   tag: Int = 0,
 }
-
-// A stale read without its values. The age is that of the earliest write that it missed.
-internal data Miss { choice: Choice, call_number: Int, age: Duration }
 
 // One version of a key. Its value is none if the key was missing or deleted.
 pub data Tagged<V: Owned + Copy> {

@@ -5,7 +5,8 @@ import ./choices { Choice, Count, ReadCounter }
 import ./chooser { Chooser, UsualReads }
 import ./gap { Gap }
 import ./harness { Failure, Harness, run_on }
-import ./replica { Read, Replica }
+import ./reads { Read }
+import ./replica { Replica }
 import ./tracker { KeyVersion, Tracker, add_to_view }
 import ./view { View }
 
@@ -69,7 +70,7 @@ type Survey {
 // of them, the random runs keep their whole share.
 fn Survey.of<V: Owned + Copy>(fresh: Replica<V>, runs: Int) -> Survey {
   usual = Frozen.of(fresh.counter)
-  open_calls = fresh.open_reads.chunks_by(open => open.first)
+  open_calls = fresh.open_reads.chunks_by(open => open.call_number)
   if open_calls.size > runs / 10 { return Survey { usual } }
 
   // A streak that begins at a call which can't be stale ends sooner, so it's a run of its own.
@@ -130,8 +131,9 @@ fn next_choices<V: Owned + Copy>(store: Replica<V>, wanted: [Choice], most: Int)
 
   reads = store.open_reads
   while start < reads.size and found.size < most {
-    first = reads[start].first
-    end = reads.partition_point(open => open.first <= first)
+    call_number = reads[start].call_number
+    first = reads.partition_point(open => open.call_number < call_number)
+    end = reads.partition_point(open => open.call_number <= call_number)
     found += choices_in_call(store.tracker, reads[first..end], start - first, most - found.size)
     start = end
   }

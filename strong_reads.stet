@@ -3,6 +3,7 @@
 
 import ./choices { Choice, ReadGroup }
 import ./harness { Harness }
+import ./reads { map_stale }
 import ./reduction
 import ./replica { Replica }
 import ./search { Unrepeatable }
@@ -82,7 +83,7 @@ pub fn watch<V: Owned + Copy, E>(
   logic: fn(edit Replica<V>) fails E,
 ) fails E {
   logic(edit store) catch error {
-    stale_groups = store.stale_groups()
+    stale_groups = Set.of(map_stale(store.open_reads, stale => stale.asked()))
     if not seen.any(run => stale_groups.has_all(run.stale_groups)) {
       seen.retain(run => not run.stale_groups.has_all(stale_groups))
       seen.push(FailingRun { stale_groups, choices: store.choices() })

@@ -3,7 +3,8 @@
 
 import ./choices { Choice, Count, Place, ReadCounter }
 import ./chooser { Chooser }
-import ./replica { Miss, Read, Replica }
+import ./reads { Miss, Read }
+import ./replica { Replica }
 
 // A run with only a failure's first few stale reads.
 pub data Probe {
@@ -18,7 +19,7 @@ pub fn Probe.of<V: Owned + Copy>(store: Replica<V>, kept: Size) -> Probe {
 }
 
 fn retry_in(reads: [Read]) -> Int? {
-  last = try reads.find_last_where(open => open.version < open.offer.newest)
+  last = try reads.find_last_where(open => open.is_stale())
   id = reads[last].id
   reads[last + 1..].first_where(
     open => open.id.call == id.call and open.id.key == id.key

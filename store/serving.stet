@@ -44,7 +44,6 @@ fn Replica.serve(edit self, client: Str, call: Call, asked: Str, keys: [Text]) -
     if @tracker.has_settled() { versions[index] == @tracker.history.newest(key) }
   }
 
-  first = @open_reads.size
   for index, request in take requests {
     invariant every done in 0..index { @tracker.has_just_shown(client, keys[done], versions[done]) }
 
@@ -54,16 +53,15 @@ fn Replica.serve(edit self, client: Str, call: Call, asked: Str, keys: [Text]) -
     if offer.oldest < offer.newest {
       @open_reads.push(Read {
         id,
+        call_number,
+        asked_size: asked.size,
         offer,
         version: versions[index],
         at: @tracker.now,
-        first,
-        call_number,
       })
     }
   }
 
-  if call == :list and @open_reads.size > first { @prefixes.push(asked) }
   versions
 }
 

@@ -11,8 +11,6 @@ pub shared type Replica<V: Owned + Copy> {
   internal readonly counter: ReadCounter = ReadCounter.new(),
   // The reads that could have been stale, in order.
   internal readonly open_reads: List<Read> = [],
-  // The prefix of each listing among those, in order.
-  prefixes: List<Text> = [],
   // The plain reads that a diagnosis is trying as strong ones.
   made_strong: List<ReadGroup>,
   max_steps: Count,
@@ -54,24 +52,14 @@ internal fn Replica.new(harness: Harness<V>, take chooser: Chooser) -> Replica<V
 
 fn Replica.take_steps(edit self, count: Size) {
   if count > @max_steps - @steps {
-    first_stale_reads = @first_choices(10)
+    // A run that's out of steps may have millions.
+    first_stale_reads = map_stale(@open_reads, stale => stale.choice(), most: 10)
     panic(
       "this run would go past its setup's max_steps, so it's either a long test or a loop that never ends. Its first stale reads were {first_stale_reads}"
     )
   }
 
   @steps += count
-}
-
-// A run that's out of steps may have millions.
-fn Replica.first_choices(self, most: Count) -> List<Choice> {
-  var found = List<Choice>()
-  for served in @open_reads {
-    if choice_in(served) is some(choice) { found.push(choice) }
-    if found.size == most { break }
-  }
-
-  found
 }
 
 // What this store promises. In a `check`, that may be more than the setup chose.
@@ -90,54 +78,19 @@ pub fn Replica.contents(self) -> Map<Text, V> {
 
 // Starting the same setup with `:replay` of these, and making the same calls, gives the same
 // answers.
-pub fn Replica.choices(self) -> List<Choice> { @open_reads.filter_map(choice_in) }
-
-fn choice_in(served: Read) -> Choice? {
-  Choice.of(served.id, try Count.of(served.offer.newest - served.version))
-}
+pub fn Replica.choices(self) -> List<Choice> { map_stale(@open_reads, stale => stale.choice()) }
 
 // The same choices, with what each one hid.
 pub fn Replica.stale_reads(self) -> List<StaleRead<V>> {
-  @open_reads.filter_map(served => {
-    choice = try choice_in(served)
-    missed = first_missed(@tracker.history, served)
+  map_stale(@open_reads, stale => {
+    missed = stale.first_missed(@tracker.history)
     StaleRead {
-      got: @value_at(choice.key, served.version),
-      newest: @value_at(choice.key, served.offer.newest),
+      choice: stale.choice(),
+      got: @value_at(stale.id.key, stale.version),
+      newest: @value_at(stale.id.key, stale.offer.newest),
       missed_writer: missed.client,
-      missed_age: served.at - missed.at,
-      tag: served.version,
-      choice,
+      missed_age: stale.at - missed.at,
+      tag: stale.version,
     }
   })
-}
-
-internal fn Replica.misses(self) -> List<Miss> {
-  @open_reads.filter_map(served => {
-    choice = try choice_in(served)
-    Miss {
-      choice,
-      call_number: served.call_number,
-      age: served.at - first_missed(@tracker.history, served).at,
-    }
-  })
-}
-
-fn first_missed(history: History, stale: Read) -> read Write {
-  history.writes[history.position_of(stale.id.key, stale.version + 1)]
-}
-
-// The groups that have had a stale read, in order of their first.
-internal fn Replica.stale_groups(self) -> Set<ReadGroup> {
-  var groups = Set<ReadGroup>(), listings = 0
-  for index, served in @open_reads {
-    if served.id.call == :list and index == served.first { listings += 1 }
-    if served.version == served.offer.newest { continue }
-    groups.add(match served.id.call {
-      :get => :gets(served.id.key)
-      :list => :listings(@prefixes[listings - 1])
-    })
-  }
-
-  groups
 }

@@ -33,10 +33,16 @@ pub fn Place.of(call_number: Int, id: ReadId) -> Place {
 // All gets of one key, or all listings with exactly one prefix, by any client.
 pub type ReadGroup = gets(Text) | listings(Text)
 
-internal fn ReadGroup.has(self, call: Call, asked: Str) -> Bool {
+internal fn ReadGroup.call(self) -> Call {
   match self {
-    :gets(key) => call == :get and asked == key
-    :listings(prefix) => call == :list and asked == prefix
+    :gets(_) => :get
+    :listings(_) => :list
+  }
+}
+
+internal fn ReadGroup.key_or_prefix(self) -> Str {
+  match self {
+    :gets(text) | :listings(text) => text
   }
 }
 

@@ -1,7 +1,7 @@
 // Picks among the versions that a read may legally be given.
 
 import random
-import ./choices { Call, Choice, Count, Place, ReadCounter, ReadId }
+import ./choices { Choice, Count, Place, ReadCounter, ReadGroup, ReadId }
 import ./gap { Gap }
 import ./history { History, Position, Version }
 import ./tracker { KeyVersion, Tracker }
@@ -18,8 +18,8 @@ pub type Strategy =
 pub data Offer { oldest: Version, newest: Version } where oldest <= newest
 pub data Request { id: ReadId, offer: Offer }
 
-// One get or listing. `asked` is its key or its prefix.
-pub data Question { call_number: Count, client: Str, call: Call, asked: Str }
+// One plain get or listing.
+pub data Question { call_number: Count, client: Str, asked: read ReadGroup }
 
 // In a search, the reads that the logic makes when none is stale. There are only so many of those,
 // however long it waits, so they needn't be fresh for a wait to end.
@@ -102,13 +102,13 @@ type Improviser {
 }
 
 // From one get or listing on, so many calls in which the same client asks the same thing.
-type Streak { first_call: Count, calls_left: Int, repeated: (Text, Call, Text)? = none }
+type Streak { first_call: Count, calls_left: Int, repeated: (Text, ReadGroup)? = none }
 
 // Whether a call is part of the streak, which it then counts toward.
 fn Streak.takes(edit self, question: Question) -> Bool {
-  Question { call_number, client, call, asked } = question
-  if call_number == @first_call { @repeated = (client, call, asked) }
-  if @calls_left == 0 or @repeated != (client, call, asked) { return false }
+  Question { call_number, client, asked } = question
+  if call_number == @first_call { @repeated = (client, asked) }
+  if @calls_left == 0 or @repeated != (client, asked) { return false }
   @calls_left -= 1
   true
 }

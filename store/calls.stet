@@ -43,7 +43,7 @@ pub Replica<V> is Store<V> {
       @tracker.has_settled() and result.tag == @tracker.history.newest(key)
     }
 
-    versions = @serve(client, :get, key, [key])
+    versions = @serve(client, :gets(key), [key])
     Tagged { value: @value_at(key, versions[0]), tag: versions[0] }
   }
 
@@ -102,7 +102,7 @@ pub Replica<V> is Store<V> {
     }
 
     keys = @keys.under(prefix)
-    versions = @serve(client, :list, prefix, keys)
+    versions = @serve(client, :listings(prefix), keys)
 
     // The keys aren't known to differ, but one replica has only one version of each.
     prove every index, key in keys {

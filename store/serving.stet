@@ -3,8 +3,7 @@
 part of replica
 
 // Picks a version of each key, such that one replica could have them all, and records the reads.
-// `asked` is the get's key or the listing's prefix.
-fn Replica.serve(edit self, client: Str, call: Call, asked: Str, keys: [Text]) -> List<Version> {
+fn Replica.serve(edit self, client: Str, asked: ReadGroup, keys: [Text]) -> List<Version> {
   claim result.size == keys.size
   claim every index, key in keys { (old @tracker).is_legal(client, key, result[index]) }
   claim (old @tracker).can_have_all(keys, result)
@@ -17,7 +16,7 @@ fn Replica.serve(edit self, client: Str, call: Call, asked: Str, keys: [Text]) -
       and every index, key in keys { result[index] == @tracker.history.newest(key) }
   }
 
-  if @made_strong.any(group => group.has(call, asked)) { return @serve_newest(client, keys) }
+  if @made_strong.has(asked) { return @serve_newest(client, keys) }
 
   @take_steps(max(1, keys.size))
   var requests = List<Request>()
@@ -33,11 +32,11 @@ fn Replica.serve(edit self, client: Str, call: Call, asked: Str, keys: [Text]) -
       newest: @tracker.history.newest(key),
     }
 
-    requests.push(Request { id: @counter.next(client, call, key), offer })
+    requests.push(Request { id: @counter.next(client, asked.call(), key), offer })
   }
 
   call_number = @counter.next_call()
-  chosen = @chooser.choose(@tracker, Question { call_number, client, call, asked }, requests)
+  chosen = @chooser.choose(@tracker, Question { call_number, client, asked }, requests)
   wanted = List.filled_by(keys.size, at => KeyVersion { key: keys[at], version: chosen[at] })
   versions = @tracker.reconcile(client, wanted)
   prove every index, key in keys {
@@ -54,7 +53,7 @@ fn Replica.serve(edit self, client: Str, call: Call, asked: Str, keys: [Text]) -
       @open_reads.push(Read {
         id,
         call_number,
-        asked_size: asked.size,
+        asked_size: asked.key_or_prefix().size,
         offer,
         version: versions[index],
         at: @tracker.now,

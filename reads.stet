@@ -1,8 +1,8 @@
 // The record of a run's open reads, which are those that could have been stale.
 
 import ./choices { Choice, Count, ReadGroup, ReadId }
-import ./chooser { Offer }
 import ./history { History, Version, Write }
+import ./offers { Offer }
 
 // One key's part in a get or a listing.
 pub data Read {

@@ -6,12 +6,13 @@ pub module
 part store/calls, store/serving, store/specs, store/state
 
 import ./choices { ReadCounter, ReadId }
-import ./chooser { Chooser, Offer, Question, Request }
+import ./chooser { Chooser }
 import ./diagnosis
 import ./guarantees { Rules }
 import ./harness { Harness }
 import ./history { Version }
 import ./key_index { KeyIndex }
+import ./offers { Offer, Question, Request }
 import ./reads { Read, map_stale }
 import ./report
 import ./search

@@ -2,9 +2,10 @@
 
 import random
 import ./choices { Choice, Count, ReadCounter }
-import ./chooser { Chooser, UsualReads }
+import ./chooser { Chooser }
 import ./gap { Gap }
 import ./harness { Failure, Harness, run_on }
+import ./patience { AllFreshReads }
 import ./reads { Read }
 import ./replica { Replica }
 import ./tracker { KeyVersion, Tracker, add_to_view }
@@ -45,12 +46,12 @@ pub fn search<V: Owned + Copy, E>(
   :passed(Coverage { runs: done, is_exhaustive: false }) = outcome else return outcome
 
   planned = survey.untried.map(choices => Chooser.replayer(choices))
-    + [Chooser.new(:oldest, harness.patience, survey.usual)]
+    + [Chooser.new(:oldest, harness.patience, survey.all_fresh)]
     + survey.streak_starts.map(first_call => Chooser.lagging_from(first_call, harness.patience))
   var rng = random.new(harness.seed)
   for run in 0..harness.runs - done {
     picker = planned.get(run)
-      else Chooser.new(:erratic(rng.below(Int.max_value())), harness.patience, survey.usual)
+      else Chooser.new(:erratic(rng.below(Int.max_value())), harness.patience, survey.all_fresh)
     if harness.run(picker, logic) is some(failure) { return :failed(failure) }
   }
 
@@ -59,7 +60,7 @@ pub fn search<V: Owned + Copy, E>(
 
 // What the ordered runs find out for the later ones.
 type Survey {
-  usual: UsualReads = Frozen.of(ReadCounter.new()),
+  all_fresh: AllFreshReads = Frozen.of(ReadCounter.new()),
   // The runs with one get or listing at its oldest that haven't been made yet.
   untried: Set<List<Choice>> = Set(),
   // The calls that each get a run in which their client lags from there, for all of its patience.
@@ -69,18 +70,18 @@ type Survey {
 // Takes the store of the run with no stale read. If that has too many gets and listings to try each
 // of them, the random runs keep their whole share.
 fn Survey.of<V: Owned + Copy>(fresh: Replica<V>, runs: Int) -> Survey {
-  usual = Frozen.of(fresh.counter)
+  all_fresh = Frozen.of(fresh.counter)
   open_calls = fresh.open_reads.chunks_by(open => open.call_number)
-  if open_calls.size > runs / 10 { return Survey { usual } }
+  if open_calls.size > runs / 10 { return Survey { all_fresh } }
 
   // A streak that begins at a call which can't be stale ends sooner, so it's a run of its own.
-  streak_starts: List<Count> = if usual.calls <= runs / 10 {
-    List.filled_by(usual.calls, index => index + 1)
+  streak_starts: List<Count> = if all_fresh.calls <= runs / 10 {
+    List.filled_by(all_fresh.calls, index => index + 1)
   } else {
     open_calls.map(reads => reads[0].call_number)
   }
 
-  Survey { usual, untried: Set.of(open_calls.map(at_oldest)), streak_starts }
+  Survey { all_fresh, untried: Set.of(open_calls.map(at_oldest)), streak_starts }
 }
 
 fn at_oldest(reads: [Read]) -> List<Choice> {

@@ -49,7 +49,7 @@ fn Replica.serve(edit self, client: Str, asked: ReadGroup, keys: [Text]) -> List
     // allow(slow-guard): the check is two binary searches, and an illegal answer mustn't get out.
     @tracker.record_read(client, keys[index], versions[index])
     Request { id, offer } = take request
-    if offer.oldest < offer.newest {
+    if offer.is_open() {
       @open_reads.push(Read {
         id,
         call_number,

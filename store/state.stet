@@ -33,7 +33,7 @@ pub fn Setup.start(self, strategy: Strategy = :oldest) -> Replica<V> {
     result.tracker.history.newest(key) == 0 and identical(result.held(key, 0), @initial.get(key))
   }
 
-  Replica.new(Harness.of(self), Chooser.new(strategy, @patience, none))
+  Replica.new(Harness.of(self), Chooser.new(strategy, @patience, all_fresh: none))
 }
 
 // Every store begins here. A check has more ways to choose than a Strategy does.

@@ -27,7 +27,7 @@ pub fn reduce<V: Owned + Copy, E>(
     if best.choices() == before { break }
   }
 
-  // A search begins with the run that has no stale read, so that run has passed before.
+  // A search begins with the all-fresh run, so that run has passed before.
   if best.misses.is_empty() and not found.is_empty() { fail Unrepeatable {} }
   best
 }

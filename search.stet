@@ -16,6 +16,10 @@ import ./view { View }
 // at the setup's patience if that's more. The default number of runs doesn't get that far.
 const least_ordered_patience = 500
 
+// Runs are only planned for each get and listing if `runs` allows this many for each. Otherwise the
+// random runs keep their whole share.
+const runs_per_planned_call = 10
+
 // What was tried, when no run failed.
 pub data Coverage {
   runs: Size,
@@ -36,7 +40,11 @@ Unrepeatable is Shown {
 pub type Outcome<T, E> = passed(T) | failed(Failure<E>)
 
 // Half of the runs try combinations in order, which covers all of a small test. The rest are for
-// failures that take many stale reads, or come late in a long test or after a large listing.
+// failures that take many stale reads, or come late in a long test or after a large listing. They
+// begin with these planned runs, and any that are left are random.
+// 1. For each get or listing, a run with just that call at its oldest, unless it's been made.
+// 2. One run with every read at its oldest.
+// 3. For each get or listing, a run in which its client lags from there.
 pub fn search<V: Owned + Copy, E>(
   harness: Harness<V>,
   logic: fn(edit Replica<V>) fails E,
@@ -45,14 +53,12 @@ pub fn search<V: Owned + Copy, E>(
   outcome = search_in_order(harness, harness.runs.ceil_div(2), edit survey, logic)
   :passed(Coverage { runs: done, is_exhaustive: false }) = outcome else return outcome
 
-  planned = survey.untried.map(choices => Chooser.replayer(choices))
-    + [Chooser.new(:oldest, harness.patience, survey.all_fresh)]
-    + survey.streak_starts.map(first_call => Chooser.lagging_from(first_call, harness.patience))
+  planned = survey.planned_runs(harness.patience)
   var rng = random.new(harness.seed)
   for run in 0..harness.runs - done {
-    picker = planned.get(run)
+    chooser = planned.get(run)
       else Chooser.new(:erratic(rng.below(Int.max_value())), harness.patience, survey.all_fresh)
-    if harness.run(picker, logic) is some(failure) { return :failed(failure) }
+    if harness.run(chooser, logic) is some(failure) { return :failed(failure) }
   }
 
   :passed(Coverage { runs: harness.runs, is_exhaustive: false })
@@ -67,15 +73,16 @@ type Survey {
   streak_starts: List<Count> = [],
 }
 
-// Takes the store of the run with no stale read. If that has too many gets and listings to try each
-// of them, the random runs keep their whole share.
-fn Survey.of<V: Owned + Copy>(fresh: Replica<V>, runs: Int) -> Survey {
-  all_fresh = Frozen.of(fresh.counter)
-  open_calls = fresh.open_reads.chunks_by(open => open.call_number)
-  if open_calls.size > runs / 10 { return Survey { all_fresh } }
+// Takes the store of the all-fresh run.
+fn Survey.of<V: Owned + Copy>(store: Replica<V>, runs: Int) -> Survey {
+  all_fresh = Frozen.of(store.counter)
+  most_calls = runs / runs_per_planned_call
+  open_calls = store.open_reads.chunks_by(open => open.call_number)
+  if open_calls.size > most_calls { return Survey { all_fresh } }
 
-  // A streak that begins at a call which can't be stale ends sooner, so it's a run of its own.
-  streak_starts: List<Count> = if all_fresh.calls <= runs / 10 {
+  // A streak that begins at a call which can't be stale ends sooner, so it's a run of its own. If
+  // there's no room for those, the open calls still get theirs.
+  streak_starts: List<Count> = if all_fresh.calls <= most_calls {
     List.filled_by(all_fresh.calls, index => index + 1)
   } else {
     open_calls.map(reads => reads[0].call_number)
@@ -84,11 +91,17 @@ fn Survey.of<V: Owned + Copy>(fresh: Replica<V>, runs: Int) -> Survey {
   Survey { all_fresh, untried: Set.of(open_calls.map(at_oldest)), streak_starts }
 }
 
+fn Survey.planned_runs(self, patience: Count) -> List<Chooser> {
+  @untried.map(choices => Chooser.replayer(choices))
+    + [Chooser.new(:oldest, patience, @all_fresh)]
+    + @streak_starts.map(first_call => Chooser.lagging_from(first_call, patience))
+}
+
 fn at_oldest(reads: [Read]) -> List<Choice> {
   reads.map(open => Choice.of(open.id, open.offer.newest - open.offer.oldest))
 }
 
-// Tries the run with no stale read, then each run with one, then each with two, and so on. Those
+// Tries the all-fresh run, then each run with one stale read, then each with two, and so on. Those
 // that a guarantee makes stale along with a chosen one come free.
 fn search_in_order<V: Owned + Copy, E>(
   harness: Harness<V>,

@@ -100,7 +100,7 @@ fn next_group(seen: [FailingRun], gathered: [ReadGroup]) -> ReadGroup {
   best =
     unstopped.stale_groups.keys().max_by(group => seen.count(run => run.stale_groups.has(group)))
 
-  // The run with no stale read has passed before.
+  // The all-fresh run has passed before.
   best else fail Unrepeatable {}
 }
 

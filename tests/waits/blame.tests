@@ -142,6 +142,23 @@ test "a try is cut from a wait that takes turns with other reads" {
   expect reduced.choices() == [stale_get("bo", "job", 2)]
 }
 
+test "and from one whose turns are uneven" {
+  found = [stale_get("bo", "job", 1), stale_get("bo", "job", 3)]
+  reduced = reduce(Harness.of(Setup<Int> {}), found, (edit store) => {
+    store.put("ann", "job", 1)
+    var sightings = 0
+    for client in ["bo", "bo", "cy", "cy", "bo"] {
+      if sightings == 2 { return }
+      has_job = store.get(client, "job") is not none
+      if client == "cy" { continue }
+      if sightings == 1 and not has_job { fail Broken { why: "the job vanished" } }
+      if has_job { sightings += 1 }
+    }
+  })
+
+  expect reduced.choices() == [stale_get("bo", "job", 2)]
+}
+
 test "a try is cut though it changes the name of a later key" {
   found = [stale_get("bo", "job", 1), stale_get("bo", "reply/2", 1)]
   reduced = reduce(Harness.of(Setup<Int> {}), found, (edit store) => {

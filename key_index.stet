@@ -36,7 +36,8 @@ pub fn KeyIndex.under(self, prefix: Str) -> List<Text> {
   merged(with_prefix(@initial, prefix), with_prefix(@added, prefix))
 }
 
-// Each list is in order, and so is the result.
+// Each list is in order, and so is the result. It works backward, since a key can be moved off the
+// end of a list without copying it or shifting the others.
 fn merged(take left: List<Text>, take right: List<Text>) -> List<Text> {
   claim every key: Text {
     result.has(key) == ((old left).has(key) or (old right).has(key))

@@ -36,7 +36,7 @@ pub data Setup<V: Owned + Copy> {
   initial: Map<Text, V> = Map(),
   // After this many stale reads of a key, a client catches up with that key. After this many
   // clients have had one, new clients begin caught up with it. So code that waits for a write comes
-  // to an end. Set it higher than any count of retries in your code.
+  // to an end. README.md says how high to set this and `runs`.
   patience: Count = 100,
   // The most runs that `check` spends on looking for a failure under one set of guarantees.
   runs: Count = 1000,

@@ -2,6 +2,7 @@
 
 import ./guarantees { Guarantee }
 import ./replica { Diagnosis, Effect, ReadGroup, StaleRead }
+import ./strong_reads { max_groups_in_words }
 
 pub fn describe<V: Owned + Copy + Shown, E: Shown>(found: Diagnosis<V, E>) -> Text {
   var lines: List<Text> = ["Failed with {found.error}"]
@@ -25,7 +26,10 @@ pub fn describe<V: Owned + Copy + Shown, E: Shown>(found: Diagnosis<V, E>) -> Te
 }
 
 fn describe_strong_reads(groups: [ReadGroup]) -> Text {
-  if groups.is_empty() { return "No set of up to ten strong reads was found to help." }
+  if groups.is_empty() {
+    return "No set of up to {max_groups_in_words} strong reads was found to help."
+  }
+
   names = groups.map(group => match group {
     :gets(key) => "gets of \"{key}\""
     :listings(prefix) => "listings of \"{prefix}\""

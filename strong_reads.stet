@@ -8,7 +8,9 @@ import ./reduction
 import ./replica { Replica }
 import ./search { Unrepeatable }
 
+// The longest list that's looked for, and how a report says that.
 const max_groups = 10
+pub const max_groups_in_words = "ten"
 
 // A strong read is the same as a plain one that happens to be fresh. So this run can still happen
 // until one of its stale groups is made strong, even if a search would miss it.

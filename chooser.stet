@@ -1,12 +1,12 @@
 // Picks among the versions that a read may legally be given.
 
 import ./choices { Choice, Count, Place, ReadGroup, ReadId }
-import ./gap { Gap }
+import ./gap { Gap, KeyVersion }
 import ./history { Version }
 import ./improviser { Improviser }
 import ./offers { Offer, Question, Request, has_many_open }
 import ./patience { AllFreshReads, Patience }
-import ./tracker { KeyVersion, Tracker }
+import ./tracker { Tracker }
 
 pub type Strategy =
   // Always the oldest version that's allowed.
@@ -112,7 +112,8 @@ type Streak { first_call: Count, calls_left: Int, repeated: (Text, ReadGroup)? =
 fn Streak.takes(edit self, question: Question) -> Bool {
   Question { call_number, client, asked } = question
   if call_number == @first_call { @repeated = (client, asked) }
-  if @calls_left == 0 or @repeated != (client, asked) { return false }
+  (first_client, first_asked) = @repeated else return false
+  if @calls_left == 0 or client != first_client or asked != first_asked { return false }
   @calls_left -= 1
   true
 }

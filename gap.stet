@@ -2,7 +2,9 @@
 // writes back to their causes, this follows missed writes forward to their effects.
 
 import ./history { History, Position, Version }
-import ./tracker { KeyVersion, Tracker }
+import ./tracker { Tracker }
+
+pub data KeyVersion { key: Str, version: Version }
 
 pub type Gap {
   // The first write that's missed.

@@ -23,6 +23,9 @@ pub fn Improviser.erratic(seed: Int, patience: Count, all_fresh: AllFreshReads?)
 
 // Picks a version for each key of one get or listing.
 pub fn Improviser.choose_all(edit self, history: History, requests: [Request]) -> List<Version> {
+  // Rewinding and counting a retry both take several keys, so a get saves their time.
+  if requests is [only] { return [@choose(only, rewound: none)] }
+
   stop = if edit @dice is some(dice) { dice.rewinder.pick_stop(history, requests) } else { none }
   versions = requests.map(request => {
     @choose(request, rewound: stop.map(position => history.version_after(position, request.id.key)))

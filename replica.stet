@@ -16,7 +16,7 @@ import ./offers { Offer, Question, Request }
 import ./reads { Read, map_stale }
 import ./report
 import ./search
-import ./tracker { KeyVersion, Tracker }
+import ./tracker { Tracker }
 import ./values { Values }
 
 pub type Span = guarantees.Span

@@ -3,12 +3,12 @@
 import random
 import ./choices { Choice, Count, ReadCounter }
 import ./chooser { Chooser }
-import ./gap { Gap }
+import ./gap { Gap, KeyVersion }
 import ./harness { Failure, Harness, run_on }
 import ./patience { AllFreshReads }
 import ./reads { Read }
 import ./replica { Replica }
-import ./tracker { KeyVersion, Tracker, add_to_view }
+import ./tracker { Tracker, add_to_view }
 import ./view { View }
 
 // In logic that waits for a write, each ordered run waits one try longer than the last, so their

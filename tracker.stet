@@ -9,8 +9,6 @@ import ./view { View }
 // A Duration stops growing here, and writes would stop aging with it.
 const end_of_time_micros = 1 << 60
 
-pub data KeyVersion { key: Str, version: Version }
-
 pub type Tracker {
   pub readonly rules: Rules,
   pub readonly history: History = History.new(),
@@ -166,51 +164,52 @@ pub fn add_to_view(edit view: View, history: History, rules: Rules, position: Po
 // One replica answers for all the keys of a read, and to have the version that's wanted of one key,
 // it may need a newer version of another. Returns the oldest versions that one replica can have
 // together, without going below any that's wanted. Each of those has to be allowed.
-pub fn Tracker.reconcile(self, client: Str, wanted: [KeyVersion]) -> List<Version> {
-  claim result.size == wanted.size
-  claim every index, want in wanted {
-    if want.version <= @history.newest(want.key) {
-      want.version <= result[index] <= @history.newest(want.key)
+pub fn Tracker.reconcile(
+  self,
+  client: Str,
+  keys: [Text],
+  take wanted: List<Version>,
+) -> List<Version> {
+  proved require wanted.size == keys.size
+  claim result.size == keys.size
+  claim every index, key in keys {
+    if (old wanted)[index] <= @history.newest(key) {
+      (old wanted)[index] <= result[index] <= @history.newest(key)
     }
   }
 
-  claim every index, want in wanted {
-    every other, other_want in wanted {
-      @can_have_both(want.key, result[index], other_want.key, result[other])
-    }
+  claim every index, key in keys {
+    every other, other_key in keys { @can_have_both(key, result[index], other_key, result[other]) }
   }
 
   // A write's causes are older than it is, so one key can't be in conflict with itself.
-  if wanted.size == 1 { return [wanted[0].version] }
+  if keys.size == 1 { return wanted }
 
   // Nor can the newest versions be.
-  if wanted.all(want => want.version == @history.newest(want.key)) {
-    return wanted.map(want => want.version)
-  }
+  if every index, key in keys { wanted[index] == @history.newest(key) } { return wanted }
 
   // Starting from the client's needs saves following their causes again.
-  keys = wanted.map(want => copy want.key)
   var view = if @needs.get(client) is some(needs) { needs.narrowed(keys) } else { View.new() }
-  for index, want in wanted {
+  for index, key in keys {
     invariant is_sound(view, @history, @rules)
-    invariant every each in wanted { view.knows(each.key) }
-    invariant every done in wanted[..index] {
-      done.version == 0
-        or done.version <= @history.newest(done.key)
-          and view.has(@history, @history.position_of(done.key, done.version))
+    invariant every each in keys { view.knows(each) }
+    invariant every done in 0..index {
+      wanted[done] == 0
+        or wanted[done] <= @history.newest(keys[done])
+          and view.has(@history, @history.position_of(keys[done], wanted[done]))
     }
 
-    if want.version == 0 { continue }
-    add_to_view(edit view, @history, @rules, @history.position_of(want.key, want.version))
+    if wanted[index] == 0 { continue }
+    add_to_view(edit view, @history, @rules, @history.position_of(key, wanted[index]))
   }
 
-  versions = wanted.map(want => view.version(@history, want.key))
-  prove every index, want in wanted {
-    every other, other_want in wanted {
-      @can_have_both(want.key, versions[index], other_want.key, versions[other])
+  versions = keys.map(key => view.version(@history, key))
+  prove every index, key in keys {
+    every other, other_key in keys {
+      @can_have_both(key, versions[index], other_key, versions[other])
     }
   } by {
-    view_is_one_replica(self, view, want.key, other_want.key)
+    view_is_one_replica(self, view, key, other_key)
   }
 
   versions

@@ -54,13 +54,7 @@ test "monotonic_writes lets nobody list a write without its author's earlier one
   tracker.record_write("ann", "photo")
   tracker.record_write("cy", "song")
   tracker.record_write("ann", "album")
-  wanted = [
-    KeyVersion { key: "album", version: 1 },
-    KeyVersion { key: "photo", version: 0 },
-    KeyVersion { key: "song", version: 0 },
-  ]
-
-  expect tracker.reconcile("bo", wanted) == [1, 1, 0]
+  expect tracker.reconcile("bo", ["album", "photo", "song"], [1, 0, 0]) == [1, 1, 0]
 }
 
 test "causes pass from client to client" {
@@ -77,17 +71,17 @@ test "causes pass from client to client" {
 
 // What the tracker makes of each combination of versions that could be wanted.
 fn possible_answers(tracker: Tracker, client: Str, keys: [Text]) -> List<List<Int>> {
-  var combinations: List<List<KeyVersion>> = [[]]
+  var combinations: List<List<Version>> = [[]]
   for key in keys {
-    var longer = List<List<KeyVersion>>()
+    var longer = List<List<Version>>()
     for version in tracker.oldest_allowed(client, key)..=tracker.history.newest(key) {
-      longer += combinations.map(wanted => wanted + [KeyVersion { key, version }])
+      longer += combinations.map(wanted => wanted + [version])
     }
 
     combinations = longer
   }
 
-  combinations.map(wanted => tracker.reconcile(client, wanted).map(version => Int(version)))
+  combinations.map(wanted => tracker.reconcile(client, keys, wanted).map(version => Int(version)))
 }
 
 fn read_both(edit tracker: Tracker, edit plain: Model, client: Str, keys: [Text], pick: Int) {

@@ -37,8 +37,7 @@ fn Replica.serve(edit self, client: Str, asked: ReadGroup, keys: [Text]) -> List
 
   call_number = @counter.next_call()
   chosen = @chooser.choose(@tracker, Question { call_number, client, asked }, requests)
-  wanted = List.filled_by(keys.size, at => KeyVersion { key: keys[at], version: chosen[at] })
-  versions = @tracker.reconcile(client, wanted)
+  versions = @tracker.reconcile(client, keys, chosen)
   prove every index, key in keys {
     if @tracker.has_settled() { versions[index] == @tracker.history.newest(key) }
   }

@@ -4,8 +4,8 @@ import ./choices { Choice, Count, Place, ReadGroup, ReadId }
 import ./gap { Gap, KeyVersion }
 import ./history { Version }
 import ./improviser { Improviser }
-import ./offers { Offer, Question, Request, has_many_open }
-import ./patience { AllFreshReads, Patience }
+import ./offers { Question, Request, has_many_open }
+import ./patience { AllFreshReads }
 import ./tracker { Tracker }
 
 pub type Strategy =

@@ -5,7 +5,7 @@ pub module
 
 part store/calls, store/serving, store/specs, store/state
 
-import ./choices { ReadCounter, ReadId }
+import ./choices { ReadCounter }
 import ./chooser { Chooser }
 import ./diagnosis
 import ./guarantees { Rules }

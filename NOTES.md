@@ -34,7 +34,6 @@
 
 ## Other rules
 ### The store
-- Real stores with skewed clocks, or that keep both of two writes, aren't imitated.
 - Given several limits on staleness, the tightest counts. A limit of 0s is the same as `:strong`.
 - `settle_under` settles an overwritten write too, with whatever the guarantees bring along.
 - A choice names its read by client, key, kind of call and count, and reads that aren't named are
@@ -71,5 +70,3 @@
   do, the same one is always given.
 - `strong_reads` also stops each failure that the diagnosis only met under stronger guarantees, if
   it replays under the chosen ones. So a search that isn't exhaustive may pass without some entry.
-- Logic that fails with no stale read gets a diagnosis with no stale reads, no needs and no strong
-  reads.

@@ -1,66 +1,91 @@
 # The Least Helpful Replica
 
-A fake eventually consistent store for tests. It gives the most awkward answers that your chosen
-guarantees allow, and finds which guarantees your code appears to need.
+This package is a fake eventually consistent store for tests. Code that works against an instantly
+consistent fake can fail once real reads lag behind writes. Here you choose the guarantees that your
+real store gives, and the fake gives the most awkward answers that they allow. If your code fails,
+the package finds the stale reads that mattered, and the guarantees that your code appears to need.
 
-Add it with `stet add DIR local/replica`, where DIR is this folder. It needs no permissions.
+## Running a check
+Add the package with `stet add DIR local/replica`, where DIR is this folder. It needs no
+permissions. Then save this as profile.tests, and run `stet test profile.tests`.
 
 ```stet
 import local/replica { Diagnosis, Replica, Setup }
 
 data EditVanished {}
 
+// Ann saves her bio, and expects to see it on the next page.
 fn edit_profile(edit store: Replica<Text>) {
   store.put("ann", "bio", "Birdwatcher")
   if store.get("ann", "bio") != "Birdwatcher" { fail EditVanished {} }
 }
 
 test "editing a profile is safe on our store" {
-  _ = Setup<Text> { guarantees: [:read_your_writes] }.check(edit_profile)
+  coverage = Setup<Text> { guarantees: [:read_your_writes] }.check(edit_profile)
+  expect coverage.is_exhaustive
 }
 
 test "it wouldn't be on a weaker one" {
-  expect Setup<Text> {}.check(edit_profile) fails Diagnosis { needs: [[:read_your_writes]], .. }
-}
-```
-
-`check` runs your logic many times, each on a new store with other legal answers. If a run fails, it
-cuts that run down to the stale reads that mattered, searches again under each mix of stronger
-guarantees and with some reads made strong, and fails with a `Diagnosis`. In a string, one reads
-like this:
-
-    Failed with a dead link from posts/heron to photos/heron
+  report = """
+    Failed with EditVanished
     Stale reads that mattered:
-      bo's get 1 of "photos/heron" gave nothing instead of "a heron at dawn". It missed a write by ann just before.
+      ann's get 1 of "bio" gave nothing instead of "Birdwatcher". It missed a write by ann just before.
     With each stronger guarantee:
+      read_your_writes         helps
       monotonic_reads          still fails
       monotonic_writes         still fails
       writes_follow_reads      still fails
       consistent_prefix        still fails
       causal                   helps
       strong                   helps
-    It appears to need monotonic_reads and monotonic_writes.
-    Or else make these reads strong: gets of "photos/heron", gets of "photos/otter".
+    It appears to need read_your_writes.
+    Or else make these reads strong: gets of "bio".
+    """
 
-That's from demo/main.stet, which `stet run demo/main.stet` builds and runs. Start from it if your
-code reaches its storage through a port of its own.
+  expect Setup<Text> {}.check(edit_profile) fails Diagnosis(found) and "{found}" == report
+  expect Setup<Text> {}.check(edit_profile) fails Diagnosis { needs: [[:read_your_writes]], .. }
+}
+```
 
-- **Use `fail` in the logic.** A panic or a false `expect` ends the whole test, with no diagnosis.
-- **Given the same answers, the logic has to do the same things.** So seed its random ids, and keep
-  nothing from one run to the next. If `check` notices a difference, it fails with `Unrepeatable`.
-- **A pass is only evidence,** unless the `Coverage` that's returned says `is_exhaustive`. The same
-  goes for "helps", which means that no failure was found.
-- **A wait that ended well isn't blamed.** A stale read that only made your logic ask again is left
-  out. The listed reads are counted as in the run that the diagnosis's `choices()` replay, where
-  such a wait takes one try.
-- **Allow ten `runs` for each get and listing.** If your logic fails when one of them is as old as
-  it may be, and every other read is fresh, `check` finds a failure, with any seed and however many
-  keys are listed. That holds so long as the all-fresh run has no more gets and listings than a
-  tenth of `runs`, so 100 by default. Strong reads don't count.
-- **Within that limit, a retry gets all of your `patience`.** For each get or listing of the
-  all-fresh run, `check` also makes a run in which that client lags from there. Its gets of that
-  key, or its listings of that prefix, are as old as they may be for `patience` such calls, and
-  every other read is fresh.
+`check` runs your logic many times, each on a new store with other legal answers. A read is *fresh*
+if it gets the newest version of its key, and *stale* if it gets an older one. The first run is the
+*all-fresh run*, in which no read is stale, and the later ones try stale reads. If no run fails,
+`check` returns a `Coverage`, which has the count of `runs`, and says `is_exhaustive` if they had
+every legal combination of answers.
+
+Your logic has to follow two rules.
+
+- **It has to use `fail` when something is wrong.** A panic or a false `expect` ends the whole test,
+  with no diagnosis.
+- **Given the same answers, it has to do the same things.** So seed its random ids, and keep nothing
+  from one run to the next. If `check` notices a difference, it fails with `Unrepeatable`.
+
+If your code reaches its storage through a port of its own, start from demo/main.stet, which
+`stet run demo/main.stet` builds and runs.
+
+## Reading a diagnosis
+If a run fails, `check` cuts it down to the stale reads that mattered. It searches again under each
+mix of stronger guarantees and with some reads made strong, and then fails with a `Diagnosis`. In a
+string, that becomes the report in the example, which gives these fields in order.
+
+- `error` is what your logic failed with.
+- `stale_reads` are the ones that mattered, so the failure goes away if any one of them is fresh. A
+  stale read that only made your logic ask again is left out. "Ann's get 1" is her first get of that
+  key in the run that the diagnosis's `choices()` replay, where such a wait takes one try. If a
+  read's two values print the same, each is followed by its tag, which counts the key's writes, as
+  in `gave "1" (tag 1) instead of "1" (tag 2)`.
+- `trials` say what each stronger guarantee does by itself. It "helps" if no failure was found. The
+  logic "still fails" if the same stale reads break it, as far as they're still legal, and it "fails
+  another way" if only others do.
+- `needs` has lists of guarantees to add to yours. Any one list will do, and it takes all that's in
+  that list.
+- `strong_reads` are the reads that you could make strong instead. `:gets(key)` stands for all gets
+  of that key, tagged or not, and `:listings(prefix)` for all listings with exactly that prefix, by
+  any client. With all of those strong, and only the guarantees that you chose, a search finds no
+  failure. With any one left out, some run fails, though maybe not the one that's reported.
+
+If your logic fails with no stale read, the report says so, and the diagnosis has no stale reads, no
+needs and no strong reads.
 
 ## The store
 Keys are text, and values are any type that can be copied. A client is any name.
@@ -78,39 +103,10 @@ Keys are text, and values are any type that can be copied. A client is any name.
 | `settle()` | Brings every write so far to every replica. |
 | `settle_under(prefix)` | The same, for each write so far to a key that begins with the prefix. |
 | `contents()` | Returns what the store will hold once it settles, for your assertions. |
+| `guarantees()` | Returns what the store promises, in the fewest words. In a diagnosis, that may be more than you chose. |
 | `choices()`, `stale_reads()` | Return the stale reads so far, to replay or to inspect. |
 
-A `Setup` has `guarantees`, the `initial` contents, how many `runs` a search gets (1000), a `seed`,
-and `patience` (100). After that many stale reads of a key, a client catches up with it, and after
-that many clients have had one, new clients begin caught up with it. So code that waits for a write
-comes to an end, even as a new client on each try. Set it higher than any count of retries in your
-code.
-
-A retry may get less than that in a test with more gets and listings than a tenth of `runs`, in a
-failure that takes other stale reads too, and on a store that you start. Each of a client's stale
-reads of a key uses up its patience for that key, by get or by listing, even if the answer is
-ignored or the wait ends well. Neither a fresh read nor a new write starts the count again, but only
-running out does. In a check, a stale listing that the all-fresh run doesn't make also counts for
-each of its keys that could have been stale. So there, set `patience` higher than the retries plus
-all of that client's earlier reads of the key. Do the same under `:monotonic_reads` or `:causal` in
-a test of any length, since a client that has seen a write can't miss it later.
-
-`check` first makes a run in which every read is fresh. Clients that read a key in that run don't
-use up the patience for others, however many they are, unless they really wait for it. Clients that
-only come because of a stale read do use it up, since they look just like a wait.
-
-Some loops never end, such as one that writes something new on each try and waits to see that, or
-one that waits for a count that has lost an update. So a `Setup` also has `max_steps` (3,000,000).
-Each put, delete or get of any kind is one step, even if it's refused, and so is each advance and
-`settle()`. A listing, strong or not, is one for each key that it reads, even a deleted one, and at
-least one. `settle_under` takes the steps of a listing of its prefix. Each store counts its own
-steps, so each run of a check begins at none. The call that would go past the limit panics, and a
-test then prints the run's first ten stale reads.
-
-Raise the limit if your test really is that long. Patience is for each key, so even a wait that
-would end can reach the default: one that gets hundreds of keys on each try, or that lists tens of
-thousands. On an `:erratic` store that you start, listing a thousand can be enough.
-
+### Making a single run
 For a single run, call `setup.start()`, which always gives the oldest answer that it may,
 `setup.start(:erratic(seed))` or `setup.start(:replay(choices))`. A diagnosis has `choices()` too,
 and they can be saved as JSON.
@@ -130,7 +126,7 @@ test "one run, and its replay" {
 }
 ```
 
-## Settling some keys
+### Settling some keys
 ```stet
 test "a deploy waits for its settings, while orders still lag" {
   var store = Setup<Int> {}.start()
@@ -149,9 +145,9 @@ Your guarantees still hold, so one about the order of writes can bring other key
 `:consistent_prefix`, bo would find that order, since no replica has the rate without it. Under
 `:monotonic_writes`, he would if "ops" had put it. Nothing else settles.
 
-## Conditional writes and strong reads
+### Conditional writes and strong reads
 A version's tag is the count of writes to its key up to it, deletes included. A key begins at tag 0,
-there or missing.
+there or missing. A stale read has the `tag` that it got.
 
 ```stet
 data LostUpdate {}
@@ -185,24 +181,11 @@ test "a counter loses an update, until its write is conditional" {
 
 A conditional write that goes through can lag like any other write. It isn't a read, so a client
 that's refused may go on seeing the old value, even under `:causal`. A loop like that one is a wait,
-which `patience` ends.
-
-A stale read has the `tag` that it got. Where its two values print the same, a report follows each
-with its tag, as in `gave "1" (tag 1) instead of "1" (tag 2)`.
+which ends with the store's `patience`, as described under "The settings".
 
 A client has read what a strong read showed it, with all that your guarantees make of that. But the
 read settles nothing, so without `:monotonic_reads` that client's next plain get may be stale again.
 Strong reads play no part in choices or patience.
-
-Each entry in a diagnosis's `strong_reads` is `:gets(key)` or `:listings(prefix)`. It stands for all
-gets of that key, tagged or not, or all listings with exactly that prefix, by any client. With all
-of those strong, and only the guarantees that you chose, a search finds no failure. With any one
-left out, some run fails, though maybe not the one that's reported. The list is empty if the logic
-fails with no stale read, or if the diagnosis gave up because ten entries weren't enough. A short
-list may exist even then.
-
-Finding the list runs your logic past the reported failure. So a panic or an endless loop that lies
-behind that failure ends the test too, with no diagnosis.
 
 ## The guarantees
 Each get or listing is answered by some replica, which has some of the writes. With no guarantee,
@@ -223,6 +206,77 @@ The next read may go to another replica. So a guarantee about the order of write
 listing, but only carries over to later reads together with `:monotonic_reads` or
 `:read_your_writes`.
 
+## The settings
+| Field of `Setup` | Default | What it sets |
+|-|-|-|
+| `guarantees` | none | What the store promises. |
+| `initial` | empty | What every replica begins with. |
+| `patience` | 100 | How many stale reads of a key a client gets before it catches up. |
+| `runs` | 1000 | The most runs that one search makes. |
+| `seed` | 0 | Which random runs are among those. |
+| `max_steps` | 3,000,000 | How many steps a store may take. |
+
+### Choosing `patience` and `runs`
+Patience brings code that waits for a write to an end. After that many stale reads of a key, a
+client catches up with it. After that many clients have had one, new clients begin caught up with
+it, so a wait ends even as a new client on each try. In a check, clients that read a key in the
+all-fresh run don't use up the patience for others, however many they are, unless they really wait
+for it. Clients that only come because of a stale read do use it up, since they look like a wait.
+
+**Set `patience` higher than any count of retries in your code, and allow ten `runs` for each get
+and listing of the all-fresh run.** The default is enough for 100 of those, and strong reads don't
+count. Then, with any seed and however many keys are listed, `check` tries each get and listing in
+two ways, while every other read is fresh.
+
+- That one call is as old as it may be.
+- Its client lags from there. Its gets of that key, or its listings of that prefix, are as old as
+  they may be for `patience` such calls. So a retry gets all of your patience.
+
+**In the cases below, set `patience` higher than the retries plus all of that client's earlier reads
+of the key.**
+
+- You chose `:monotonic_reads` or `:causal`. A client that has seen a write can't miss it later, so
+  its earlier reads have to be stale too.
+- The all-fresh run has more gets and listings than a tenth of `runs`.
+- The failure takes other stale reads too.
+- You start the store yourself.
+
+That's because each of a client's stale reads of a key uses up its patience for that key, by get or
+by listing, even if the answer is ignored or the wait ends well. Neither a fresh read nor a new
+write starts the count again, but only running out does. In a check, a stale listing that the
+all-fresh run doesn't make also counts for each of its keys that could have been stale.
+
+### Counting steps
+Some loops never end, such as one that writes something new on each try and waits to see that, or
+one that waits for a count that has lost an update. `max_steps` stops those.
+
+Each put, delete or get of any kind is one step, even if it's refused, and so is each advance and
+`settle()`. A listing, strong or not, is one for each key that it reads, even a deleted one, and at
+least one. `settle_under` takes the steps of a listing of its prefix. Each store counts its own
+steps, so each run of a check begins at none. The call that would go past the limit panics, and a
+test then prints the run's first ten stale reads. Raise the limit if your test really is that long.
+
+## Limits
+### What a check can miss
+- A pass is only evidence, unless its `Coverage` says `is_exhaustive`. The same goes for "helps".
+- Your logic sets the order of the clients' calls, and a check doesn't search other orders.
+- Real stores with skewed clocks, or that keep both of two writes, aren't imitated.
+
+### Where a diagnosis falls short
+- A wait's try is only left out if the logic is seen to fail without it. So one can stay among the
+  stale reads where the count of tries reshuffles your later calls.
+- `strong_reads` is empty if the diagnosis gave up because ten entries weren't enough. A short list
+  may exist even then.
+- A diagnosis always looks for `strong_reads`, which runs your logic past the reported failure. So a
+  panic or an endless loop that lies behind that failure ends the test too, with no diagnosis.
+
+### Waits that run out of steps
+Patience is for each client and key, so even a wait that would end can reach the default
+`max_steps`. That can happen to one that gets hundreds of keys on each try, or that lists tens of
+thousands. A pool of 50 clients that waits for just 40 keys can reach it too. On an `:erratic` store
+that you start, listing a thousand keys can be enough.
+
+### Time and memory
 A million calls by 20 clients take from under a second to about ten seconds, if each listing has
 just a few keys. These are slower:
 
@@ -239,8 +293,8 @@ time for each.
 
 A diagnosis takes about 20 searches, and more if it has to find a limit on staleness. It also takes
 a few runs for each stale read that mattered, and a search or two for each strong read that it
-tries. For values, it takes a few times the memory that your test stores, plus those that it
-reports.
+tries. So a diagnosis of 60 waits for listings can take over a minute. For values, it takes a few
+times the memory that your test stores, plus those that it reports.
 
 ## What's proved
 The proofs are about the store's calls, for values of Text and of Int. They leave three gaps.
@@ -312,8 +366,7 @@ the diagnosis.
 - Replaying recorded choices gives the same answers, in short runs and in runs of a million calls.
 - A reduced failure happens, with the error that's reported, and needs each of its stale reads.
 - A diagnosis lists no try of a wait, whether that's by gets, listings or conditional writes, and as
-  one client, a pool or a new one on each try. A try is only left out if the logic is seen to fail
-  without it, so one can stay where the count of tries reshuffles your later calls.
+  one client, a pool or a new one on each try. The exception is under "Limits".
 - A diagnosis holds no copy of a value for a stale read that it doesn't report.
 - Keys of `initial` that a run of a check never touches don't slow it.
 - Each retry under stronger guarantees keeps the rest of your setup.

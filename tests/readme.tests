@@ -4,16 +4,35 @@ import replica { Diagnosis, Replica, Setup }
 
 data EditVanished {}
 
+// Ann saves her bio, and expects to see it on the next page.
 fn edit_profile(edit store: Replica<Text>) {
   store.put("ann", "bio", "Birdwatcher")
   if store.get("ann", "bio") != "Birdwatcher" { fail EditVanished {} }
 }
 
 test "editing a profile is safe on our store" {
-  _ = Setup<Text> { guarantees: [:read_your_writes] }.check(edit_profile)
+  coverage = Setup<Text> { guarantees: [:read_your_writes] }.check(edit_profile)
+  expect coverage.is_exhaustive
 }
 
 test "it wouldn't be on a weaker one" {
+  report = """
+    Failed with EditVanished
+    Stale reads that mattered:
+      ann's get 1 of "bio" gave nothing instead of "Birdwatcher". It missed a write by ann just before.
+    With each stronger guarantee:
+      read_your_writes         helps
+      monotonic_reads          still fails
+      monotonic_writes         still fails
+      writes_follow_reads      still fails
+      consistent_prefix        still fails
+      causal                   helps
+      strong                   helps
+    It appears to need read_your_writes.
+    Or else make these reads strong: gets of "bio".
+    """
+
+  expect Setup<Text> {}.check(edit_profile) fails Diagnosis(found) and "{found}" == report
   expect Setup<Text> {}.check(edit_profile) fails Diagnosis { needs: [[:read_your_writes]], .. }
 }
 

@@ -264,7 +264,8 @@ test then prints the run's first ten stale reads. Raise the limit if your test r
 
 ### Where a diagnosis falls short
 - A wait's try is only left out if the logic is seen to fail without it. So one can stay among the
-  stale reads where the count of tries reshuffles your later calls.
+  stale reads where the count of tries reshuffles your later calls, or where a poll of fixed length
+  takes uneven turns with other reads.
 - `strong_reads` is empty if the diagnosis gave up because ten entries weren't enough. A short list
   may exist even then.
 - A diagnosis always looks for `strong_reads`, which runs your logic past the reported failure. So a
